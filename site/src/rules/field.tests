@@ -1,0 +1,49 @@
+fn numbers(field: Field, word: Str) -> List<Int> { field.read(word).list() }
+
+fn refusal(field: Field, word: Str) -> Text {
+  _ = field.read(word) catch bad { return bad.reason }
+  "accepted"
+}
+
+test "lists, ranges, steps and names are read" {
+  expect numbers(:minute, "*/20") == [0, 20, 40]
+  expect numbers(:minute, "5/20") == [5, 25, 45]
+  expect numbers(:hour, "09-11,22,1-7/3") == [1, 4, 7, 9, 10, 11, 22]
+  expect numbers(:day, "*/10") == [1, 11, 21, 31]
+  expect numbers(:day, "*/100") == [1]
+  expect numbers(:month, "JAN,oct-Dec") == [1, 10, 11, 12]
+  expect numbers(:weekday, "mon-fri") == [1, 2, 3, 4, 5]
+  expect numbers(:weekday, "5-7") == [0, 5, 6]
+}
+
+test refusal {
+  :minute, "60"   => "The minute has to be from 0 to 59, not 60."
+  :day, "0"       => "The day of month has to be from 1 to 31, not 0."
+  :weekday, "8"   => "The weekday has to be from 0 to 7, not 8."
+  :hour, "22-2"   => "The hour range “22-2” runs backward, and crons disagree on what that means."
+  :minute, "*/0"  => "The step in “*/0” has to be a whole number, from 1 up."
+  :minute, "*/x"  => "The step in “*/x” has to be a whole number, from 1 up."
+  :hour, "1,,2"   => "A number is missing from the hour."
+  :hour, "mon"    => "“mon” can't be read as the hour."
+  :day, "L"       => "“L” isn't standard cron, so it can't be shifted here."
+  :weekday, "5#3" => "“5#3” isn't standard cron, so it can't be shifted here."
+}
+
+fn written(field: Field, numbers: [Int]) -> Text { field.write(Values.of(numbers)) }
+
+test written {
+  :minute, [0, 15, 30, 45]        => "*/15"
+  :minute, [0, 15, 30]            => "0,15,30"
+  :minute, [5, 20, 35, 50]        => "5-50/15"
+  :hour, [0, 1, 2, 22, 23]        => "0-2,22,23"
+  :day, [1, 11, 21, 31]           => "1-31/10"
+  :weekday, [0, 1, 2, 3, 4, 5, 6] => "*"
+}
+
+test "what's written reads back the same" (field: Field, picks: List<u8>, step: u8) {
+  span = field.last - field.first + 1
+  scattered = Values.of(picks.map(pick => field.first + pick % span) + [field.last])
+  stepped = field.read("{field.first + picks.size % span}-{field.last}/{Int(step) + 1}")
+  expect field.read(field.write(scattered)) == scattered
+  expect field.read(field.write(stepped)) == stepped
+}
