@@ -4,6 +4,9 @@ import time
 
 pub const minutes_per_hour = 60
 pub const minutes_per_day = 1440
+const days_per_400_years = 146_097
+
+pub type Day = time.DayNumber
 
 // How many minutes a clock is ahead of UTC. The world's clocks run from −12:00 to +14:00.
 pub type Offset = Int where -720 <= it <= 840
@@ -13,8 +16,9 @@ pub data CronDay { month: Int, day: Int, weekday: Int }
 
 pub fn date_of(day: Int) -> time.Date { time.Date.from_day_number(day) }
 
+// Dates and weekdays repeat every 400 years, so this has an answer for any day.
 pub fn cron_day(day: Int) -> CronDay {
-  date = date_of(day)
+  date = date_of(day.floor_mod(days_per_400_years))
   CronDay { month: date.month, day: date.day, weekday: date.weekday() % 7 }
 }
 
@@ -22,7 +26,7 @@ pub fn day_of(time: Int) -> Int { time.floor_div(minutes_per_day) }
 
 pub fn minute_of(time: Int) -> Int { time.floor_mod(minutes_per_day) }
 
-pub fn first_day_of(year: Int) -> Int {
+pub fn first_day_of(year: Int) -> Day {
   (time.Date.of(year, 1, 1) else panic("the year is outside the calendar")).day_number()
 }
 
