@@ -24,6 +24,12 @@ pub fn Values.union(self, other: Values) -> Values {
   Values.matching(number => @has(number) or other.has(number))
 }
 
+pub fn Values.common(self, other: Values) -> Values {
+  Values.matching(number => @has(number) and other.has(number))
+}
+
+pub fn Values.add(edit self, number: Int) { @flags[number] = true }
+
 // The numbers, from lowest to highest.
 pub fn Values.list(self) -> List<Int> {
   var numbers = List<Int>()
