@@ -26,6 +26,10 @@ pub fn Dates.within(self, months: Values) -> Dates {
   Dates.matching((month, day) => months.has(month) and @has(month, day))
 }
 
+pub fn Dates.months_unlike(self, other: Dates) -> Values {
+  Values.matching(month => 1 <= month <= 12 and @by_month[month - 1] != other.by_month[month - 1])
+}
+
 // Two ways to name each date once. Either may be the shorter.
 pub fn Dates.covers(self) -> List<List<Days>> {
   used = Values.matching(month => 1 <= month <= 12 and not @by_month[month - 1].is_empty())

@@ -28,6 +28,10 @@ pub fn Values.common(self, other: Values) -> Values {
   Values.matching(number => @has(number) and other.has(number))
 }
 
+pub fn Values.without(self, other: Values) -> Values {
+  Values.matching(number => @has(number) and not other.has(number))
+}
+
 pub fn Values.add(edit self, number: Int) { @flags[number] = true }
 
 // The numbers, from lowest to highest.
