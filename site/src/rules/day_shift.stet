@@ -81,7 +81,9 @@ pub fn fitted_covers(days: Days, carry: Int, year: Int) -> List<List<Days>> {
   wanted = dates_in(year, day => days.has(cron_day(day - carry)))
   lasting = lasting_covers(days, carry)
   if lasting.any(cover => wrong_months(cover, wanted, year).is_empty()) { return lasting }
+  if rule_of(days) == :by_date { return wanted.covers() }
 
+  // A weekday is kept in the months where it's right, since that's shorter than listing its dates.
   lasting.map(cover => mended(cover, wanted, year)) + wanted.covers()
 }
 
