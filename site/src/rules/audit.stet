@@ -3,7 +3,8 @@
 import ./clock { Day, Offset, cron_day, day_of, minute_of, minutes_per_day }
 import ./schedule { Schedule }
 
-const latest_time = 10_000_000_000
+// This is beyond the year 9999. It's only here to tell the prover that times don't overflow.
+pub const latest_time = 10_000_000_000
 
 // An original schedule on one clock, and the lines that replace it on another.
 pub data Rewrite { original: Schedule, from: Offset, lines: List<Schedule>, to: Offset }

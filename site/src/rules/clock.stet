@@ -11,6 +11,8 @@ pub type Day = time.DayNumber
 // How many minutes a clock is ahead of UTC. The world's clocks run from −12:00 to +14:00.
 pub type Offset = Int where -720 <= it <= 840
 
+pub type Year = Int where 2000 <= it <= 2099
+
 // What cron knows about a day. Sunday is weekday 0.
 pub data CronDay { month: Int, day: Int, weekday: Int }
 

@@ -1,0 +1,70 @@
+import zone
+import ./clock { date_of, day_of, time_text }
+import ./samples { Sample }
+
+fn from_tokyo(text: Str, year: Year, is_fitted: Bool = false) -> Conversion {
+  convert(Request { original: Schedule.read(text), from: 540, to: 0, year, is_fitted })
+}
+
+fn listed(differences: [Difference]) -> List<Text> {
+  differences.map(it => "{date_of(day_of(it.time))} {time_text(it.time)} {it.wanted}>{it.fired}")
+}
+
+test "a weekly job is exact for good" { expect from_tokyo("0 3 * * 1", 2027).verdict() == :exact }
+
+test "the first of the month is exact until a leap year" {
+  conversion = from_tokyo("0 1 1 * *", 2027)
+  expect conversion.verdict() == :exact_this_year
+  drift = try conversion.drift
+  expect drift.year == 2028
+  expect listed(drift.differences) == ["2028-02-28 16:00 0>1", "2028-02-29 16:00 1>0"]
+
+  expect from_tokyo("0 1 1 * *", 2028).verdict() == :inexact
+  expect from_tokyo("0 1 1 * *", 2028, is_fitted: true).drift?.year == 2029
+}
+
+test "2100 isn't a leap year" { expect from_tokyo("0 1 1 * *", 2099).drift?.year == 2104 }
+
+test "Mondays in March lose a run when March begins on one" {
+  expect listed(from_tokyo("0 1 * 3 1", 2027).differences) == ["2027-02-28 16:00 1>0"]
+}
+
+test "any 40 years have all 14 calendars" {
+  for year in 2000..=2099 {
+    expect Set.of(List.filled_by(41, later => calendar_of(year + later))).size == 14
+  }
+}
+
+// The times on the new clock at which Stet's own cron library runs a line.
+fn library_runs(text: Str, offset: Offset, to: Offset, year: Year) -> List<Int> {
+  clock = zone.Zone.from_changes(zone.Offset { seconds: offset * 60, name: "fixed" }, [])
+  cron = zone.parse_cron(text)
+  var runs = List<Int>()
+  var moment = Moment.checked_from_ms((start_of(year) - to) * 60_000 - 1) else panic("out of range")
+  while cron.next(clock, moment) is some(next) and next.ms() / 60_000 + to < start_of(year + 1) {
+    runs.push(next.ms() / 60_000 + to)
+    moment = next
+  }
+
+  runs
+}
+
+test "the listed runs account for all that changes, by another cron's reckoning" (
+  sample: Sample,
+  from: Offset,
+  to: Offset,
+  year: Year,
+  is_fitted: Bool,
+) {
+  set_time_limit(120s)
+  conversion =
+    convert(Request { original: Schedule.read(sample.text()), from, to, year, is_fitted })
+  wanted = library_runs(sample.text(), from, to, year)
+  fired = conversion.rewrite.lines.flat_map(line => library_runs(line.text(), to, to, year))
+  gained = conversion.differences.filter(it => it.fired > it.wanted).map(it => it.time)
+  lost = conversion.differences.filter(it => it.fired < it.wanted).map(it => it.time)
+
+  expect (wanted + gained).sorted() == (fired + lost).sorted()
+  expect (conversion.verdict() != :inexact) == (wanted == fired.sorted())
+  expect Set.of(fired).size == fired.size
+}
