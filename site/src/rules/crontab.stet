@@ -1,0 +1,159 @@
+// Reads the lines of a pasted crontab.
+import ./schedule { Schedule }
+
+pub type Entry =
+  | remark               // A comment or a blank line
+  | setting(name: Text)  // Such as MAILTO=ops
+  | at_boot              // An @reboot job, which no clock affects
+  | job(Job)
+  | unreadable(Problem)
+
+pub data SourceLine { number: Int, text: Text, entry: Entry }
+
+// `start` and `end` are the bytes of the line that are at fault.
+pub data Problem { reason: Text, start: Size, end: Size }
+
+pub type Job {
+  pub readonly timing: Text,
+  pub readonly schedule: Schedule,
+  pub readonly command: Text,
+}
+
+table shorthand(word: Str) -> Str? {
+  "@hourly"                => "0 * * * *"
+  "@daily" or "@midnight"  => "0 0 * * *"
+  "@weekly"                => "0 0 * * 0"
+  "@monthly"               => "0 0 1 * *"
+  "@yearly" or "@annually" => "0 0 1 1 *"
+  else                     => none
+}
+
+pub fn read_crontab(text: Str) -> List<SourceLine> {
+  var lines = List<SourceLine>(), zone_line: Int? = none
+  for index, line in text.lines() {
+    var entry = read_line(line)
+
+    // Below a CRON_TZ, the server's offset isn't the job's, so any answer would be a guess.
+    if entry is :setting("CRON_TZ") {
+      zone_line = index + 1
+      entry = :unreadable(whole(line, zone_advice))
+    } else if entry is :job(_) and zone_line is some(number) {
+      entry = :unreadable(
+        whole(line, "This job follows the CRON_TZ on line {number}, not the server's clock.")
+      )
+    }
+
+    lines.push(SourceLine { number: index + 1, text: line, entry })
+  }
+
+  lines
+}
+
+const zone_advice = "CRON_TZ gives the jobs below it a clock of their own. Move them to a server with that offset, and delete this line."
+
+fn read_line(line: Str) -> Entry {
+  content = line.trim()
+  if content.is_empty() or content.starts_with("#") { return :remark }
+  if setting_name(content) is some(name) { return :setting(name) }
+  if content.words().list().first() == "@reboot" { return :at_boot }
+
+  job = Job.read(line) catch problem { return :unreadable(problem) }
+  :job(job)
+}
+
+fn setting_name(content: Str) -> Str? {
+  (before, some(_)) = content.cut('=') else return none
+  name = before.trim()
+  is_name = name.words().list().size == 1 and name[0] is 'a'..='z' | 'A'..='Z' | '_'
+  if is_name { name } else { none }
+}
+
+pub fn Job.read(line: Str) -> Job fails Problem {
+  // The command is all of the line from its sixth word on, or from its second after a shorthand.
+  claim if succeeds { is_rest_after(line, timing_words(line), result.command) }
+
+  start = word_start(line, timing_words(line))
+  (timing, command) = (line[..start].trim(), line[start..])
+  schedule = read_timing(line, timing)
+  if command.is_empty() { fail whole(line, "There's no command after the schedule.") }
+  if command[0] is '*' | '?' {
+    fail word_at(
+      line,
+      timing_words(line),
+      "This looks like a sixth field. Cron has five, with no seconds or year.",
+    )
+  }
+
+  Job { timing, schedule, command }
+}
+
+// The job as it should be written with another schedule.
+pub fn Job.line_with(self, schedule: Schedule) -> Text {
+  claim result == schedule.text() + " " + @command
+
+  "{schedule.text()} {@command}"
+}
+
+fn timing_words(line: Str) -> Int {
+  if line.trim_start().starts_with("@") { 1 } else { 5 }
+}
+
+fn read_timing(line: Str, timing: Str) -> Schedule fails Problem {
+  if timing.starts_with("@") and shorthand(timing) is none {
+    fail word_at(line, 0, "“{timing}” isn't one of cron's shorthands, such as @daily.")
+  }
+
+  fields = shorthand(timing) else timing
+  if fields.words().list().size < 5 {
+    fail whole(
+      line,
+      "A job needs a minute, hour, day of month, month and weekday, and then a command.",
+    )
+  }
+
+  Schedule.read(fields) catch bad { fail word_at(line, Int(bad.field), bad.reason) }
+}
+
+// Where the word that follows `skipped` others begins, or the end of the line if there's none.
+fn word_start(line: Str, skipped: Int) -> Size {
+  claim result <= line.size
+  claim if result < line.size {
+    starts_word(line, result) and words_before(line, result) == skipped
+  }
+
+  var count = 0
+  for at in 0..line.size {
+    invariant count == words_before(line, at)
+
+    if not line[at].is_space() and (at == 0 or line[at - 1].is_space()) {
+      if count == skipped { return at }
+      count += 1
+    }
+  }
+
+  line.size
+}
+
+fn word_at(line: Str, index: Int, reason: Str) -> Problem {
+  start = word_start(line, index)
+  Problem { reason, start, end: line[..word_start(line, index + 1)].trim_end().size }
+}
+
+fn whole(line: Str, reason: Str) -> Problem { Problem { reason, start: 0, end: line.size } }
+
+// Whether `rest` is the end of the line, byte for byte, from the word that follows `count` others.
+spec fn is_rest_after(line: [u8], count: Int, rest: [u8]) -> Bool {
+  start = line.size - rest.size
+  start >= 0
+    and line[start..] == rest
+    and starts_word(line, start)
+    and words_before(line, start) == count
+}
+
+spec fn starts_word(line: [u8], at: Int) -> Bool {
+  0 <= at < line.size and not line[at].is_space() and (at == 0 or line[at - 1].is_space())
+}
+
+spec fn words_before(line: [u8], end: Int) -> Int {
+  range_list(0, end).count(at => starts_word(line, at))
+}

@@ -1,0 +1,41 @@
+// What a line was read as. A problem shows the part of the line that's marked.
+fn summary(line: SourceLine) -> Text {
+  match line.entry {
+    :remark => "remark"
+    :setting(name) => "sets {name}"
+    :at_boot => "at boot"
+    :job(job) => "{job.schedule.text()} runs [{job.command}]"
+    :unreadable(problem) => "[{line.text[problem.start..problem.end]}] {problem.reason}"
+  }
+}
+
+fn read_one(line: Str) -> Text { summary(read_crontab(line)[0]) }
+
+test read_one {
+  "  # 0 0 * * * old"                       => "remark"
+  "MAILTO = ops@example.com"                => "sets MAILTO"
+  "@reboot A=1 start"                       => "at boot"
+  " 0\t3  * * 1   A=1  run\t'é  %' # why  " => "0 3 * * 1 runs [A=1  run\t'é  %' # why  ]"
+  "@weekly root tidy"                       => "0 0 * * 0 runs [root tidy]"
+  "@often tidy"                             => "[@often] “@often” isn't one of cron's shorthands, such as @daily."
+  "0  24 * * * run"                         => "[24] The hour has to be from 0 to 23, not 24."
+  "0 0 * * run now"                         => "[run] “run” can't be read as the weekday."
+  "0 0 * * *  "                             => "[0 0 * * *  ] There's no command after the schedule."
+  "0 0 12 * * ? run"                        => "[?] This looks like a sixth field. Cron has five, with no seconds or year."
+  "0 0"                                     => "[0 0] A job needs a minute, hour, day of month, month and weekday, and then a command."
+}
+
+test "the jobs below a CRON_TZ aren't guessed at" {
+  lines = read_crontab("@daily a\r\nCRON_TZ=Asia/Tokyo\r\n@daily b\r\n")
+  expect lines.map(summary) == [
+    "0 0 * * * runs [a]",
+    "[CRON_TZ=Asia/Tokyo] {zone_advice}",
+    "[@daily b] This job follows the CRON_TZ on line 2, not the server's clock.",
+  ]
+}
+
+test "any text can be read, and each mark is within its line" (before: Text, after: Text) {
+  for line in read_crontab("{before}\n0 0 {after}\n@{after}\n0 0 * * * {after}\n{before}={after}") {
+    if line.entry is :unreadable(problem) { expect problem.start <= problem.end <= line.text.size }
+  }
+}
