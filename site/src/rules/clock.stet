@@ -8,7 +8,7 @@ const days_per_400_years = 146_097
 
 pub type Day = time.DayNumber
 
-// How many minutes a clock is ahead of UTC. The world's clocks run from −12:00 to +14:00.
+// How many minutes a clock is ahead of UTC. The world's clocks run from -12:00 to +14:00.
 pub type Offset = Int where -720 <= it <= 840
 
 pub type Year = Int where 2000 <= it <= 2099
@@ -35,7 +35,7 @@ pub fn first_day_of(year: Int) -> Day {
 // Writes an offset as "UTC+05:30".
 pub fn offset_text(offset: Offset) -> Text {
   if offset == 0 { return "UTC" }
-  sign = if offset < 0 { "−" } else { "+" }
+  sign = if offset < 0 { "-" } else { "+" }
   "UTC{sign}{time_text(offset.abs())}"
 }
 
@@ -47,5 +47,5 @@ pub fn time_text(time: Int) -> Text {
 
 expect cron_day(first_day_of(2027)) == CronDay { month: 1, day: 1, weekday: 5 }
 expect cron_day(first_day_of(2028) + 59) == CronDay { month: 2, day: 29, weekday: 2 }
-expect offset_text(-210) == "UTC−03:30" and offset_text(0) == "UTC"
+expect offset_text(-210) == "UTC-03:30" and offset_text(0) == "UTC"
 expect time_text(-1) == "23:59"

@@ -1,0 +1,22 @@
+// What the engineer enters: the servers, and the clock that they're moving to.
+import json { Json }
+import ./clock { Offset }
+
+pub data Server {
+  key id: Int,
+  name: Text,
+  offset: Offset,
+  crontab: Text,
+  // The text of each line that's to be fitted to the previewed year's dates.
+  fitted: List<Text> = [],
+}
+
+pub data Fleet { servers: List<Server>, target: Offset = 0 }
+
+pub Server is Json
+pub Fleet is Json
+
+// A name that's fit to show, and to put in a comment.
+pub fn Server.title(self) -> Text {
+  if @name.is_blank() { "Server {@id}" } else { @name.words().list().join(" ") }
+}

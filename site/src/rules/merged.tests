@@ -1,0 +1,54 @@
+import ./crontab { read_crontab }
+import ./fleet { Fleet, Server }
+import ./report { report_on }
+import ./samples { Sample }
+
+test "each server's lines are rewritten in place, and nothing is dropped silently" {
+  tokyo = Server {
+    id: 1,
+    name: "tokyo\n* * * * * oops",
+    offset: 540,
+    crontab: "MAILTO=ops\n# Billing\n@monthly bill  --all\n0 1 * 3 1 audit\n0 1 30 2 * never\n61 * * * * typo",
+  }
+
+  unnamed = Server { id: 7, name: " ", offset: -300, crontab: "@reboot start\n0 22 * * fri report" }
+
+  expect merged_crontab(report_on(Fleet { servers: [tokyo, unnamed], target: 60 }, 2027)) == """
+    # For a server whose clock is UTC+01:00. Checked against 2027.
+
+    # ===== From tokyo * * * * * oops, which was on UTC+09:00 =====
+    MAILTO=ops
+    # Billing
+    # Was @monthly  REVISIT BEFORE 2028, when it gains 1 run and loses 1
+    0 16 31 * * bill  --all
+    0 16 30 4,6,9,11 * bill  --all
+    0 16 28 2 * bill  --all
+    # Was 0 1 * 3 1  NOT EXACT: loses 1 run in 2027
+    0 17 * 3 0 audit
+    # NO RUNS IN 2027: 0 1 30 2 * never
+    # NOT CONVERTED: 61 * * * * typo
+
+    # ===== From Server 7, which was on UTC-05:00 =====
+    @reboot start
+    # Was 0 22 * * fri
+    0 4 * * 6 report
+
+    """
+}
+
+test "the merged crontab reads back as the lines that were checked, with the same command" (
+  sample: Sample,
+  tail: Text,
+) {
+  command = "run {tail.replace("\n", " ").replace("\r", " ")}"
+  server = Server { id: 1, name: tail, offset: 345, crontab: "{sample.text()}\t{command}" }
+  report = report_on(Fleet { servers: [server] }, 2027)
+
+  read_back = read_crontab(merged_crontab(report)).filter(line => line.entry is not :remark)
+  expect read_back.size == report.jobs()[0].conversion.rewrite.lines.size
+  for i, line in read_back {
+    expect line.entry is :job(job)
+      and job.command == command
+      and job.schedule == report.jobs()[0].conversion.rewrite.lines[i]
+  }
+}

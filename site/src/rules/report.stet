@@ -1,0 +1,68 @@
+// Every server's lines, with each job converted.
+import ./clock { Offset, Year }
+import ./conversion { Conversion, Request, Verdict, convert }
+import ./crontab { Job, Problem, SourceLine, read_crontab }
+import ./fleet { Fleet, Server }
+
+pub data Report { target: Offset, year: Year, sections: List<Section> }
+
+pub data Section { key id: Int, title: Text, offset: Offset, rows: List<Row> }
+
+pub type Row =
+  | kept(SourceLine)  // It has no time in it, and is copied as it is.
+  | shifted(ShiftedJob)
+  | skipped(SkippedLine)
+
+pub data ShiftedJob {
+  key id: Text,
+  server_id: Int,
+  server: Text,
+  line_number: Int,
+  source: Text,
+  job: Job,
+  is_fitted: Bool,
+  conversion: Conversion,
+}
+
+pub data SkippedLine { key line_number: Int, source: Text, problem: Problem }
+
+pub fn report_on(fleet: Fleet, year: Year) -> Report {
+  sections = fleet.servers.map(server => Section {
+    id: server.id,
+    title: server.title(),
+    offset: server.offset,
+    rows: read_crontab(server.crontab).map(line => row_for(line, server, fleet.target, year)),
+  })
+
+  Report { target: fleet.target, year, sections }
+}
+
+fn row_for(line: SourceLine, server: Server, target: Offset, year: Year) -> Row {
+  if line.entry is :unreadable(problem) {
+    return :skipped(SkippedLine { line_number: line.number, source: line.text, problem })
+  }
+
+  :job(job) = line.entry else return :kept(line)
+  is_fitted = server.fitted.has(line.text)
+  request = Request { original: job.schedule, from: server.offset, to: target, year, is_fitted }
+  :shifted(ShiftedJob {
+    id: "{server.id}-{line.number}",
+    server_id: server.id,
+    server: server.title(),
+    line_number: line.number,
+    source: line.text,
+    job,
+    is_fitted,
+    conversion: convert(request),
+  })
+}
+
+pub fn Section.jobs(self) -> List<ShiftedJob> {
+  @rows.filter_map(row => if row is :shifted(job) { job } else { none })
+}
+
+pub fn Section.skipped(self) -> List<SkippedLine> {
+  @rows.filter_map(row => if row is :skipped(line) { line } else { none })
+}
+
+pub fn Report.jobs(self) -> List<ShiftedJob> { @sections.flat_map(section => section.jobs()) }
