@@ -20,3 +20,12 @@ pub Fleet is Json
 pub fn Server.title(self) -> Text {
   if @name.is_blank() { "Server {@id}" } else { @name.words().list().join(" ") }
 }
+
+pub fn Fleet.unused_id(self) -> Int { (@servers.map(server => server.id).max() else 0) + 1 }
+
+// Adds a server with no jobs, and returns its id.
+pub fn Fleet.add_server(edit self) -> Int {
+  id = @unused_id()
+  @servers.push(Server { id, name: "", offset: 0, crontab: "" })
+  id
+}

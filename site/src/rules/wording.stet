@@ -10,4 +10,6 @@ pub fn change_summary(differences: [Difference]) -> Text {
   "gains {runs_text(gained)} and loses {lost.with_commas()}"
 }
 
-pub fn runs_text(count: Int) -> Text { "{count.with_commas()} {if count == 1 { "run" } else { "runs" }}" }
+pub fn runs_text(count: Int) -> Text {
+  "{count.with_commas()} {if count == 1 { "run" } else { "runs" }}"
+}

@@ -1,0 +1,49 @@
+// One server: its name, its clock and its crontab.
+import icons { Icon }
+import extra/code_view { CodeField, Mark }
+import ../rules/fleet { Server }
+import ../rules/report { SkippedLine }
+import ./offset_select { OffsetSelect }
+
+pub view ServerCard(edit server: Server, skipped: [SkippedLine]) {
+  live title = @server.title()
+  live marks = skipped.map(line => Mark {
+    line: Size(line.line_number),
+    start: line.problem.start,
+    end: line.problem.end,
+  })
+
+  <article class="server hue-of-{(@server.id - 1) % 6 + 1}" aria-label={@title}>
+    <header>
+      <input
+        class="name"
+        id="name-{@server.id}"
+        aria-label="Name of server {@server.id}"
+        placeholder="Server {@server.id}"
+        spellcheck="false"
+        value={edit @server.name}
+      />
+      <OffsetSelect
+        aria-label="Clock of {@title}"
+        offset={@server.offset}
+        on.choose={@server.offset = value}
+      />
+    </header>
+    <CodeField
+      aria-label="Crontab of {@title}"
+      placeholder="Paste what crontab -l prints"
+      marks={@marks}
+      value={edit @server.crontab}
+    />
+    if not skipped.is_empty() {
+      <ul class="problems">
+        for line in skipped {
+          <li>
+            <Icon name={icons.circle_alert}/>
+            <span><b>"Line {line.line_number}: "</b>{line.problem.reason}</span>
+          </li>
+        }
+      </ul>
+    }
+  </article>
+}
