@@ -1,15 +1,28 @@
-// Puts schedules and their differences into English.
+// Puts dates and counts into English.
+import time
 import ./audit { Difference }
+import ./clock { cron_day, date_of }
+
+const weekday_names = ["Sun", "Mon", "Tue", "Wed", "Thu", "Fri", "Sat"]
+
+pub fn weekday_name(weekday: Int) -> Text { weekday_names[weekday] }
+
+pub fn month_name(month: Int) -> Text { time.month_names[month - 1].first_chars(3) }
+
+// Such as "Sun 28 Feb 2027".
+pub fn day_text(day: Int) -> Text {
+  date = date_of(day)
+  "{weekday_name(cron_day(day).weekday)} {date.day} {month_name(date.month)} {date.year}"
+}
 
 // Such as "gains 1 run and loses 2".
 pub fn change_summary(differences: [Difference]) -> Text {
   gained = differences.sum(it => max(it.fired - it.wanted, 0))
   lost = differences.sum(it => max(it.wanted - it.fired, 0))
-  if lost == 0 { return "gains {runs_text(gained)}" }
-  if gained == 0 { return "loses {runs_text(lost)}" }
-  "gains {runs_text(gained)} and loses {lost.with_commas()}"
+  if lost == 0 { return "gains {gained.with_noun("run", "runs")}" }
+  if gained == 0 { return "loses {lost.with_noun("run", "runs")}" }
+  "gains {gained.with_noun("run", "runs")} and loses {lost.with_commas()}"
 }
 
-pub fn runs_text(count: Int) -> Text {
-  "{count.with_commas()} {if count == 1 { "run" } else { "runs" }}"
-}
+expect day_text(20_877) == "Sun 28 Feb 2027"
+expect change_summary([Difference { time: 0, wanted: 1, fired: 3 }]) == "gains 2 runs"

@@ -1,0 +1,82 @@
+// Reads a schedule out in English, as in "Hourly from 06:00 to 12:00, on Mon".
+import ./clock { time_text }
+import ./day_shift { rule_of, simplified }
+import ./field { Field }
+import ./schedule { Days, Schedule }
+import ./values { Values }
+import ./wording { month_name, weekday_name }
+
+const most_times_listed = 4
+
+pub fn describe(schedule: Schedule) -> Text {
+  "{describe_times(schedule)}, {describe_days(simplified(schedule.days))}"
+}
+
+fn describe_times(schedule: Schedule) -> Text {
+  times = schedule.minutes_of_day()
+  if times.size <= most_times_listed { return "At {with_and(times.map(time_text))}" }
+
+  (minutes, hours) = (schedule.minutes, schedule.hours)
+  span = "from {time_text(times[0])} to {time_text(times[times.size - 1])}"
+  if minutes.list().size == 1 and hours.step() is some(step) {
+    return if step == 1 { "Hourly {span}" } else { "Every {step} hours {span}" }
+  }
+
+  pace = describe_minutes(minutes)
+  if hours == Field.hour.every_value() { return "{pace} around the clock" }
+  if hours.stretches().size == 1 {
+    "{pace} {span}"
+  } else {
+    "{pace} in hours {listed(hours, hour => "{hour}")}"
+  }
+}
+
+fn describe_minutes(minutes: Values) -> Text {
+  if minutes.step() is some(step) and step * minutes.list().size == 60 {
+    return if step == 1 { "Every minute" } else { "Every {step} minutes" }
+  }
+
+  "At {listed(minutes, minute => ":{minute.zero_pad(2)}")}"
+}
+
+fn describe_days(days: Days) -> Text {
+  dates = "on the {listed(days.dates, ordinal)}"
+  weekdays = listed(days.weekdays, weekday => weekday_name(weekday))
+  which = match rule_of(days) {
+    :by_date => if days.dates == Field.day.every_value() { "every day" } else { dates }
+    :by_weekday => "on {weekdays}"
+    :by_either => "{dates} and also on {weekdays}"
+    :by_both => "{dates}, but only on {weekdays}"
+  }
+
+  if days.months == Field.month.every_value() { return which }
+  "{which} in {listed(days.months, month => month_name(month))}"
+}
+
+// Names each value, or just the ends of three or more in a row.
+fn listed(values: Values, name: fn(Int) -> Text) -> Text {
+  var parts = List<Text>()
+  for (first, last) in values.stretches() {
+    if last - first >= 2 {
+      parts.push("{name(first)}–{name(last)}")
+    } else {
+      for number in first..=last { parts.push(name(number)) }
+    }
+  }
+
+  with_and(parts)
+}
+
+fn with_and(parts: [Text]) -> Text {
+  if parts.size < 2 { return parts.join("") }
+  "{parts[..parts.size - 1].join(", ")} and {parts[parts.size - 1]}"
+}
+
+fn ordinal(date: Int) -> Text {
+  match date {
+    1 | 21 | 31 => "{date}st"
+    2 | 22 => "{date}nd"
+    3 | 23 => "{date}rd"
+    else => "{date}th"
+  }
+}

@@ -1,0 +1,15 @@
+fn described(text: Str) -> Text { describe(Schedule.read(text)) }
+
+test described {
+  "0 1 * * *"               => "At 01:00, every day"
+  "5,35 0,12 1,2,11,23 * *" => "At 00:05, 00:35, 12:05 and 12:35, on the 1st, 2nd, 11th and 23rd"
+  "0 6-12 * * mon"          => "Hourly from 06:00 to 12:00, on Mon"
+  "30 */4 * 3-8,12 *"       => "Every 4 hours from 00:30 to 20:30, every day in Mar–Aug and Dec"
+  "* * * * 6,7"             => "Every minute around the clock, on Sun and Sat"
+  "*/15 9-17 * * 1-5"       => "Every 15 minutes from 09:00 to 17:45, on Mon–Fri"
+  "*/25 3-5 * * *"          => "At :00, :25 and :50 from 03:00 to 05:50, every day"
+  "0 1-3,8,20 * * *"        => "At :00 in hours 1–3, 8 and 20, every day"
+  "0 0 13 * fri"            => "At 00:00, on the 13th and also on Fri"
+  "0 0 1-7 * */7"           => "At 00:00, on the 1st–7th, but only on Sun"
+  "0 0 1-31 * 1"            => "At 00:00, every day"
+}
