@@ -13,6 +13,7 @@
   --gained: light-dark(#b45309, #fbbf24);
 }
 
+html,
 body {
   background: var(--desk);
 }
@@ -25,8 +26,31 @@ body {
 .hue-of-5 { --hue: light-dark(#6b8012, #bcd45a); }
 .hue-of-6 { --hue: light-dark(#8f6242, #d6ab8a); }
 
+:is(h2, h3, p) {
+  margin: 0;
+}
+
 code {
   padding: 0;
   background: none;
   font-family: var(--mono);
+}
+
+.verdict-exact { --tone: var(--exact); }
+.verdict-exact_this_year { --tone: var(--drift); }
+.verdict-inexact { --tone: var(--lost); }
+
+.lost { color: var(--lost); }
+.gained { color: var(--gained); }
+
+.runs {
+  --row-background: transparent;
+  --background: transparent;
+  font-size: 0.85rem;
+  font-variant-numeric: tabular-nums;
+}
+
+.runs :is(th, td) {
+  height: auto;
+  padding-block: 0.35rem;
 }

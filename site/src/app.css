@@ -84,7 +84,7 @@ h2 {
 }
 
 .add {
-  border-style: dashed;
+  border: 1px dashed var(--input);
   background: none;
   box-shadow: none;
 }

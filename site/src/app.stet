@@ -1,15 +1,13 @@
 import icons { Icon }
-import ./views/crontab_panel { CrontabPanel }
 import ./views/offset_select { OffsetSelect }
+import ./views/results { Results }
 import ./workspace { ServerCards }
 
 view Page() {
   <Masthead/>
   <main>
     <Servers/>
-    <section class="results" aria-label="Results">
-      <CrontabPanel report={workspace.report}/>
-    </section>
+    <Results report={workspace.report}/>
   </main>
 }
 

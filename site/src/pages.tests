@@ -24,6 +24,7 @@ pub fn open_with_tokyo(crontab: Str) -> BrowserTab {
 
 // The lines that cron would act on, from the downloaded crontab.
 pub fn downloaded_jobs(tab: BrowserTab) -> List<Text> {
+  tab.click("New crontab")
   tab.click("Download")
   file = tab.downloads().last() else panic("nothing was downloaded")
   file.text().lines().filter(line => not line.is_empty() and not line.starts_with("#")).map(line => Text(line))

@@ -66,3 +66,18 @@ pub fn Section.skipped(self) -> List<SkippedLine> {
 }
 
 pub fn Report.jobs(self) -> List<ShiftedJob> { @sections.flat_map(section => section.jobs()) }
+
+pub data Totals { jobs: Int, lines: Int, exact: Int, exact_this_year: Int, inexact: Int, skipped: Int }
+
+pub fn Report.totals(self) -> Totals {
+  jobs = @jobs()
+  verdicts = jobs.map(job => job.conversion.verdict())
+  Totals {
+    jobs: jobs.size,
+    lines: jobs.sum(job => job.conversion.rewrite.lines.size),
+    exact: verdicts.count(verdict => verdict == :exact),
+    exact_this_year: verdicts.count(verdict => verdict == :exact_this_year),
+    inexact: verdicts.count(verdict => verdict == :inexact),
+    skipped: @sections.sum(section => section.skipped().size),
+  }
+}

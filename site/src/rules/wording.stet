@@ -1,7 +1,7 @@
 // Puts dates and counts into English.
 import time
 import ./audit { Difference }
-import ./clock { cron_day, date_of }
+import ./clock { cron_day, date_of, day_of, time_text }
 
 const weekday_names = ["Sun", "Mon", "Tue", "Wed", "Thu", "Fri", "Sat"]
 
@@ -15,13 +15,16 @@ pub fn day_text(day: Int) -> Text {
   "{weekday_name(cron_day(day).weekday)} {date.day} {month_name(date.month)} {date.year}"
 }
 
+// Such as "Sun 28 Feb 2027, 16:00".
+pub fn moment_text(time: Int) -> Text { "{day_text(day_of(time))}, {time_text(time)}" }
+
 // Such as "gains 1 run and loses 2".
 pub fn change_summary(differences: [Difference]) -> Text {
   gained = differences.sum(it => max(it.fired - it.wanted, 0))
   lost = differences.sum(it => max(it.wanted - it.fired, 0))
-  if lost == 0 { return "gains {gained.with_noun("run", "runs")}" }
-  if gained == 0 { return "loses {lost.with_noun("run", "runs")}" }
-  "gains {gained.with_noun("run", "runs")} and loses {lost.with_commas()}"
+  if lost == 0 { return "gains {gained.with_noun("run")}" }
+  if gained == 0 { return "loses {lost.with_noun("run")}" }
+  "gains {gained.with_noun("run")} and loses {lost.with_commas()}"
 }
 
 expect day_text(20_877) == "Sun 28 Feb 2027"

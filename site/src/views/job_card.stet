@@ -1,0 +1,70 @@
+// One job: what it was, what it becomes, and how well the two agree.
+import icons { Icon }
+import ../rules/clock { offset_text }
+import ../rules/conversion { Conversion }
+import ../rules/describe { describe }
+import ../rules/report { ShiftedJob }
+import ../rules/wording { change_summary }
+import ./differences { DifferenceTable }
+
+pub view JobCard(shifted: ShiftedJob) {
+  conversion = shifted.conversion
+
+  <article class="job hue-of-{(shifted.server_id - 1) % 6 + 1} verdict-{conversion.verdict().name}">
+    <header>
+      <div>
+        <h3><code>{shifted.job.command}</code></h3>
+        <p class="origin">"{shifted.server}, line {shifted.line_number}"</p>
+      </div>
+      <Badge conversion={conversion}/>
+    </header>
+    <BeforeAndAfter shifted={shifted}/>
+    if conversion.verdict() != :exact {
+      <div class="flag"><Differences conversion={conversion}/></div>
+    }
+  </article>
+}
+
+view Badge(conversion: Conversion) {
+  <span class="verdict">
+    match conversion.verdict() {
+      :exact => { <Icon name={icons.check}/> "Exact" }
+      :exact_this_year => {
+        <Icon name={icons.calendar_clock}/> "Exact in {conversion.year}"
+      }
+      :inexact => { <Icon name={icons.triangle_alert}/> "Not exact" }
+    }
+  </span>
+}
+
+view BeforeAndAfter(shifted: ShiftedJob) {
+  rewrite = shifted.conversion.rewrite
+
+  <dl>
+    <div class="before">
+      <dt>"Was, on {offset_text(rewrite.from)}"</dt>
+      <dd><code>{shifted.job.timing}</code><small>{describe(rewrite.original)}</small></dd>
+    </div>
+    <div class="after">
+      <dt>"Becomes, on {offset_text(rewrite.to)}"</dt>
+      for i, line in rewrite.lines key i {
+        <dd><code>{line.text()}</code><small>{describe(line)}</small></dd>
+      }
+      if rewrite.lines.is_empty() {
+        <dd><small>"No lines, since it never runs in {shifted.conversion.year}"</small></dd>
+      }
+    </div>
+  </dl>
+}
+
+view Differences(conversion: Conversion) {
+  if conversion.drift is some(drift) {
+    <p>
+      <b>"It goes wrong in {drift.year}, when it {change_summary(drift.differences)}."</b>
+    </p>
+    <DifferenceTable differences={drift.differences} rewrite={conversion.rewrite}/>
+  } else {
+    <p><b>"It {change_summary(conversion.differences)} in {conversion.year}."</b></p>
+    <DifferenceTable differences={conversion.differences} rewrite={conversion.rewrite}/>
+  }
+}

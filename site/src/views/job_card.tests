@@ -1,0 +1,55 @@
+import test_tabs { css }
+import ../pages { open_example, open_with_tokyo, set_year }
+
+with test_tabs
+
+test "each job in the example has its verdict, and the totals add up" {
+  tab = open_example()
+  expect tab.texts(css(".verdict"))
+    == ["Exact in 2027", "Exact", "Not exact", "Exact", "Exact", "Exact", "Exact"]
+  expect tab.texts(css("#results-title")) == ["7 jobs in 12 new lines"]
+  expect tab.texts(css(".totals li")) == ["5 exact", "1 exact in 2027 but not later", "1 not exact"]
+}
+
+test "a card shows the job before and after" {
+  tab = open_with_tokyo("# Shop\n0 6-12 * * mon <b>restock</b> 100\\%\nnonsense")
+  expect tab.texts(css(".job h3")) == ["<b>restock</b> 100\\%"]
+  expect tab.texts(css(".origin")) == ["tokyo-shop, line 2"]
+  expect tab.texts(css("dd code")) == ["0 6-12 * * mon", "0 21-23 * * 0", "0 0-3 * * mon"]
+  expect tab.texts(css(".after small"))
+    == ["At 21:00, 22:00 and 23:00, on Sun", "At 00:00, 01:00, 02:00 and 03:00, on Mon"]
+  expect tab.texts(css(".totals li")) == ["1 exact", "1 line not converted"]
+  expect tab.count(css(".flag")) == 0
+}
+
+test "a month-end job lists the runs that it will get wrong in the leap year" {
+  tab = open_with_tokyo("@monthly bill")
+  runs: List<Text> = [
+    "+ Gained", "Mon 28 Feb 2028, 15:00", "Tue 29 Feb 2028, 00:00",
+    "− Lost", "Tue 29 Feb 2028, 15:00", "Wed 1 Mar 2028, 00:00",
+  ]
+  expect tab.texts(css(".flag p b")) == ["It goes wrong in 2028, when it gains 1 run and loses 1."]
+  expect tab.texts(css(".flag td")) == runs
+
+  set_year(tab, 2028)
+  expect tab.texts(css(".verdict")) == ["Not exact"]
+  expect tab.texts(css(".flag p b")) == ["It gains 1 run and loses 1 in 2028."]
+  expect tab.texts(css(".flag td")) == runs
+}
+
+test "a long list of lost runs is in pages, and a short one that replaces it is shown whole" {
+  tab = open_with_tokyo("*/30 * * 3 mon poll")
+  expect tab.texts(css(".flag p b")) == ["It loses 18 runs in 2027."]
+  tab.click("Next page")
+  expect tab.texts(css(".flag td:nth-child(2)")).size == 8
+  expect tab.texts(css(".flag td:nth-child(2)")).last() == "Sun 28 Feb 2027, 23:30"
+
+  tab.type("Crontab of tokyo-shop", "0 0 * 3 mon poll")
+  expect tab.texts(css(".flag td:nth-child(2)")) == ["Sun 28 Feb 2027, 15:00"]
+}
+
+test "with no jobs, the page says what to do" {
+  tab = open_with_tokyo("")
+  expect tab.is_visible("No jobs yet")
+  expect tab.texts(css("#results-title")) == ["0 jobs in 0 new lines"]
+}

@@ -1,0 +1,60 @@
+// The totals, and the tabs that hold the details.
+import widgets/tabs
+import ../rules/report { Report, Totals }
+import ./crontab_panel { CrontabPanel }
+import ./job_card { JobCard }
+
+table Tab | title: Str {
+  jobs    | "Jobs"
+  crontab | "New crontab"
+}
+
+pub view Results(report: Report) {
+  var tab = Tab.jobs
+  live totals = report.totals()
+
+  <section aria-labelledby="results-title">
+    <Summary totals={@totals} year={report.year}/>
+    <tabs.Tabs id="results" aria-label="Results" items={Tab.all} selected={@tab} on.select={@tab = value}>
+      view label(item) { {item.title} }
+    </tabs.Tabs>
+    <tabs.Panel id="results">
+      match @tab {
+        :jobs => <Jobs report={report}/>
+        :crontab => <CrontabPanel report={report}/>
+      }
+    </tabs.Panel>
+  </section>
+}
+
+view Summary(totals: Totals, year: Int) {
+  <header>
+    <h2 id="results-title">
+      "{totals.jobs.with_noun("job")} in {totals.lines.with_noun("new line")}"
+    </h2>
+    <ul class="totals">
+      if totals.exact > 0 { <li class="verdict-exact">"{totals.exact} exact"</li> }
+      if totals.exact_this_year > 0 {
+        <li class="verdict-exact_this_year">"{totals.exact_this_year} exact in {year} but not later"</li>
+      }
+      if totals.inexact > 0 { <li class="verdict-inexact">"{totals.inexact} not exact"</li> }
+      if totals.skipped > 0 {
+        <li class="verdict-inexact">"{totals.skipped.with_noun("line")} not converted"</li>
+      }
+    </ul>
+  </header>
+}
+
+view Jobs(report: Report) {
+  live jobs = report.jobs()
+
+  <div class="jobs">
+    for job in @jobs { <JobCard shifted={job}/> }
+    if @jobs.is_empty() {
+      <div class="empty">
+        <h3>"No jobs yet"</h3>
+        <p>"Paste a line such as " <code>"30 2 * * 1 /opt/backup"</code> " into a server, and choose its clock."</p>
+      </div>
+    }
+  </div>
+}
