@@ -2,7 +2,7 @@
 import time
 import ./rules/clock { Offset, Year, date_of }
 import ./rules/example { example }
-import ./rules/report { report_on }
+import ./rules/report { ShiftedJob, report_on }
 import ./views/server_card { ServerCard }
 
 pub var fleet = example
@@ -17,6 +17,8 @@ pub fn set_year(year: Int) {
 }
 
 pub fn add_server() -> Int { @fleet.add_server() }
+
+pub fn set_fitted(job: ShiftedJob, is_fitted: Bool) { @fleet.set_fitted(job.server_id, job.source, is_fitted) }
 
 pub view ServerCards() {
   for i, section in @report.sections {

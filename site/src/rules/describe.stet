@@ -80,3 +80,16 @@ fn ordinal(date: Int) -> Text {
     else => "{date}th"
   }
 }
+
+// Why no lines can stand for this schedule in every year, given that none were found.
+pub fn obstacle(schedule: Schedule) -> Str {
+  days = simplified(schedule.days)
+  match rule_of(days) {
+    :by_date => leap_year_obstacle
+    :by_either if days.months == Field.month.every_value() => leap_year_obstacle
+    :by_weekday | :by_either => "Some of its runs cross into another month, and cron can't say “on that date, but only on that weekday”."
+    :by_both => "It needs both a date and a weekday, which cron can't say once they've moved, so the lines name this year's dates."
+  }
+}
+
+const leap_year_obstacle = "Its runs cross the end of February, and cron can't tell a leap year from any other."

@@ -29,3 +29,11 @@ pub fn Fleet.add_server(edit self) -> Int {
   @servers.push(Server { id, name: "", offset: 0, crontab: "" })
   id
 }
+
+pub fn Fleet.set_fitted(edit self, server_id: Int, line: Str, is_fitted: Bool) {
+  for edit server in @servers {
+    if server.id != server_id { continue }
+    server.fitted.retain(other => other != line)
+    if is_fitted { server.fitted.push(line) }
+  }
+}

@@ -117,6 +117,17 @@ small {
   color: var(--tone);
 }
 
+.fit {
+  display: flex;
+  flex-wrap: wrap;
+  align-items: center;
+  gap: 0.2rem 0.75rem;
+}
+
+.fit label {
+  font-weight: 600;
+}
+
 @media (width < 36rem) {
   dl {
     grid-template-columns: minmax(0, 1fr);

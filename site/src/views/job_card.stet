@@ -2,9 +2,10 @@
 import icons { Icon }
 import ../rules/clock { offset_text }
 import ../rules/conversion { Conversion }
-import ../rules/describe { describe }
+import ../rules/describe { describe, obstacle }
 import ../rules/report { ShiftedJob }
 import ../rules/wording { change_summary }
+import ../workspace
 import ./differences { DifferenceTable }
 
 pub view JobCard(shifted: ShiftedJob) {
@@ -19,9 +20,7 @@ pub view JobCard(shifted: ShiftedJob) {
       <Badge conversion={conversion}/>
     </header>
     <BeforeAndAfter shifted={shifted}/>
-    if conversion.verdict() != :exact {
-      <div class="flag"><Differences conversion={conversion}/></div>
-    }
+    if conversion.verdict() != :exact { <Flag shifted={shifted}/> }
   </article>
 }
 
@@ -57,14 +56,36 @@ view BeforeAndAfter(shifted: ShiftedJob) {
   </dl>
 }
 
-view Differences(conversion: Conversion) {
-  if conversion.drift is some(drift) {
-    <p>
-      <b>"It goes wrong in {drift.year}, when it {change_summary(drift.differences)}."</b>
-    </p>
-    <DifferenceTable differences={drift.differences} rewrite={conversion.rewrite}/>
-  } else {
-    <p><b>"It {change_summary(conversion.differences)} in {conversion.year}."</b></p>
-    <DifferenceTable differences={conversion.differences} rewrite={conversion.rewrite}/>
-  }
+view Flag(shifted: ShiftedJob) {
+  conversion = shifted.conversion
+  reason = obstacle(conversion.rewrite.original)
+
+  <div class="flag">
+    if conversion.drift is some(drift) {
+      <p>
+        <b>"It goes wrong in {drift.year}, when it {change_summary(drift.differences)}."</b>
+        " {reason}"
+      </p>
+      <DifferenceTable differences={drift.differences} rewrite={conversion.rewrite}/>
+    } else {
+      <p><b>"It {change_summary(conversion.differences)} in {conversion.year}."</b>" {reason}"</p>
+      <DifferenceTable differences={conversion.differences} rewrite={conversion.rewrite}/>
+    }
+    if shifted.is_fitted or conversion.verdict() == :inexact {
+      <div class="fit">
+        <label>
+          <input
+            type="checkbox"
+            role="switch"
+            checked={shifted.is_fitted}
+            on.change={workspace.set_fitted(shifted, checked)}
+          />
+          "Fit to {conversion.year}'s dates"
+        </label>
+        <small>
+          "This makes it exact for the year, and you'll need to convert it again for later ones."
+        </small>
+      </div>
+    }
+  </div>
 }

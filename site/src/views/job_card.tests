@@ -1,5 +1,5 @@
 import test_tabs { css }
-import ../pages { open_example, open_with_tokyo, set_year }
+import ../pages { downloaded_jobs, open_example, open_with_tokyo, set_year }
 
 with test_tabs
 
@@ -52,4 +52,30 @@ test "with no jobs, the page says what to do" {
   tab = open_with_tokyo("")
   expect tab.is_visible("No jobs yet")
   expect tab.texts(css("#results-title")) == ["0 jobs in 0 new lines"]
+}
+
+test "fitting a job to the year makes it exact, and can be taken back" {
+  tab = open_with_tokyo("30 2 * 3-8 mon mail")
+  expect tab.has_text(css(".flag p"), "cross into another month")
+  tab.click("Fit to 2027's dates")
+  expect tab.texts(css(".verdict")) == ["Exact in 2027"]
+  expect tab.has_text(css(".flag p"), "It goes wrong in 2028, when it gains 1 run.")
+  expect downloaded_jobs(tab) == ["30 17 * 3-8 0 mail", "30 17 28 2 * mail"]
+
+  tab.click("Jobs")
+  tab.click("Fit to 2027's dates")
+  expect tab.texts(css(".after code")) == ["30 17 * 3-8 0"]
+  expect tab.texts(css(".verdict")) == ["Not exact"]
+}
+
+test "a fit stays with its line when others are added, and follows the previewed year" {
+  tab = open_with_tokyo("@monthly bill")
+  expect tab.has_text(css(".flag p"), "can't tell a leap year")
+  set_year(tab, 2028)
+  tab.click("Fit to 2028's dates")
+  tab.type("Crontab of tokyo-shop", "@monthly other\n@monthly bill")
+  expect tab.texts(css(".verdict")) == ["Not exact", "Exact in 2028"]
+  expect tab.texts(css(".after code")).last() == "0 15 29 2 *"
+  set_year(tab, 2029)
+  expect tab.texts(css(".after code")).last() == "0 15 28 2 *"
 }
