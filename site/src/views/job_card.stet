@@ -6,6 +6,7 @@ import ../rules/describe { describe, obstacle }
 import ../rules/report { ShiftedJob }
 import ../rules/wording { change_summary }
 import ../workspace
+import ./day_ruler { DayRuler }
 import ./differences { DifferenceTable }
 
 pub view JobCard(shifted: ShiftedJob) {
@@ -20,6 +21,7 @@ pub view JobCard(shifted: ShiftedJob) {
       <Badge conversion={conversion}/>
     </header>
     <BeforeAndAfter shifted={shifted}/>
+    <DayRuler rewrite={conversion.rewrite}/>
     if conversion.verdict() != :exact { <Flag shifted={shifted}/> }
   </article>
 }

@@ -1,0 +1,19 @@
+import test_tabs { css }
+import ../pages { open_with_tokyo }
+
+with test_tabs
+
+test "the ruler marks each run, and cuts the day at the new clock's midnight" {
+  tab = open_with_tokyo("30 6,12 * * * restock")
+  expect tab.attribute(css(".ruler path"), "d") == "M390 0v1M750 0v1"
+  expect tab.texts(css(".ruler .scale:last-child span"))
+    == ["15:00", "19:00", "23:00", "03:00", "07:00", "11:00", "15:00"]
+  expect tab.texts(css(".days span")) == ["the day before", "the same day"]
+  share = tab.bounding_box(css(".crossed")).width / tab.bounding_box(css(".days")).width
+  expect (share - 9.0 / 24.0).abs() < 0.005
+
+  tab.type("New clock", "UTC+14:00 · Kiritimati")
+  expect tab.texts(css(".days span")) == ["the same day", "the day after"]
+  tab.type("New clock", "UTC+09:00 · Tokyo, Seoul")
+  expect tab.texts(css(".days span")) == ["the same day"]
+}
