@@ -12,6 +12,10 @@ pub data Rewrite { original: Schedule, from: Offset, lines: List<Schedule>, to: 
 // A time on the new clock when the lines fire more or less often than the original does.
 pub data Difference { time: Int, wanted: Int, fired: Int }
 
+pub fn Difference.gained(self) -> Int { max(@fired - @wanted, 0) }
+
+pub fn Difference.lost(self) -> Int { max(@wanted - @fired, 0) }
+
 // How often the original fires at the instant when the new clock shows `time`.
 pub fn Rewrite.wanted_at(self, time: Int) -> Int {
   instant = time - @to

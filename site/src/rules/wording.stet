@@ -20,8 +20,8 @@ pub fn moment_text(time: Int) -> Text { "{day_text(day_of(time))}, {time_text(ti
 
 // Such as "gains 1 run and loses 2".
 pub fn change_summary(differences: [Difference]) -> Text {
-  gained = differences.sum(it => max(it.fired - it.wanted, 0))
-  lost = differences.sum(it => max(it.wanted - it.fired, 0))
+  gained = differences.sum(it => it.gained())
+  lost = differences.sum(it => it.lost())
   if lost == 0 { return "gains {gained.with_noun("run")}" }
   if gained == 0 { return "loses {lost.with_noun("run")}" }
   "gains {gained.with_noun("run")} and loses {lost.with_commas()}"

@@ -1,0 +1,55 @@
+// The runs of the new lines, by the day and by the minute. All times are on the new clock.
+import ./clock { Year, cron_day, day_of, first_day_of, minutes_per_day }
+import ./conversion { Conversion }
+import ./report { ShiftedJob }
+
+// `runs` is what the new lines fire, so it includes the gained runs and not the lost ones.
+pub data DayTotal { key day: Int, runs: Int = 0, gained: Int = 0, lost: Int = 0 }
+
+pub type Change = same | gained | lost
+
+pub data Run { time: Int, change: Change }
+
+pub fn daily_totals(jobs: [ShiftedJob], year: Year) -> List<DayTotal> {
+  first = first_day_of(year)
+  var totals = List.filled_by(first_day_of(year + 1) - first, i => DayTotal { day: first + i })
+  calendar = totals.map(total => cron_day(total.day))
+  for job in jobs {
+    for line in job.conversion.rewrite.lines {
+      runs_a_day = line.minutes.list().size * line.hours.list().size
+      for i, day in calendar {
+        if line.days.has(day) { totals[i].runs += runs_a_day }
+      }
+    }
+
+    for difference in job.conversion.differences {
+      edit total = totals[day_of(difference.time) - first]
+      total.gained += difference.gained()
+      total.lost += difference.lost()
+    }
+  }
+
+  totals
+}
+
+// The day that's most worth a look: the first with a difference, or else the first with a run.
+pub fn notable_day(totals: [DayTotal]) -> Int {
+  changed = totals.first_where(total => total.gained + total.lost > 0)
+  (changed else totals.first_where(total => total.runs > 0) else totals[0]).day
+}
+
+// A job's runs on a day of the previewed year, in order, along with any that it loses.
+pub fn runs_on(conversion: Conversion, day: Int) -> List<Run> {
+  changed = conversion.differences.filter(it => day_of(it.time) == day)
+  gained_times = Set.of(changed.filter(it => it.gained() > 0).map(it => it.time))
+  var runs = changed.filter(it => it.lost() > 0).map(it => Run { time: it.time, change: :lost })
+  for line in conversion.rewrite.lines {
+    if not line.days.has(cron_day(day)) { continue }
+    for minute in line.minutes_of_day() {
+      time = day * minutes_per_day + minute
+      runs.push(Run { time, change: if gained_times.has(time) { :gained } else { :same } })
+    }
+  }
+
+  runs.sorted_by(run => run.time)
+}
