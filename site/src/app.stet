@@ -1,4 +1,5 @@
 import icons { Icon }
+import widgets/tooltips
 import ./views/offset_select { OffsetSelect }
 import ./views/results { Results }
 import ./workspace { ServerCards }
@@ -9,6 +10,7 @@ view Page() {
     <Servers/>
     <Results report={workspace.report}/>
   </main>
+  <tooltips.Tooltips/>
 }
 
 view Masthead() {

@@ -2,6 +2,7 @@
 import time
 import ./audit { Difference }
 import ./clock { cron_day, date_of, day_of, time_text }
+import ./preview { DayTotal }
 
 const weekday_names = ["Sun", "Mon", "Tue", "Wed", "Thu", "Fri", "Sat"]
 
@@ -17,6 +18,14 @@ pub fn day_text(day: Int) -> Text {
 
 // Such as "Sun 28 Feb 2027, 16:00".
 pub fn moment_text(time: Int) -> Text { "{day_text(day_of(time))}, {time_text(time)}" }
+
+// Such as "12 runs, and 1 lost".
+pub fn total_text(total: DayTotal) -> Text {
+  var text = total.runs.with_noun("run")
+  if total.gained > 0 { text.add(", {total.gained.with_commas()} of them gained") }
+  if total.lost > 0 { text.add(", and {total.lost.with_commas()} lost") }
+  text
+}
 
 // Such as "gains 1 run and loses 2".
 pub fn change_summary(differences: [Difference]) -> Text {

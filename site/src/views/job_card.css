@@ -11,8 +11,11 @@
 header {
   display: flex;
   align-items: start;
-  justify-content: space-between;
-  gap: 1rem;
+  gap: 0.5rem;
+}
+
+header > div {
+  flex: 1;
 }
 
 h3 {

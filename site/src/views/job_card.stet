@@ -8,16 +8,20 @@ import ../rules/wording { change_summary }
 import ../workspace
 import ./day_ruler { DayRuler }
 import ./differences { DifferenceTable }
+import ./hues { hue_of }
 
-pub view JobCard(shifted: ShiftedJob) {
+pub view JobCard(shifted: ShiftedJob, on.preview) {
   conversion = shifted.conversion
 
-  <article class="job hue-of-{(shifted.server_id - 1) % 6 + 1} verdict-{conversion.verdict().name}">
+  <article class="job hue-of-{hue_of(shifted.server_id)} verdict-{conversion.verdict().name}">
     <header>
       <div>
         <h3><code>{shifted.job.command}</code></h3>
         <p class="origin">"{shifted.server}, line {shifted.line_number}"</p>
       </div>
+      <button class="ghost small" aria-label="Preview {shifted.server}, line {shifted.line_number}" on.click={on.preview()}>
+        <Icon name={icons.calendar_days}/><span class="wide-only">"Preview"</span>
+      </button>
       <Badge conversion={conversion}/>
     </header>
     <BeforeAndAfter shifted={shifted}/>

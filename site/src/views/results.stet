@@ -3,15 +3,23 @@ import widgets/tabs
 import ../rules/report { Report, Totals }
 import ./crontab_panel { CrontabPanel }
 import ./job_card { JobCard }
+import ./year_panel { YearPanel }
 
 table Tab | title: Str {
   jobs    | "Jobs"
+  year | "Year of runs"
   crontab | "New crontab"
 }
 
 pub view Results(report: Report) {
   var tab = Tab.jobs
+  var previewed_job = ""
   live totals = report.totals()
+
+  fn preview(job_id: Str) {
+    (@tab, @previewed_job) = (:year, job_id)
+    Window.focus("previewed-job")
+  }
 
   <section aria-labelledby="results-title">
     <Summary totals={@totals} year={report.year}/>
@@ -20,7 +28,8 @@ pub view Results(report: Report) {
     </tabs.Tabs>
     <tabs.Panel id="results">
       match @tab {
-        :jobs => <Jobs report={report}/>
+        :jobs => <Jobs report={report} on.preview={preview(value)}/>
+        :year => <YearPanel report={report} job_id={edit @previewed_job}/>
         :crontab => <CrontabPanel report={report}/>
       }
     </tabs.Panel>
@@ -35,7 +44,7 @@ view Summary(totals: Totals, year: Int) {
     <ul class="totals">
       if totals.exact > 0 { <li class="verdict-exact">"{totals.exact} exact"</li> }
       if totals.exact_this_year > 0 {
-        <li class="verdict-exact_this_year">"{totals.exact_this_year} exact in {year} but not later"</li>
+        <li class="verdict-exact_this_year">"{totals.exact_this_year} exact in {year} but not always"</li>
       }
       if totals.inexact > 0 { <li class="verdict-inexact">"{totals.inexact} not exact"</li> }
       if totals.skipped > 0 {
@@ -45,11 +54,11 @@ view Summary(totals: Totals, year: Int) {
   </header>
 }
 
-view Jobs(report: Report) {
+view Jobs(report: Report, on.preview: Text) {
   live jobs = report.jobs()
 
   <div class="jobs">
-    for job in @jobs { <JobCard shifted={job}/> }
+    for job in @jobs { <JobCard shifted={job} on.preview={on.preview(job.id)}/> }
     if @jobs.is_empty() {
       <div class="empty">
         <h3>"No jobs yet"</h3>

@@ -3,6 +3,7 @@ import icons { Icon }
 import extra/code_view { CodeField, Mark }
 import ../rules/fleet { Server }
 import ../rules/report { SkippedLine }
+import ./hues { hue_of }
 import ./offset_select { OffsetSelect }
 
 pub view ServerCard(edit server: Server, skipped: [SkippedLine]) {
@@ -13,7 +14,7 @@ pub view ServerCard(edit server: Server, skipped: [SkippedLine]) {
     end: line.problem.end,
   })
 
-  <article class="server hue-of-{(@server.id - 1) % 6 + 1}" aria-label={@title}>
+  <article class="server hue-of-{hue_of(@server.id)}" aria-label={@title}>
     <header>
       <input
         class="name"

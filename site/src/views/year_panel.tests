@@ -1,0 +1,58 @@
+import test_tabs { BrowserTab, css, role }
+import ../pages { open_example, open_with_tokyo, set_year }
+
+with test_tabs
+
+fn heading(tab: BrowserTab) -> Text { tab.texts(css(".year-panel > header h3"))[0] }
+
+fn selected_day(tab: BrowserTab) -> Text { tab.name_of(css(".day[aria-pressed=true]")) }
+
+test "the example's year is counted, and opens on the run that's lost" {
+  tab = open_example()
+  tab.click("Year of runs")
+
+  // 12 invoices, 52 × 7 restocks, 26 mails, 261 × 36 syncs, 365 dumps, 52 reports and 19 payrolls
+  expect heading(tab) == "2027 on UTC: 10,234 runs, and 1 lost"
+  expect tab.count(css("button.day")) == 365
+  expect selected_day(tab) == "Sun 28 Feb 2027: 5 runs, and 1 lost"
+  expect tab.count(css("button.loses")) == 1
+}
+
+test "a job's own preview shades just its days, and follows the year" {
+  tab = open_example()
+  tab.click("Preview tokyo-shop, line 1")
+  expect tab.is_focused("Job to preview")
+  expect heading(tab) == "2027 on UTC: 12 runs"
+  expect tab.count(css("button.shade-4:last-child")) == 12
+    and tab.count(css("button.shade-0")) == 353
+  tab.click("Wed 30 Jun 2027: 1 run")
+
+  set_year(tab, 2028)
+  expect heading(tab) == "2028 on UTC: 12 runs, 1 of them gained, and 1 lost"
+  expect selected_day(tab) == "Mon 28 Feb 2028: 1 run, 1 of them gained"
+  expect tab.name_of(css("button.loses")) == "Tue 29 Feb 2028: 0 runs, and 1 lost"
+}
+
+test "when the previewed job is deleted, all the others are shown" {
+  tab = open_with_tokyo("@daily a\n@weekly b")
+  tab.click("Preview tokyo-shop, line 2")
+  expect heading(tab) == "2027 on UTC: 52 runs"
+  tab.type("Crontab of tokyo-shop", "@daily a")
+  expect heading(tab) == "2027 on UTC: 365 runs" and tab.value("Job to preview") == ""
+  tab.type("Crontab of tokyo-shop", "")
+  expect heading(tab) == "2027 on UTC: 0 runs"
+}
+
+test "the arrow keys move through the days, and stop at the year's ends" {
+  tab = open_with_tokyo("@daily a")
+  tab.click("Year of runs")
+  tab.click("Sun 31 Jan 2027: 1 run")
+  tab.press("up")
+  tab.press("down")
+  expect tab.is_focused(role(:button, "Sun 28 Feb 2027: 1 run"))
+  tab.press("right")
+  expect selected_day(tab) == "Mon 1 Mar 2027: 1 run"
+  tab.click("Fri 1 Jan 2027: 1 run")
+  tab.press("left")
+  expect selected_day(tab) == "Fri 1 Jan 2027: 1 run"
+}
