@@ -12,7 +12,7 @@ ChangedRun is fields.Fields
 
 pub view DifferenceTable(differences: [Difference], rewrite: Rewrite) {
   var query = data_table.Query { page_size }
-  live runs = differences.map(it => ChangedRun { time: it.time, is_lost: it.fired < it.wanted })
+  live runs = differences.map(it => ChangedRun { time: it.time, is_lost: it.lost() > 0 })
   live columns = [
     data_table.column("change", "Run", has_data: false),
     data_table.column("new", "New clock ({offset_text(rewrite.to)})", has_data: false),
@@ -23,11 +23,15 @@ pub view DifferenceTable(differences: [Difference], rewrite: Rewrite) {
   <data_table.Table table={@table} label="Runs gained or lost" class="runs" cards={false}>
     view cell(run, field) {
       match field {
-        "change" => if run.is_lost { <b class="lost">"− Lost"</b> } else { <b class="gained">"+ Gained"</b> }
+        "change" => <ChangeMark is_lost={run.is_lost}/>
         "new" => "{moment_text(run.time)}"
         else => "{moment_text(run.time - rewrite.to + rewrite.from)}"
       }
     }
   </data_table.Table>
   if @runs.size > page_size { <data_table.Footer table={@table}/> }
+}
+
+pub view ChangeMark(is_lost: Bool) {
+  if is_lost { <b class="lost">"− Lost"</b> } else { <b class="gained">"+ Gained"</b> }
 }

@@ -4,6 +4,7 @@ import ../rules/preview { DayTotal, daily_totals, notable_day }
 import ../rules/report { Report }
 import ../rules/wording { total_text }
 import ./calendar { Calendar }
+import ./day_detail { DayDetail }
 import ./hues { hue_of }
 
 // `job_id` is the job to show. If it's empty, or that job has gone, they're all shown.
@@ -43,5 +44,6 @@ pub view YearPanel(report: Report, edit job_id: Text) {
       </select>
     </header>
     <Calendar totals={@totals} selected={@day} on.select={@picked_day = value}/>
+    <DayDetail jobs={@jobs} day={@day}/>
   </div>
 }

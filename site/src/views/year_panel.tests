@@ -56,3 +56,27 @@ test "the arrow keys move through the days, and stop at the year's ends" {
   tab.press("left")
   expect selected_day(tab) == "Fri 1 Jan 2027: 1 run"
 }
+
+test "a day lists its runs in order, on both clocks, with the lost one marked" {
+  tab = open_with_tokyo("0 8,10 * * * tidy\n30 2 * 3 mon mail\n@weekly idle")
+  tab.type("Crontab of nyc-office", "0 22 * * sat report")
+  tab.click("Year of runs")
+  expect tab.texts(css("#day-title")) == ["Sun 28 Feb 2027"]
+  expect tab.texts(css(".runs td")) == [
+    "01:00", "tidy", "Sun 28 Feb 2027, 10:00 on tokyo-shop",
+    "03:00", "report", "Sat 27 Feb 2027, 22:00 on nyc-office",
+    "17:30 − Lost", "mail", "Mon 1 Mar 2027, 02:30 on tokyo-shop",
+    "23:00", "tidy", "Mon 1 Mar 2027, 08:00 on tokyo-shop",
+  ]
+  expect tab.texts(css(".lanes code")) == ["tidy", "mail", "report"]
+  expect tab.attribute(css(".lane:nth-child(4) .ticks-same path"), "d") == "M60 0v1M1380 0v1"
+  expect tab.attribute(css(".lane:nth-child(6) .ticks-lost path"), "d") == "M1050 0v1"
+}
+
+test "a day with no runs says so" {
+  tab = open_with_tokyo("@weekly idle")
+  tab.click("Year of runs")
+  expect tab.texts(css("#day-title")) == ["Sat 2 Jan 2027"]
+  tab.click("Mon 4 Jan 2027: 0 runs")
+  expect tab.is_visible("Nothing runs on this day.")
+}
