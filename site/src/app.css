@@ -93,6 +93,18 @@ h2 {
   font-size: 0.85rem;
 }
 
+/* The servers stay in sight beside a long list of results. */
+@media screen and (width >= 62rem) {
+  .servers {
+    position: sticky;
+    top: 1rem;
+    max-height: calc(100dvh - 2rem);
+    margin: -4px;
+    padding: 4px;
+    overflow-y: auto;
+  }
+}
+
 @media (width < 62rem) {
   main {
     grid-template-columns: minmax(0, 1fr);

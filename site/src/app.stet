@@ -1,4 +1,5 @@
 import icons { Icon }
+import widgets/toasts
 import widgets/tooltips
 import ./views/offset_select { OffsetSelect }
 import ./views/results { Results }
@@ -10,6 +11,7 @@ view Page() {
     <Servers/>
     <Results report={workspace.report}/>
   </main>
+  <toasts.ToastList/>
   <tooltips.Tooltips/>
 }
 
@@ -60,13 +62,18 @@ view Servers() {
   <section class="servers" aria-labelledby="servers-title" tabindex="-1">
     <header>
       <h2 id="servers-title">"Old servers"</h2>
+      if workspace.fleet.servers.all(server => server.is_blank()) {
+        <button class="ghost small" on.click={workspace.load_example()}>"Load the example"</button>
+      } else {
+        <button class="ghost small" on.click={workspace.clear_servers()}>"Clear all"</button>
+      }
     </header>
     <ServerCards/>
     <button class="add" on.click={Window.focus("name-{workspace.add_server()}")}>
       <Icon name={icons.plus}/>"Add a server"
     </button>
     <p class="muted">
-      "Offsets are fixed, so daylight saving isn't followed. What you paste stays in this browser."
+      "Offsets are fixed, so daylight saving isn't followed. What you paste is saved in this browser, and goes nowhere else."
     </p>
   </section>
 }

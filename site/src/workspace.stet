@@ -1,14 +1,27 @@
 // The page's state, and the fields that are tied to it.
+import storage
 import time
+import widgets/toasts
 import ./rules/clock { Offset, Year, date_of }
 import ./rules/example { example }
+import ./rules/fleet { Fleet }
 import ./rules/report { ShiftedJob, report_on }
 import ./views/server_card { ServerCard }
 
-pub var fleet = example
+live saved = storage.slot("fleet", example, on.outside_change: reload())
+
+pub var fleet: Fleet = @saved.value
 pub var year: Year = time.date(Clock.now()).year.clamp(2000, 2099)
 
 pub live report = report_on(@fleet, @year)
+
+task save {
+  restart on @fleet
+
+  if @fleet != @saved.value { @saved.set(@fleet) }
+}
+
+fn reload() { @fleet = @saved.value }
 
 pub fn set_target(offset: Offset) { @fleet.target = offset }
 
@@ -18,10 +31,38 @@ pub fn set_year(year: Int) {
 
 pub fn add_server() -> Int { @fleet.add_server() }
 
-pub fn set_fitted(job: ShiftedJob, is_fitted: Bool) { @fleet.set_fitted(job.server_id, job.source, is_fitted) }
+// Undo puts back just what was removed, so that it keeps whatever has been typed since.
+action remove_server(id: Int) {
+  overlap if running
+
+  position = @fleet.servers.find_where(server => server.id == id) else return
+  removed = @fleet.servers.remove(position)
+  if removed.is_blank() { return }
+  if await toasts.show_with_button("Removed {removed.title()}", "Undo") {
+    @fleet.insert(position, [removed])
+  }
+}
+
+pub action clear_servers() {
+  overlap if running
+
+  removed = replace(edit @fleet.servers, [])
+  Window.focus("name-{@fleet.add_server()}")
+  if await toasts.show_with_button("Cleared all servers", "Undo") { @fleet.fill_with(removed) }
+}
+
+pub fn load_example() { @fleet.fill_with(example.servers) }
+
+pub fn set_fitted(job: ShiftedJob, is_fitted: Bool) {
+  @fleet.set_fitted(job.server_id, job.source, is_fitted)
+}
 
 pub view ServerCards() {
   for i, section in @report.sections {
-    <ServerCard server={edit @fleet.servers[i]} skipped={section.skipped()}/>
+    <ServerCard
+      server={edit @fleet.servers[i]}
+      skipped={section.skipped()}
+      on.remove={remove_server(section.id)}
+    />
   }
 }

@@ -37,3 +37,20 @@ pub fn Fleet.set_fitted(edit self, server_id: Int, line: Str, is_fitted: Bool) {
     if is_fitted { server.fitted.push(line) }
   }
 }
+
+// Whether nothing has been typed into it.
+pub fn Server.is_blank(self) -> Bool { @name.is_blank() and @crontab.is_blank() }
+
+// Puts servers in at a position, or at the end if that's gone. One whose id is taken gets another.
+pub fn Fleet.insert(edit self, position: Int, servers: [Server]) {
+  for i, server in servers {
+    id = if @servers.any(other => other.id == server.id) { @unused_id() } else { server.id }
+    @servers.insert(min(position + i, @servers.size), Server { ..server, id })
+  }
+}
+
+// Puts servers at the top, in place of any that are blank.
+pub fn Fleet.fill_with(edit self, servers: [Server]) {
+  @servers.retain(server => not server.is_blank())
+  @insert(0, servers)
+}

@@ -6,7 +6,7 @@ import ../rules/report { SkippedLine }
 import ./hues { hue_of }
 import ./offset_select { OffsetSelect }
 
-pub view ServerCard(edit server: Server, skipped: [SkippedLine]) {
+pub view ServerCard(edit server: Server, skipped: [SkippedLine], on.remove) {
   live title = @server.title()
   live marks = skipped.map(line => Mark {
     line: Size(line.line_number),
@@ -29,6 +29,9 @@ pub view ServerCard(edit server: Server, skipped: [SkippedLine]) {
         offset={@server.offset}
         on.choose={@server.offset = value}
       />
+      <button class="ghost icon" aria-label="Remove {@title}" data-tip="Remove" on.click={on.remove()}>
+        <Icon name={icons.trash_2}/>
+      </button>
     </header>
     <CodeField
       aria-label="Crontab of {@title}"

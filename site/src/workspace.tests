@@ -1,0 +1,70 @@
+import test_tabs { BrowserTab, becomes_true, css, open_tab }
+import ./pages { downloaded_jobs, open_example, open_with_tokyo }
+
+with test_tabs
+
+fn origins(tab: BrowserTab) -> List<Text> { tab.texts(css(".origin")) }
+
+test "servers, clocks and fits outlast a reload, and reach another tab" {
+  tab = open_with_tokyo("30 2 * 3 mon mail")
+  tab.type("New clock", "UTC+01:00 · Lagos, Berlin in winter")
+  tab.click("Fit to 2027's dates")
+  tab.reload()
+  expect tab.value("Crontab of tokyo-shop") == "30 2 * 3 mon mail"
+    and tab.value("New clock") == "60"
+  expect tab.is_checked(css(".fit input"))
+
+  other = open_tab("/")
+  other.type("Crontab of nyc-office", "@daily tidy")
+  expect becomes_true(1s, () => tab.value("Crontab of nyc-office") == "@daily tidy")
+}
+
+test "the page still works when nothing can be saved, or what's saved is damaged" {
+  tab = open_example()
+  tab.store(:local, "fleet", `{"servers": [{"id": 1, "name": "a", "offset": 9999, "crontab": ""}]}`)
+  tab.reload()
+  expect tab.count(css(".server")) == 3
+
+  tab.set_storage_full(true)
+  tab.type("Crontab of tokyo-shop", "0 12 * * * lunch")
+  expect downloaded_jobs(tab)[0] == "0 3 * * * lunch"
+}
+
+test "Undo puts a server back in its place, and keeps what was done meanwhile" {
+  tab = open_with_tokyo("@daily a")
+  tab.type("Crontab of nyc-office", "@daily b")
+  tab.click("Remove nyc-office")
+  expect origins(tab) == ["tokyo-shop, line 1"]
+
+  // The new server takes the id that was freed.
+  tab.click("Add a server")
+  tab.type("Crontab of Server 3", "@daily c")
+  tab.click("Undo")
+  expect origins(tab) == ["tokyo-shop, line 1", "nyc-office, line 1", "Server 3, line 1"]
+  expect downloaded_jobs(tab) == ["0 15 * * * a", "0 5 * * * b", "0 0 * * * c"]
+}
+
+test "removing the first server leaves the others with their own text" {
+  tab = open_example()
+  tab.click("Remove tokyo-shop")
+  tab.type("Crontab of mumbai-crm", "@daily a")
+  expect origins(tab) == ["mumbai-crm, line 1", "nyc-office, line 1", "nyc-office, line 2"]
+}
+
+test "clearing leaves one blank server, and can be undone" {
+  tab = open_example()
+  tab.click("Clear all")
+  expect tab.count(css(".server")) == 1 and tab.is_focused("Name of server 1")
+  tab.type("Crontab of Server 1", "@daily mine")
+  tab.click("Undo")
+  expect origins(tab).size == 8 and origins(tab).last() == "Server 1, line 1"
+}
+
+test "the example can be brought back" {
+  tab = open_example()
+  tab.click("Clear all")
+  tab.click("Remove Server 1")
+  expect tab.count(css(".server")) == 0
+  tab.click("Load the example")
+  expect origins(tab).size == 7
+}
