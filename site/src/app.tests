@@ -11,6 +11,7 @@ test "the example is rewritten for UTC" {
     "0 21-23 * * 0 /opt/shop/restock",
     "0 0-3 * * mon /opt/shop/restock",
     "30 17 * 3-8 0 /opt/shop/season-mail",
+    "MAILTO=crm@example.com",
     "30,45 3-11 * * 1-5 /opt/crm/sync",
     "0,15 4-12 * * 1-5 /opt/crm/sync",
     "30 18 * * * pg_dump crm > /backup/crm.sql",
@@ -46,4 +47,16 @@ test "a new server is ready to be named and filled in" {
   tab.type("Clock of berlin", "UTC+02:00 · Berlin in summer")
   tab.type("Crontab of berlin", "@weekly tidy")
   expect downloaded_jobs(tab) == ["0 22 * * 6 tidy"]
+}
+
+test "the crontab comes with its cautions, and is copied just as it's downloaded" {
+  tab = open_example()
+  _ = downloaded_jobs(tab)
+  expect tab.texts(css(".cautions li"))
+    == ["MAILTO is set by mumbai-crm, and will now apply to jobs from nyc-office too."]
+  tab.click("Copy code")
+  expect tab.copied() == tab.downloads()[0].text()
+
+  tab.type("Crontab of nyc-office", "")
+  expect tab.count(css(".cautions")) == 0
 }

@@ -4,7 +4,7 @@ import ./day_shift { rule_of, simplified }
 import ./field { Field }
 import ./schedule { Days, Schedule }
 import ./values { Values }
-import ./wording { month_name, weekday_name }
+import ./wording { month_name, weekday_name, with_and }
 
 const most_times_listed = 4
 
@@ -67,11 +67,6 @@ fn listed(values: Values, name: fn(Int) -> Text) -> Text {
   with_and(parts)
 }
 
-fn with_and(parts: [Text]) -> Text {
-  if parts.size < 2 { return parts.join("") }
-  "{parts[..parts.size - 1].join(", ")} and {parts[parts.size - 1]}"
-}
-
 fn ordinal(date: Int) -> Text {
   match date {
     1 | 21 | 31 => "{date}st"
@@ -92,4 +87,5 @@ pub fn obstacle(schedule: Schedule) -> Str {
   }
 }
 
-const leap_year_obstacle = "Its runs cross the end of February, and cron can't tell a leap year from any other."
+const leap_year_obstacle =
+  "Its runs cross the end of February, and cron can't tell a leap year from any other."

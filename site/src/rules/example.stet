@@ -8,7 +8,7 @@ const tokyo = """
   """
 
 const mumbai = """
-  # Office hours only
+  MAILTO=crm@example.com
   */15 9-17 * * 1-5 /opt/crm/sync
   @daily pg_dump crm > /backup/crm.sql
   """

@@ -10,6 +10,12 @@ pub fn weekday_name(weekday: Int) -> Text { weekday_names[weekday] }
 
 pub fn month_name(month: Int) -> Text { time.month_names[month - 1].first_chars(3) }
 
+// Such as "a, b and c".
+pub fn with_and(parts: [Text]) -> Text {
+  if parts.size < 2 { return parts.join("") }
+  "{parts[..parts.size - 1].join(", ")} and {parts[parts.size - 1]}"
+}
+
 // Such as "Sun 28 Feb 2027".
 pub fn day_text(day: Int) -> Text {
   date = date_of(day)

@@ -2,12 +2,22 @@
 import browser
 import extra/code_view
 import extra/viewer_parts
+import ../rules/cautions { cautions }
 import ../rules/merged { merged_crontab }
 import ../rules/report { Report }
 
 pub view CrontabPanel(report: Report) {
   live text = merged_crontab(report)
+  live notes = cautions(report)
 
+  if not @notes.is_empty() {
+    <aside class="cautions" aria-labelledby="cautions-title">
+      <h3 id="cautions-title">"Before you install this"</h3>
+      <ul>
+        for i, note in @notes key i { <li>{note}</li> }
+      </ul>
+    </aside>
+  }
   <code_view.Code text={@text} title="merged.crontab" language="bash" wrap>
     view buttons() {
       <viewer_parts.Button on.click={Files.download(File([@text], "merged.crontab"))}>

@@ -1,0 +1,29 @@
+import ./fleet { Fleet, Server }
+import ./report { report_on }
+
+fn cautions_for(first: Str, second: Str) -> List<Text> {
+  servers: List<Server> = [
+    Server { id: 1, name: "east", offset: 540, crontab: first },
+    Server { id: 2, name: "west", offset: 0, crontab: second },
+  ]
+  cautions(report_on(Fleet { servers }, 2027))
+}
+
+test "a setting is only a worry for jobs that don't have their own" {
+  leak = "PATH is set by east, and will now apply to jobs from west too."
+  expect cautions_for("PATH=/a", "@reboot b\nPATH=/b") == [leak]
+  expect cautions_for("PATH=/a", "MAILTO=b\n@daily b") == [leak]
+  expect cautions_for("PATH=/a", "PATH=/b\n@daily b") == []
+  expect cautions_for("@daily a", "PATH=/b\n@daily b") == []
+}
+
+test "a command on two servers is pointed out, but not one that a server repeats" {
+  expect cautions_for("@daily tidy", "@weekly tidy ")
+    == ["“tidy” comes from east and west, so one machine will now run each copy."]
+  expect cautions_for("@daily tidy\n@weekly tidy", "") == []
+}
+
+test "a command that reads the date is pointed out if its clock changes" {
+  expect cautions_for("@daily update\n@daily log $(/bin/date +\\%F)", "@daily date")
+    == ["Line 2 of east calls date, which will now answer by the new clock."]
+}
