@@ -10,7 +10,9 @@ pub fn open_example(year: Int = 2027) -> BrowserTab {
 
 pub fn set_year(tab: BrowserTab, year: Int) {
   shown = tab.texts(css("output"))[0].to_int() else panic("the year isn't a number")
-  for _ in 0..(year - shown).abs() { tab.click(if year > shown { "Next year" } else { "Previous year" }) }
+  for _ in 0..(year - shown).abs() {
+    tab.click(if year > shown { "Next year" } else { "Previous year" })
+  }
 }
 
 // Opens the page with these jobs on the Tokyo server, and none on the others.
@@ -27,5 +29,8 @@ pub fn downloaded_jobs(tab: BrowserTab) -> List<Text> {
   tab.click("New crontab")
   tab.click("Download")
   file = tab.downloads().last() else panic("nothing was downloaded")
-  file.text().lines().filter(line => not line.is_empty() and not line.starts_with("#")).map(line => Text(line))
+  file.text()
+    .lines()
+    .filter(line => not line.is_empty() and not line.starts_with("#"))
+    .map(line => Text(line))
 }

@@ -5,6 +5,7 @@ import widgets/toasts
 import ./rules/clock { Offset, Year, date_of }
 import ./rules/example { example }
 import ./rules/fleet { Fleet }
+import ./rules/memo { Memo }
 import ./rules/report { ShiftedJob, report_on }
 import ./views/server_card { ServerCard }
 
@@ -13,7 +14,15 @@ live saved = storage.slot("fleet", example, on.outside_change: reload())
 pub var fleet: Fleet = @saved.value
 pub var year: Year = time.date(Clock.now()).year.clamp(2000, 2099)
 
-pub live report = report_on(@fleet, @year)
+var memo = Memo.of([])
+
+pub live report = report_on(@fleet, @year, @memo)
+
+task remember {
+  restart on @fleet, @year
+
+  @memo = Memo.of(@report.jobs().map(job => job.conversion))
+}
 
 task save {
   restart on @fleet

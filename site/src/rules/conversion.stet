@@ -11,35 +11,39 @@ pub data Request { original: Schedule, from: Offset, to: Offset, year: Year, is_
 pub data Drift { year: Int, differences: List<Difference> }
 
 pub type Conversion {
+  pub readonly request: Request,
   pub readonly rewrite: Rewrite,
-  pub readonly year: Year,
   pub readonly differences: List<Difference>,
   // This is only looked for if the previewed year is exact.
   pub readonly drift: Drift?,
 }
-  claim lists_differences(@differences, @rewrite, start_of(@year), start_of(@year + 1))
+  claim @rewrite.original == @request.original
+    and @rewrite.from == @request.from
+    and @rewrite.to == @request.to
+  claim lists_differences(@differences, @rewrite, start_of(@year()), start_of(@year() + 1))
 
 pub type Verdict = exact | exact_this_year | inexact
 
 pub fn convert(request: Request) -> Conversion {
-  claim result.year == request.year and result.rewrite.original == request.original
-  claim result.rewrite.from == request.from and result.rewrite.to == request.to
+  claim result.request == request
 
   Request { original, from, to, year, is_fitted } = request
   lines = planner.plan(original, Int(to) - from, year, is_fitted)
   rewrite = Rewrite { original, from, lines, to }
   differences = differences_in(rewrite, year)
   drift = if differences.is_empty() { first_drift(rewrite, year) } else { none }
-  Conversion { rewrite, year, differences, drift }
+  Conversion { request, rewrite, differences, drift }
 }
+
+pub fn Conversion.year(self) -> Year { @request.year }
 
 pub fn Conversion.verdict(self) -> Verdict {
   // This is the page's promise. Both kinds of exact are given just when it's kept all year.
   claim (result != :inexact)
-    == every time in start_of(@year)..start_of(@year + 1) { fires_alike(@rewrite, time) }
+    == every time in start_of(@year())..start_of(@year() + 1) { fires_alike(@rewrite, time) }
 
   if @differences.first() is some(first) {
-    prove start_of(@year) <= first.time < start_of(@year + 1)
+    prove start_of(@year()) <= first.time < start_of(@year() + 1)
       and not fires_alike(@rewrite, first.time)
     return :inexact
   }

@@ -39,7 +39,7 @@ fn comment_on(shifted: ShiftedJob) -> Text {
 
   // A job that needs no lines would otherwise vanish, along with its command.
   if conversion.rewrite.lines.is_empty() {
-    return "# NO RUNS IN {conversion.year}: {shifted.source}"
+    return "# NO RUNS IN {conversion.year()}: {shifted.source}"
   }
 
   "# Was {shifted.job.timing}{warning(conversion)}"
@@ -47,7 +47,7 @@ fn comment_on(shifted: ShiftedJob) -> Text {
 
 fn warning(conversion: Conversion) -> Text {
   if conversion.verdict() == :inexact {
-    return "  NOT EXACT: {change_summary(conversion.differences)} in {conversion.year}"
+    return "  NOT EXACT: {change_summary(conversion.differences)} in {conversion.year()}"
   }
 
   drift = conversion.drift else return ""

@@ -1,8 +1,9 @@
 // Every server's lines, with each job converted.
 import ./clock { Offset, Year }
-import ./conversion { Conversion, Request, Verdict, convert }
+import ./conversion { Conversion, Request }
 import ./crontab { Job, Problem, SourceLine, read_crontab }
 import ./fleet { Fleet, Server }
+import ./memo { Memo }
 
 pub data Report { target: Offset, year: Year, sections: List<Section> }
 
@@ -20,24 +21,36 @@ pub data ShiftedJob {
   line_number: Int,
   source: Text,
   job: Job,
-  is_fitted: Bool,
   conversion: Conversion,
 }
 
 pub data SkippedLine { key line_number: Int, source: Text, problem: Problem }
 
-pub fn report_on(fleet: Fleet, year: Year) -> Report {
+pub fn report_on(fleet: Fleet, year: Year, memo: Memo = Memo.of([])) -> Report {
   sections = fleet.servers.map(server => Section {
     id: server.id,
     title: server.title(),
     offset: server.offset,
-    rows: read_crontab(server.crontab).map(line => row_for(line, server, fleet.target, year)),
+    rows: read_crontab(server.crontab).map(line => row_for(line, server, fleet.target, year, memo)),
   })
 
   Report { target: fleet.target, year, sections }
 }
 
-fn row_for(line: SourceLine, server: Server, target: Offset, year: Year) -> Row {
+fn row_for(line: SourceLine, server: Server, target: Offset, year: Year, memo: Memo) -> Row {
+  // Each job is checked as its own schedule, on its own server's clock, against the chosen year.
+  claim if line.entry is :job(job) {
+    result is :shifted(it)
+      and it.job == job
+      and it.conversion.request == Request {
+        original: job.schedule,
+        from: server.offset,
+        to: target,
+        year,
+        is_fitted: server.fitted.has(line.text),
+      }
+  }
+
   if line.entry is :unreadable(problem) {
     return :skipped(SkippedLine { line_number: line.number, source: line.text, problem })
   }
@@ -52,8 +65,7 @@ fn row_for(line: SourceLine, server: Server, target: Offset, year: Year) -> Row 
     line_number: line.number,
     source: line.text,
     job,
-    is_fitted,
-    conversion: convert(request),
+    conversion: memo.convert(request),
   })
 }
 
@@ -67,7 +79,14 @@ pub fn Section.skipped(self) -> List<SkippedLine> {
 
 pub fn Report.jobs(self) -> List<ShiftedJob> { @sections.flat_map(section => section.jobs()) }
 
-pub data Totals { jobs: Int, lines: Int, exact: Int, exact_this_year: Int, inexact: Int, skipped: Int }
+pub data Totals {
+  jobs: Int,
+  lines: Int,
+  exact: Int,
+  exact_this_year: Int,
+  inexact: Int,
+  skipped: Int,
+}
 
 pub fn Report.totals(self) -> Totals {
   jobs = @jobs()

@@ -31,7 +31,12 @@ pub view Calendar(totals: [DayTotal], selected: Int, on.select: Int) {
       <div class="month">
         <span class="month-name">{month_name(month)}</span>
         for total in totals.filter(it => cron_day(it.day).month == month) {
-          <DayCell total={total} busiest={@busiest} is_selected={total.day == selected} on.click={on.select(total.day)}/>
+          <DayCell
+            total={total}
+            busiest={@busiest}
+            is_selected={total.day == selected}
+            on.click={on.select(total.day)}
+          />
         }
       </div>
     }
@@ -53,7 +58,13 @@ view DayCell(total: DayTotal, busiest: Int, is_selected: Bool, ...button) {
     tabindex={if is_selected { 0 } else { -1 }}
     ...
   >
-    if total.gained > 0 and total.lost > 0 { "±" } else if total.gained > 0 { "+" } else if total.lost > 0 { "−" }
+    if total.gained > 0 and total.lost > 0 {
+      "±"
+    } else if total.gained > 0 {
+      "+"
+    } else if total.lost > 0 {
+      "−"
+    }
   </button>
 }
 
@@ -69,6 +80,10 @@ view Legend(busiest: Int) {
   </p>
 }
 
-fn shade(runs: Int, busiest: Int) -> Int { if runs == 0 { 0 } else { (runs * shades).ceil_div(busiest) } }
+fn shade(runs: Int, busiest: Int) -> Int {
+  if runs == 0 { 0 } else { (runs * shades).ceil_div(busiest) }
+}
 
-fn months_on(day: Int, months: Int) -> Int { date_of(day).plus_months(months)?.day_number() else day }
+fn months_on(day: Int, months: Int) -> Int {
+  date_of(day).plus_months(months)?.day_number() else day
+}

@@ -1,6 +1,6 @@
 // The runs that a rewrite gains or loses.
-import extra/data_table
 import fields
+import extra/data_table
 import ../rules/audit { Difference, Rewrite }
 import ../rules/clock { offset_text }
 import ../rules/wording { moment_text }
@@ -18,7 +18,8 @@ pub view DifferenceTable(differences: [Difference], rewrite: Rewrite) {
     data_table.column("new", "New clock ({offset_text(rewrite.to)})", has_data: false),
     data_table.column("old", "Old clock ({offset_text(rewrite.from)})", has_data: false),
   ]
-  live table = data_table.table(@runs, run => "{run.time}", @columns, @query, on.query: @query = value)
+  live table =
+    data_table.table(@runs, run => "{run.time}", @columns, @query, on.query: @query = value)
 
   <data_table.Table table={@table} label="Runs gained or lost" class="runs" cards={false}>
     view cell(run, field) {

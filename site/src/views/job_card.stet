@@ -19,7 +19,11 @@ pub view JobCard(shifted: ShiftedJob, on.preview) {
         <h3><code>{shifted.job.command}</code></h3>
         <p class="origin">"{shifted.server}, line {shifted.line_number}"</p>
       </div>
-      <button class="ghost small" aria-label="Preview {shifted.server}, line {shifted.line_number}" on.click={on.preview()}>
+      <button
+        class="ghost small"
+        aria-label="Preview {shifted.server}, line {shifted.line_number}"
+        on.click={on.preview()}
+      >
         <Icon name={icons.calendar_days}/><span class="wide-only">"Preview"</span>
       </button>
       <Badge conversion={conversion}/>
@@ -35,7 +39,7 @@ view Badge(conversion: Conversion) {
     match conversion.verdict() {
       :exact => { <Icon name={icons.check}/> "Exact" }
       :exact_this_year => {
-        <Icon name={icons.calendar_clock}/> "Exact in {conversion.year}"
+        <Icon name={icons.calendar_clock}/> "Exact in {conversion.year()}"
       }
       :inexact => { <Icon name={icons.triangle_alert}/> "Not exact" }
     }
@@ -56,7 +60,7 @@ view BeforeAndAfter(shifted: ShiftedJob) {
         <dd><code>{line.text()}</code><small>{describe(line)}</small></dd>
       }
       if rewrite.lines.is_empty() {
-        <dd><small>"No lines, since it never runs in {shifted.conversion.year}"</small></dd>
+        <dd><small>"No lines, since it never runs in {shifted.conversion.year()}"</small></dd>
       }
     </div>
   </dl>
@@ -74,19 +78,19 @@ view Flag(shifted: ShiftedJob) {
       </p>
       <DifferenceTable differences={drift.differences} rewrite={conversion.rewrite}/>
     } else {
-      <p><b>"It {change_summary(conversion.differences)} in {conversion.year}."</b>" {reason}"</p>
+      <p><b>"It {change_summary(conversion.differences)} in {conversion.year()}."</b>" {reason}"</p>
       <DifferenceTable differences={conversion.differences} rewrite={conversion.rewrite}/>
     }
-    if shifted.is_fitted or conversion.verdict() == :inexact {
+    if conversion.request.is_fitted or conversion.verdict() == :inexact {
       <div class="fit">
         <label>
           <input
             type="checkbox"
             role="switch"
-            checked={shifted.is_fitted}
+            checked={conversion.request.is_fitted}
             on.change={workspace.set_fitted(shifted, checked)}
           />
-          "Fit to {conversion.year}'s dates"
+          "Fit to {conversion.year()}'s dates"
         </label>
         <small>
           "This makes it exact for the year, and you'll need to convert it again for later ones."

@@ -8,7 +8,8 @@ test "each job in the example has its verdict, and the totals add up" {
   expect tab.texts(css(".verdict"))
     == ["Exact in 2027", "Exact", "Not exact", "Exact", "Exact", "Exact", "Exact"]
   expect tab.texts(css("#results-title")) == ["7 jobs in 12 new lines"]
-  expect tab.texts(css(".totals li")) == ["5 exact", "1 exact in 2027 but not always", "1 not exact"]
+  expect tab.texts(css(".totals li"))
+    == ["5 exact", "1 exact in 2027 but not always", "1 not exact"]
 }
 
 test "a card shows the job before and after" {

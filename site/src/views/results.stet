@@ -7,7 +7,7 @@ import ./year_panel { YearPanel }
 
 table Tab | title: Str {
   jobs    | "Jobs"
-  year | "Year of runs"
+  year    | "Year of runs"
   crontab | "New crontab"
 }
 
@@ -23,7 +23,13 @@ pub view Results(report: Report) {
 
   <section aria-labelledby="results-title">
     <Summary totals={@totals} year={report.year}/>
-    <tabs.Tabs id="results" aria-label="Results" items={Tab.all} selected={@tab} on.select={@tab = value}>
+    <tabs.Tabs
+      id="results"
+      aria-label="Results"
+      items={Tab.all}
+      selected={@tab}
+      on.select={@tab = value}
+    >
       view label(item) { {item.title} }
     </tabs.Tabs>
     <tabs.Panel id="results">
@@ -44,9 +50,13 @@ view Summary(totals: Totals, year: Int) {
     <ul class="totals">
       if totals.exact > 0 { <li class="verdict-exact">"{totals.exact} exact"</li> }
       if totals.exact_this_year > 0 {
-        <li class="verdict-exact_this_year">"{totals.exact_this_year} exact in {year} but not always"</li>
+        <li class="verdict-exact_this_year">
+          "{totals.exact_this_year} exact in {year} but not always"
+        </li>
       }
-      if totals.inexact > 0 { <li class="verdict-inexact">"{totals.inexact} not exact"</li> }
+      if totals.inexact > 0 {
+        <li class="verdict-inexact">"{totals.inexact} not exact"</li>
+      }
       if totals.skipped > 0 {
         <li class="verdict-inexact">"{totals.skipped.with_noun("line")} not converted"</li>
       }
@@ -62,7 +72,11 @@ view Jobs(report: Report, on.preview: Text) {
     if @jobs.is_empty() {
       <div class="empty">
         <h3>"No jobs yet"</h3>
-        <p>"Paste a line such as " <code>"30 2 * * 1 /opt/backup"</code> " into a server, and choose its clock."</p>
+        <p>
+          "Paste a line such as "
+          <code>"30 2 * * 1 /opt/backup"</code>
+          " into a server, and choose its clock."
+        </p>
       </div>
     }
   </div>

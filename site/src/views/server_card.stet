@@ -29,7 +29,12 @@ pub view ServerCard(edit server: Server, skipped: [SkippedLine], on.remove) {
         offset={@server.offset}
         on.choose={@server.offset = value}
       />
-      <button class="ghost icon" aria-label="Remove {@title}" data-tip="Remove" on.click={on.remove()}>
+      <button
+        class="ghost icon"
+        aria-label="Remove {@title}"
+        data-tip="Remove"
+        on.click={on.remove()}
+      >
         <Icon name={icons.trash_2}/>
       </button>
     </header>
