@@ -40,8 +40,8 @@ code {
 .verdict-exact_this_year { --tone: var(--drift); }
 .verdict-inexact { --tone: var(--lost); }
 
-.lost { color: var(--lost); }
-.gained { color: var(--gained); }
+.lost { color: var(--lost); white-space: nowrap; }
+.gained { color: var(--gained); white-space: nowrap; }
 
 .runs {
   --row-background: transparent;
@@ -53,4 +53,5 @@ code {
 .runs :is(th, td) {
   height: auto;
   padding-block: 0.35rem;
+  white-space: normal;
 }

@@ -30,6 +30,7 @@ h1 :global(svg) {
 }
 
 hgroup p {
+  margin-top: 0.25rem;
   color: #c6caee;
 }
 
@@ -115,6 +116,15 @@ h2 {
   .masthead,
   main {
     padding-inline: 0.85rem;
+  }
+
+  .masthead label {
+    flex: 1;
+  }
+
+  .masthead :global(select) {
+    width: 100%;
+    text-overflow: ellipsis;
   }
 
   h1 {

@@ -60,3 +60,18 @@ test "the crontab comes with its cautions, and is copied just as it's downloaded
   tab.type("Crontab of nyc-office", "")
   expect tab.count(css(".cautions")) == 0
 }
+
+test "every tab fits a phone, even with a long command" {
+  tab = open_example()
+  tab.resize(360, 800)
+  tab.type("Crontab of nyc-office", "0 22 28 * * {"/very/long/path".repeat(12)}")
+  for name in ["Jobs", "Year of runs", "New crontab"] {
+    tab.click(name)
+    expect not tab.overflows_horizontally(css("html"))
+  }
+}
+
+test "clicking and typing at random breaks nothing" {
+  set_time_limit(120s)
+  open_example().run_random_steps(80)
+}

@@ -43,3 +43,10 @@ h3 {
 code {
   overflow-wrap: anywhere;
 }
+
+@media (width < 36rem) {
+  .lanes {
+    grid-template-columns: minmax(0, 1fr);
+    padding-inline: 0.9rem;
+  }
+}

@@ -66,8 +66,8 @@ view RunTable(lanes: [Lane]) {
   live runs = listed_runs(lanes)
   live columns = [
     data_table.column("new", "New clock", has_data: false),
-    data_table.column("command", "Command", cell_class: "wrap", has_data: false),
-    data_table.column("old", "On its old server", cell_class: "wrap", has_data: false),
+    data_table.column("command", "Command", has_data: false),
+    data_table.column("old", "On its old server", has_data: false),
   ]
   live table = data_table.table(
     @runs,

@@ -132,6 +132,23 @@ small {
 }
 
 @media (width < 36rem) {
+  header {
+    flex-wrap: wrap;
+    justify-content: space-between;
+  }
+
+  header > div {
+    flex-basis: 100%;
+  }
+
+  .verdict {
+    order: 1;
+  }
+
+  header button {
+    order: 2;
+  }
+
   dl {
     grid-template-columns: minmax(0, 1fr);
   }

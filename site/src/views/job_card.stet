@@ -1,7 +1,7 @@
 // One job: what it was, what it becomes, and how well the two agree.
 import icons { Icon }
 import ../rules/clock { offset_text }
-import ../rules/conversion { Conversion }
+import ../rules/conversion { Conversion, Verdict }
 import ../rules/describe { describe, obstacle }
 import ../rules/report { ShiftedJob }
 import ../rules/wording { change_summary }
@@ -24,7 +24,7 @@ pub view JobCard(shifted: ShiftedJob, on.preview) {
         aria-label="Preview {shifted.server}, line {shifted.line_number}"
         on.click={on.preview()}
       >
-        <Icon name={icons.calendar_days}/><span class="wide-only">"Preview"</span>
+        <Icon name={icons.calendar_days}/>"Preview"
       </button>
       <Badge conversion={conversion}/>
     </header>
@@ -35,7 +35,7 @@ pub view JobCard(shifted: ShiftedJob, on.preview) {
 }
 
 view Badge(conversion: Conversion) {
-  <span class="verdict">
+  <span class="verdict" data-tip={meaning(conversion.verdict())}>
     match conversion.verdict() {
       :exact => { <Icon name={icons.check}/> "Exact" }
       :exact_this_year => {
@@ -44,6 +44,12 @@ view Badge(conversion: Conversion) {
       :inexact => { <Icon name={icons.triangle_alert}/> "Not exact" }
     }
   </span>
+}
+
+table meaning(verdict: Verdict) -> Str {
+  :exact => "It fires at the same instants as the original, once each, in every year."
+  :exact_this_year => "It fires at the same instants as the original, once each, in the previewed year."
+  :inexact => "It gains or loses the runs that are listed below."
 }
 
 view BeforeAndAfter(shifted: ShiftedJob) {

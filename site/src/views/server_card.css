@@ -11,10 +11,10 @@
 }
 
 header {
-  display: flex;
-  flex-wrap: wrap;
+  display: grid;
+  grid-template-columns: auto minmax(0, 2fr) minmax(0, 3fr) auto;
   align-items: center;
-  gap: 0.5rem;
+  gap: 0.35rem;
 }
 
 header::before {
@@ -27,9 +27,13 @@ header::before {
 }
 
 .name {
-  flex: 1;
-  width: 7rem;
+  min-width: 0;
   font-weight: 600;
+}
+
+header :global(select) {
+  min-width: 0;
+  text-overflow: ellipsis;
 }
 
 .name:not(:hover, :focus, :placeholder-shown) {
