@@ -68,3 +68,15 @@ test "in a common year, only a weekday in certain months can miss" (
   expect is_exact(Sample { ..sample, months: :any_month }, from, to, 2027)
   expect is_exact(Sample { ..sample, weekdays: :any_weekday }, from, to, 2027)
 }
+
+// A field of scattered values, or a star if nothing is picked.
+fn scattered(field: Field, picks: [u8]) -> Text {
+  if picks.is_empty() { return "*" }
+  picks.map(pick => "{field.first + pick % (field.last - field.first + 1)}").join(",")
+}
+
+test "any lists of values can be fitted exactly" (picks: [List<u8>; 5], from: Offset, to: Offset) {
+  original = Schedule.read(Field.all.map(field => scattered(field, picks[Int(field)])).join(" "))
+  rewrite = Rewrite { original, from, lines: plan(original, to - from, 2028, true), to }
+  expect rewrite.differences(first_day_of(2028), first_day_of(2029)) == []
+}
