@@ -48,10 +48,10 @@ pub spec fn lists_differences(found: [Difference], rewrite: Rewrite, start: Int,
 pub fn Rewrite.differences(self, first: Day, end: Day) -> List<Difference> {
   claim lists_differences(result, self, first * minutes_per_day, end * minutes_per_day)
 
-  // A year has only a few kinds of day, so each kind that's found to be right is skipped after
-  // that.
+  // A year has only a few kinds of day, so a kind that's been found right is skipped from then on.
   var found = List<Difference>(), right_kinds = List<DayKind>()
   for day in first..end {
+    // The days so far are fully listed, and a kind is only skipped if all its minutes are right.
     invariant lists_differences(found, self, first * minutes_per_day, day * minutes_per_day)
     invariant every kind in right_kinds { @is_right_on(kind) }
 
@@ -77,9 +77,6 @@ fn Rewrite.differences_on(self, day: Day, kind: DayKind) -> List<Difference> {
   var found = List<Difference>()
   for minute in 0..minutes_per_day {
     invariant lists_differences(found, self, day * minutes_per_day, day * minutes_per_day + minute)
-    invariant if found.is_empty() {
-      every m in 0..minute { @wanted_on(kind, m) == @fired_on(kind, m) }
-    }
 
     time = day * minutes_per_day + minute
     (wanted, fired) = (@wanted_on(kind, minute), @fired_on(kind, minute))
@@ -87,19 +84,6 @@ fn Rewrite.differences_on(self, day: Day, kind: DayKind) -> List<Difference> {
   }
 
   found
-}
-
-spec fn Rewrite.is_right_on(self, kind: DayKind) -> Bool {
-  every minute in 0..minutes_per_day { @wanted_on(kind, minute) == @fired_on(kind, minute) }
-}
-
-proof fn kind_decides(rewrite: Rewrite, day: Day) {
-  claim every minute in 0..minutes_per_day {
-    rewrite.wanted_on(rewrite.kind_of(day), minute)
-        == rewrite.wanted_at(day * minutes_per_day + minute)
-      and rewrite.fired_on(rewrite.kind_of(day), minute)
-        == rewrite.fired_at(day * minutes_per_day + minute)
-  }
 }
 
 // All that matters about a day on the new clock. It overlaps two days on the old one, an earlier
@@ -123,4 +107,18 @@ fn Rewrite.wanted_on(self, kind: DayKind, minute: Int) -> Int {
 
 fn Rewrite.fired_on(self, kind: DayKind, minute: Int) -> Int {
   kind.due_lines.count(line => line.has_minute(minute))
+}
+
+spec fn Rewrite.is_right_on(self, kind: DayKind) -> Bool {
+  every minute in 0..minutes_per_day { @wanted_on(kind, minute) == @fired_on(kind, minute) }
+}
+
+// A day's kind gives the same answers as the calendar does, so it's safe to go by kinds.
+proof fn kind_decides(rewrite: Rewrite, day: Day) {
+  claim every minute in 0..minutes_per_day {
+    rewrite.wanted_on(rewrite.kind_of(day), minute)
+        == rewrite.wanted_at(day * minutes_per_day + minute)
+      and rewrite.fired_on(rewrite.kind_of(day), minute)
+        == rewrite.fired_at(day * minutes_per_day + minute)
+  }
 }

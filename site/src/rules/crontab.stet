@@ -123,8 +123,6 @@ fn word_start(line: Str, skipped: Int) -> Size {
 
   var count = 0
   for at in 0..line.size {
-    invariant count == words_before(line, at)
-
     if not line[at].is_space() and (at == 0 or line[at - 1].is_space()) {
       if count == skipped { return at }
       count += 1

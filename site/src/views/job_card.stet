@@ -47,9 +47,9 @@ view Badge(conversion: Conversion) {
 }
 
 table meaning(verdict: Verdict) -> Str {
-  :exact => "It fires at the same instants as the original, once each, in every year."
+  :exact           => "It fires at the same instants as the original, once each, in every year."
   :exact_this_year => "It fires at the same instants as the original, once each, in the previewed year."
-  :inexact => "It gains or loses the runs that are listed below."
+  :inexact         => "It gains or loses the runs that are listed below."
 }
 
 view BeforeAndAfter(shifted: ShiftedJob) {
