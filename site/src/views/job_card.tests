@@ -80,3 +80,12 @@ test "a fit stays with its line when others are added, and follows the previewed
   set_year(tab, 2029)
   expect tab.texts(css(".after code")).last() == "0 15 28 2 *"
 }
+
+test "a card names both clocks, and times a lost run on each, when neither is UTC" {
+  tab = open_with_tokyo("30 2 * 3 mon mail")
+  tab.type("New clock", "UTC-05:00 · New York in winter")
+  expect tab.has_text(css(".before dt"), "UTC+09:00")
+    and tab.has_text(css(".after dt"), "UTC-05:00")
+  expect tab.texts(css(".flag th")) == ["Run", "New clock (UTC-05:00)", "Old clock (UTC+09:00)"]
+  expect tab.texts(css(".flag td")) == ["− Lost", "Sun 28 Feb 2027, 12:30", "Mon 1 Mar 2027, 02:30"]
+}

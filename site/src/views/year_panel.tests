@@ -80,3 +80,12 @@ test "a day with no runs says so" {
   tab.click("Mon 4 Jan 2027: 0 runs")
   expect tab.is_visible("Nothing runs on this day.")
 }
+
+test "a quiet day is still shaded, and its runs are timed on a new clock that isn't UTC" {
+  tab = open_with_tokyo("0 12 * * * lunch\n* 13 * * mon poll")
+  tab.type("New clock", "UTC+01:00 · Lagos, Berlin in winter")
+  tab.click("Year of runs")
+  expect tab.count(css("button.shade-4")) == 52 and tab.count(css("button.shade-1")) == 313
+  expect tab.has_text(css(".legend"), "61 runs a day")
+  expect tab.texts(css(".runs td")) == ["04:00", "lunch", "Fri 1 Jan 2027, 12:00 on tokyo-shop"]
+}
