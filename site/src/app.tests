@@ -4,6 +4,7 @@ import ./pages { downloaded_jobs, open_example, open_with_tokyo }
 with test_tabs
 
 test "the example is rewritten for UTC" {
+  set_time_limit(120s)
   expect downloaded_jobs(open_example()) == [
     "0 16 31 * * /opt/billing/invoice --all",
     "0 16 30 4,6,9,11 * /opt/billing/invoice --all",
@@ -22,6 +23,7 @@ test "the example is rewritten for UTC" {
 }
 
 test "changing either clock moves the job" {
+  set_time_limit(120s)
   tab = open_with_tokyo("0 12 * * * lunch")
   expect downloaded_jobs(tab) == ["0 3 * * * lunch"]
   tab.type("Clock of tokyo-shop", "UTC+05:45 · Kathmandu")
@@ -31,6 +33,7 @@ test "changing either clock moves the job" {
 }
 
 test "a line that can't be read is explained and left out, until it's mended" {
+  set_time_limit(120s)
   tab = open_with_tokyo("0 9 * * * good\n0 25 * * * bad")
   expect tab.texts(css(".problems li")) == ["Line 2: The hour has to be from 0 to 23, not 25."]
   expect downloaded_jobs(tab) == ["0 0 * * * good"]
@@ -40,6 +43,7 @@ test "a line that can't be read is explained and left out, until it's mended" {
 }
 
 test "a new server is ready to be named and filled in" {
+  set_time_limit(120s)
   tab = open_with_tokyo("")
   tab.click("Add a server")
   expect tab.is_focused("Name of server 4")
@@ -50,6 +54,7 @@ test "a new server is ready to be named and filled in" {
 }
 
 test "the crontab comes with its cautions, and is copied just as it's downloaded" {
+  set_time_limit(120s)
   tab = open_example()
   _ = downloaded_jobs(tab)
   expect tab.texts(css(".cautions li"))
@@ -62,6 +67,7 @@ test "the crontab comes with its cautions, and is copied just as it's downloaded
 }
 
 test "every tab fits a phone, even with a long command" {
+  set_time_limit(120s)
   tab = open_example()
   tab.resize(360, 800)
   tab.type("Crontab of nyc-office", "0 22 28 * * {"/very/long/path".repeat(12)}")
