@@ -1,5 +1,5 @@
-import zone
 import ./clock { date_of, day_of, time_text }
+import ./reference { library_runs }
 import ./samples { Sample }
 
 fn from_tokyo(text: Str, year: Year, is_fitted: Bool = false) -> Conversion {
@@ -33,20 +33,6 @@ test "any 40 years have all 14 calendars" {
   for year in 2000..=2099 {
     expect Set.of(List.filled_by(41, later => calendar_of(year + later))).size == 14
   }
-}
-
-// The times on the new clock at which Stet's own cron library runs a line.
-fn library_runs(text: Str, offset: Offset, to: Offset, year: Year) -> List<Int> {
-  clock = zone.Zone.from_changes(zone.Offset { seconds: offset * 60, name: "fixed" }, [])
-  cron = zone.parse_cron(text)
-  var runs = List<Int>()
-  var moment = Moment.checked_from_ms((start_of(year) - to) * 60_000 - 1) else panic("out of range")
-  while cron.next(clock, moment) is some(next) and next.ms() / 60_000 + to < start_of(year + 1) {
-    runs.push(next.ms() / 60_000 + to)
-    moment = next
-  }
-
-  runs
 }
 
 test "the listed runs account for all that changes, by another cron's reckoning" (

@@ -1,3 +1,6 @@
+import ./clock { first_day_of, minutes_per_day }
+import ./reference { library_runs }
+
 // What a line was read as. A problem shows the part of the line that's marked.
 fn summary(line: SourceLine) -> Text {
   match line.entry {
@@ -23,6 +26,18 @@ test read_one {
   "0 0 * * *  "                             => "[0 0 * * *  ] There's no command after the schedule."
   "0 0 12 * * ? run"                        => "[?] This looks like a sixth field. Cron has five, with no seconds or year."
   "0 0"                                     => "[0 0] A job needs a minute, hour, day of month, month and weekday, and then a command."
+}
+
+test "each shorthand fires when Stet's own cron library says it does" {
+  word = each("@hourly", "@daily", "@midnight", "@weekly", "@monthly", "@yearly", "@annually")
+  schedule = Job.read("{word} run").schedule
+  var runs = List<Int>()
+  for day in first_day_of(2027)..first_day_of(2028) {
+    times = schedule.minutes_of_day().map(minute => day * minutes_per_day + minute)
+    runs.append(times.filter(time => schedule.fires_at(time)))
+  }
+
+  expect runs == library_runs(word, 0, 0, 2027)
 }
 
 test "the jobs below a CRON_TZ aren't guessed at" {

@@ -1,3 +1,6 @@
+import time
+import zone
+
 fn numbers(field: Field, word: Str) -> List<Int> { field.read(word).list() }
 
 fn refusal(field: Field, word: Str) -> Text {
@@ -46,4 +49,70 @@ test "what's written reads back the same" (field: Field, picks: List<u8>, step: 
   stepped = field.read("{field.first + picks.size % span}-{field.last}/{Int(step) + 1}")
   expect field.read(field.write(scattered)) == scattered
   expect field.read(field.write(stepped)) == stepped
+}
+
+fn number_named(field: Field, name: Str) -> List<Int> {
+  lower = numbers(field, name.lower_ascii())
+  expect numbers(field, name) == lower and numbers(field, name.upper_ascii()) == lower
+  lower
+}
+
+test "each month and weekday has the name that the calendar gives it" {
+  // 2027 has a Sunday on 3 January.
+  for weekday in 0..=6 {
+    moment = (try time.Date.of(2027, 1, 3 + weekday)).start_of_day()
+    expect number_named(:weekday, zone.format("%a", moment)) == [weekday]
+  }
+
+  for month in 1..=12 {
+    moment = (try time.Date.of(2027, month, 1)).start_of_day()
+    expect number_named(:month, zone.format("%b", moment)) == [month]
+  }
+}
+
+// What crontab(5) allows in each field. It's written out again so that it can check Field's table.
+table allowed(field: Field) -> (Int, Int) {
+  :minute  => (0, 59)
+  :hour    => (0, 23)
+  :day     => (1, 31)
+  :month   => (1, 12)
+  :weekday => (0, 7)
+}
+
+fn counted(field: Field, from: Int, to: Int, step: Int) -> List<Int> {
+  var found = Set<Int>(), number = from
+  while number <= to {
+    found.add(if field == :weekday { number % 7 } else { number })
+    number += step
+  }
+
+  found.keys().sorted()
+}
+
+test "every number, range and step that a field allows is read as cron counts it" {
+  field = each(Field.all)
+  (first, last) = allowed(field)
+  expect numbers(field, "*") == counted(field, first, last, 1)
+  for step in 1..=last + 1 {
+    expect numbers(field, "*/{step}") == counted(field, first, last, step)
+  }
+
+  for low in first..=last {
+    expect numbers(field, "{low}") == counted(field, low, low, 1)
+    expect numbers(field, "{low}/3") == counted(field, low, last, 3)
+    for high in low..=last {
+      expect numbers(field, "{low}-{high}") == counted(field, low, high, 1)
+      for step in [2, 7] {
+        expect numbers(field, "{low}-{high}/{step}") == counted(field, low, high, step)
+      }
+    }
+  }
+}
+
+test "the numbers on either side of a field's range are refused" {
+  field = each(Field.all)
+  (first, last) = allowed(field)
+  for word in ["{first - 1}", "{last + 1}", "{first}-{last + 1}", "{first},{last + 1}"] {
+    expect field.read(word) fails BadField { .. }
+  }
 }
