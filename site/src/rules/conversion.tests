@@ -1,6 +1,6 @@
 import ./clock { date_of, day_of, time_text }
 import ./reference { library_runs }
-import ./samples { Sample }
+import ./samples { FreeSample, Sample }
 
 fn from_tokyo(text: Str, year: Year, is_fitted: Bool = false) -> Conversion {
   convert(Request { original: Schedule.read(text), from: 540, to: 0, year, is_fitted })
@@ -35,6 +35,26 @@ test "any 40 years have all 14 calendars" {
   }
 }
 
+// Checks a list of differences against the runs that Stet's own cron library finds in a year.
+fn expect_listed(differences: [Difference], text: Str, rewrite: Rewrite, year: Int) {
+  Rewrite { from, lines, to, .. } = rewrite
+  wanted = library_runs(text, from, to, year)
+  fired = lines.flat_map(line => library_runs(line.text(), to, to, year))
+  gained = differences.filter(it => it.fired > it.wanted).map(it => it.time)
+  lost = differences.filter(it => it.fired < it.wanted).map(it => it.time)
+
+  expect (wanted + gained).sorted() == (fired + lost).sorted()
+  expect differences.is_empty() == (wanted == fired.sorted())
+  expect Set.of(fired).size == fired.size
+}
+
+fn expect_accounted(text: Str, from: Offset, to: Offset, year: Year, is_fitted: Bool) {
+  conversion = convert(Request { original: Schedule.read(text), from, to, year, is_fitted })
+  expect_listed(conversion.differences, text, conversion.rewrite, year)
+  expect (conversion.verdict() != :inexact) == conversion.differences.is_empty()
+  if is_fitted { expect conversion.verdict() != :inexact }
+}
+
 test "the listed runs account for all that changes, by another cron's reckoning" (
   sample: Sample,
   from: Offset,
@@ -43,14 +63,16 @@ test "the listed runs account for all that changes, by another cron's reckoning"
   is_fitted: Bool,
 ) {
   set_time_limit(120s)
-  conversion =
-    convert(Request { original: Schedule.read(sample.text()), from, to, year, is_fitted })
-  wanted = library_runs(sample.text(), from, to, year)
-  fired = conversion.rewrite.lines.flat_map(line => library_runs(line.text(), to, to, year))
-  gained = conversion.differences.filter(it => it.fired > it.wanted).map(it => it.time)
-  lost = conversion.differences.filter(it => it.fired < it.wanted).map(it => it.time)
+  expect_accounted(sample.text(), from, to, year, is_fitted)
+}
 
-  expect (wanted + gained).sorted() == (fired + lost).sorted()
-  expect (conversion.verdict() != :inexact) == (wanted == fired.sorted())
-  expect Set.of(fired).size == fired.size
+test "so do those of any mix of lists, names, ranges and steps" (
+  sample: FreeSample,
+  from: Offset,
+  to: Offset,
+  year: Year,
+  is_fitted: Bool,
+) {
+  set_time_limit(120s)
+  expect_accounted(sample.text(), from, to, year, is_fitted)
 }

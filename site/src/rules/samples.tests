@@ -54,3 +54,40 @@ pub data Sample { minutes: Minutes, hours: Hours, dates: Dates, months: Months, 
 pub fn Sample.text(self) -> Text {
   "{@minutes.word} {@hours.word} {@dates.word} {@months.word} {@weekdays.word}"
 }
+
+// Any schedule that the page accepts, with lists of numbers, names, ranges and steps.
+pub data FreeSample { minutes: Items, hours: Items, dates: Items, months: Items, weekdays: Items }
+
+// Each number is wrapped into its field's range. No items at all are written as a star.
+pub type Items = List<Item> where it.size <= 3
+pub type Item = number(u8) | name(u8) | range(u8, u8) | stepped(u8, u8, u8) | every_nth(u8)
+
+const month_names = "JAN Feb mar apr may jun jul aug sep oct nov dec"
+const weekday_names = "SUN Mon tue wed thu fri sat"
+
+pub fn FreeSample.text(self) -> Text {
+  words: List<Text> = [
+    // A job that ran every minute would make a year slow to list.
+    if @minutes.is_empty() { "0" } else { word_for(@minutes, 0, 59) },
+    word_for(@hours, 0, 23),
+    word_for(@dates, 1, 31),
+    word_for(@months, 1, 12, names: month_names),
+    word_for(@weekdays, 0, 7, names: weekday_names),
+  ]
+  words.join(" ")
+}
+
+fn word_for(items: [Item], first: Int, last: Int, names: Str = "") -> Text {
+  if items.is_empty() { return "*" }
+  items.map(item => item_text(item, first, last - first + 1, names.words().list())).join(",")
+}
+
+fn item_text(item: Item, first: Int, span: Int, names: [Str]) -> Text {
+  match item {
+    :name(pick) if not names.is_empty() => names[pick % names.size]
+    :number(pick) | :name(pick) => "{first + pick % span}"
+    :range(a, b) => "{first + min(a % span, b % span)}-{first + max(a % span, b % span)}"
+    :stepped(a, b, step) => "{item_text(:range(a, b), first, span, names)}/{1 + step % span}"
+    :every_nth(step) => "*/{1 + step % span}"
+  }
+}
