@@ -1,6 +1,7 @@
 // One schedule, moved to a new clock and checked.
 import ./audit { Difference, Rewrite, latest_time, lists_differences }
-import ./clock { Offset, Year, cron_day, first_day_of, minutes_per_day }
+import ./calendars { AnyYear, calendar_comes_soon, calendar_of, same_days, years_to_every_calendar }
+import ./clock { Offset, Year, day_of, first_day_of, minutes_per_day }
 import ./planner
 import ./schedule { Schedule }
 
@@ -8,7 +9,7 @@ import ./schedule { Schedule }
 pub data Request { original: Schedule, from: Offset, to: Offset, year: Year, is_fitted: Bool }
 
 // The first later year in which the lines go wrong, and how.
-pub data Drift { year: Int, differences: List<Difference> }
+pub data Drift { year: AnyYear, differences: List<Difference> }
 
 pub type Conversion {
   pub readonly request: Request,
@@ -21,6 +22,11 @@ pub type Conversion {
     and @rewrite.from == @request.from
     and @rewrite.to == @request.to
   claim lists_differences(@differences, @rewrite, start_of(@year()), start_of(@year() + 1))
+  claim if @differences.is_empty() {
+    tells_future(@drift, @rewrite, @year())
+  } else {
+    @drift is none
+  }
 
 pub type Verdict = exact | exact_this_year | inexact
 
@@ -42,9 +48,13 @@ pub fn Conversion.verdict(self) -> Verdict {
   claim (result != :inexact)
     == every time in start_of(@year())..start_of(@year() + 1) { fires_alike(@rewrite, time) }
 
+  // A plain "Exact" is given just when it's kept in every year, past or future.
+  claim (result == :exact) == every year: AnyYear { is_exact_in(@rewrite, year) }
+
   if @differences.first() is some(first) {
     prove start_of(@year()) <= first.time < start_of(@year() + 1)
       and not fires_alike(@rewrite, first.time)
+    prove not is_exact_in(@rewrite, @year())
     return :inexact
   }
 
@@ -61,25 +71,89 @@ spec fn fires_alike(rewrite: Rewrite, time: Int) -> Bool {
   if rewrite.original.fires_at(instant + rewrite.from) { firing == 1 } else { firing == 0 }
 }
 
-fn start_of(year: Int) -> Int { first_day_of(year) * minutes_per_day }
-
-fn differences_in(rewrite: Rewrite, year: Int) -> List<Difference> {
-  rewrite.differences(first_day_of(year), first_day_of(year + 1))
+spec fn is_exact_in(rewrite: Rewrite, year: AnyYear) -> Bool {
+  every time in start_of(year)..start_of(year + 1) { fires_alike(rewrite, time) }
 }
 
-// A year's calendar is settled by its length and its first weekday, so there are only 14 of them.
-// Any 40 years have them all, and lines that are right for each are right for good.
+// Whether `drift` has the first year after `previewed` to go wrong, with all that differs in it.
+// It may only be none if no year ever goes wrong.
+spec fn tells_future(drift: Drift?, rewrite: Rewrite, previewed: Year) -> Bool {
+  first = drift else return every year: AnyYear { is_exact_in(rewrite, year) }
+  first.year > previewed
+    and (every year in previewed..first.year { is_exact_in(rewrite, year) })
+    and not is_exact_in(rewrite, first.year)
+    and lists_differences(
+      first.differences,
+      rewrite,
+      start_of(first.year),
+      start_of(first.year + 1),
+    )
+}
+
+fn start_of(year: Int) -> Int { first_day_of(year) * minutes_per_day }
+
+fn differences_in(rewrite: Rewrite, year: AnyYear) -> List<Difference> {
+  claim lists_differences(result, rewrite, start_of(year), start_of(year + 1))
+  claim result.is_empty() == is_exact_in(rewrite, year)
+
+  found = rewrite.differences(first_day_of(year), first_day_of(year + 1))
+  prove if found.first() is some(first) {
+    start_of(year) <= first.time < start_of(year + 1) and not fires_alike(rewrite, first.time)
+  }
+
+  found
+}
+
+// Lines that are right for each of the 14 calendars are right for good, so each is checked once.
 fn first_drift(rewrite: Rewrite, previewed: Year) -> Drift? {
+  proved require is_exact_in(rewrite, previewed)
+  claim tells_future(result, rewrite, previewed)
+
   var seen = Set.of([calendar_of(previewed)])
-  for year in previewed + 1..=previewed + 40 {
+  proof stands_for_calendar(rewrite, previewed)
+  for year in previewed + 1..previewed + years_to_every_calendar + 1 {
+    invariant every earlier in previewed..year { seen.has(calendar_of(earlier)) }
+    invariant every other: AnyYear {
+      if seen.has(calendar_of(other)) { is_exact_in(rewrite, other) }
+    }
+
     if not seen.add(calendar_of(year)) { continue }
     differences = differences_in(rewrite, year)
     if not differences.is_empty() { return Drift { year, differences } }
+    proof stands_for_calendar(rewrite, year)
+  }
+
+  prove every year: AnyYear { is_exact_in(rewrite, year) } by {
+    calendar_comes_soon(year, previewed)
   }
 
   none
 }
 
-fn calendar_of(year: Int) -> (Int, Int) {
-  (first_day_of(year + 1) - first_day_of(year), cron_day(first_day_of(year)).weekday)
+// What's exact in one year is exact in every other that has its calendar.
+proof fn stands_for_calendar(rewrite: Rewrite, year: AnyYear) {
+  require is_exact_in(rewrite, year)
+  claim every other: AnyYear {
+    if calendar_of(other) == calendar_of(year) { is_exact_in(rewrite, other) }
+  } by {
+    prove every time in start_of(other)..start_of(other + 1) { fires_alike(rewrite, time) } by {
+      same_minute(rewrite, other, year, time - start_of(other))
+    }
+  }
+}
+
+proof fn same_minute(rewrite: Rewrite, a: AnyYear, b: AnyYear, minutes: Int) {
+  require calendar_of(a) == calendar_of(b)
+  require 0 <= minutes < start_of(a + 1) - start_of(a)
+  claim minutes < start_of(b + 1) - start_of(b)
+  claim fires_alike(rewrite, start_of(a) + minutes) == fires_alike(rewrite, start_of(b) + minutes)
+
+  old_minutes = minutes - rewrite.to + rewrite.from
+  same_days(a, b, day_of(minutes))
+  same_days(a, b, day_of(old_minutes))
+  prove rewrite.original.fires_at(start_of(a) + old_minutes)
+    == rewrite.original.fires_at(start_of(b) + old_minutes)
+  prove every line in rewrite.lines {
+    line.fires_at(start_of(a) + minutes) == line.fires_at(start_of(b) + minutes)
+  }
 }

@@ -76,3 +76,42 @@ test "so do those of any mix of lists, names, ranges and steps" (
   set_time_limit(120s)
   expect_accounted(sample.text(), from, to, year, is_fitted)
 }
+
+// Looks at every later year in turn, and for longer than the page does.
+fn expect_future_told(text: Str, from: Offset, to: Offset, year: Year, is_fitted: Bool) {
+  conversion = convert(Request { original: Schedule.read(text), from, to, year, is_fitted })
+  if conversion.verdict() == :inexact { return }
+
+  expect (conversion.verdict() == :exact) == (conversion.drift is none)
+  for later in year + 1..(conversion.drift?.year else year + 60) {
+    expect_listed([], text, conversion.rewrite, later)
+  }
+
+  if conversion.drift is some(drift) {
+    expect not drift.differences.is_empty()
+    expect_listed(drift.differences, text, conversion.rewrite, drift.year)
+  }
+}
+
+test "the first year to go wrong and its runs are those that another cron finds" (
+  sample: Sample,
+  from: Offset,
+  to: Offset,
+  year: Year,
+  is_fitted: Bool,
+) {
+  set_time_limit(120s)
+
+  // Two runs a day are enough to cross midnight either way, and keep 60 years quick to list.
+  text = "30 0,23 {sample.dates.word} {sample.months.word} {sample.weekdays.word}"
+  expect_future_told(text, from, to, year, is_fitted)
+}
+
+test "a leap day that has to be a Sunday is found, however far off it is" {
+  drift = try from_tokyo("0 1 29 2 */7", 2033).drift
+  expect drift.year == 2060 and listed(drift.differences) == ["2060-02-28 16:00 1>0"]
+
+  // This is the longest wait, since 2100 has no leap day.
+  expect from_tokyo("0 1 29 2 */7", 2089).drift?.year == 2128
+  for year in 2000..=2099 { expect_future_told("0 1 29 2 */7", 540, 0, year, false) }
+}
