@@ -1,5 +1,6 @@
 // Reads the lines of a pasted crontab.
 import ./schedule { Schedule }
+import ./words { joined_words_read_back, trim_keeps_words, words_join }
 
 pub type Entry =
   | remark               // A comment or a blank line
@@ -18,6 +19,7 @@ pub type Job {
   pub readonly schedule: Schedule,
   pub readonly command: Text,
 }
+  claim @command.size > 0 and not @command[0].is_space()
 
 table shorthand(word: Str) -> Str? {
   "@hourly"                => "0 * * * *"
@@ -72,8 +74,12 @@ pub fn Job.read(line: Str) -> Job fails Problem {
   // The command is all of the line from its sixth word on, or from its second after a shorthand.
   claim if succeeds { is_rest_after(line, timing_words(line), result.command) }
 
+  // The schedule is the words before that, so it can't come from anywhere else.
+  claim if succeeds { result.is_read_from(line) }
+
   start = word_start(line, timing_words(line))
   (timing, command) = (line[..start].trim(), line[start..])
+  proof trim_keeps_words(line[..start])
   schedule = read_timing(line, timing)
   if command.is_empty() { fail whole(line, "There's no command after the schedule.") }
   if command[0] is '*' | '?' {
@@ -91,6 +97,11 @@ pub fn Job.read(line: Str) -> Job fails Problem {
 pub fn Job.line_with(self, schedule: Schedule) -> Text {
   claim result == schedule.text() + " " + @command
 
+  // So cron finds that schedule's five words in it, and then the command.
+  claim before_command(result, @command) is some(head) and head.word_list() == schedule.words
+
+  proof joined_words_read_back(schedule.words)
+  proof words_join(schedule.text(), " ")
   "{schedule.text()} {@command}"
 }
 
@@ -138,6 +149,24 @@ fn word_at(line: Str, index: Int, reason: Str) -> Problem {
 }
 
 fn whole(line: Str, reason: Str) -> Problem { Problem { reason, start: 0, end: line.size } }
+
+// Whether the schedule is the words before the command, or else what their shorthand stands for.
+pub spec fn Job.is_read_from(self, line: [u8]) -> Bool {
+  head = before_command(line, @command) else return false
+  @timing == head.trim()
+    and @schedule.words
+      == if shorthand(@timing) is some(fields) { fields.word_list() } else { head.word_list() }
+}
+
+// What's left of a line that ends with this command, byte for byte, and has it start a word.
+pub spec fn before_command(line: [u8], command: [u8]) -> [u8]? {
+  start = line.size - command.size
+  if start > 0 and line[start..] == command and starts_word(line, start) {
+    line[..start]
+  } else {
+    none
+  }
+}
 
 // Whether `rest` is the end of the line, byte for byte, from the word that follows `count` others.
 spec fn is_rest_after(line: [u8], count: Int, rest: [u8]) -> Bool {

@@ -1,5 +1,6 @@
 import ./clock { first_day_of, minutes_per_day }
 import ./reference { library_runs }
+import ./samples { FreeSample }
 
 // What a line was read as. A problem shows the part of the line that's marked.
 fn summary(line: SourceLine) -> Text {
@@ -38,6 +39,26 @@ test "each shorthand fires when Stet's own cron library says it does" {
   }
 
   expect runs == library_runs(word, 0, 0, 2027)
+}
+
+table Gap | text: Str {
+  space   | " "
+  tab     | "\t"
+  wide    | "  \t "
+}
+
+// The claims would let every line be refused, so this is what says that a good one isn't.
+test "a well-formed job is accepted, however it's spaced" (
+  sample: FreeSample,
+  gap: Gap,
+  is_indented: Bool,
+  tail: Text,
+) {
+  command = "A=1 run{tail.replace("\n", " ").replace("\r", " ")}"
+  indent = if is_indented { gap.text } else { "" }
+  line = "{indent}{sample.text().replace(" ", gap.text)}{gap.text}{command}"
+  expect read_one(line) == "{sample.text()} runs [{command}]"
+  expect read_one("{indent}@hourly{gap.text}{command}") == "0 * * * * runs [{command}]"
 }
 
 test "the jobs below a CRON_TZ aren't guessed at" {

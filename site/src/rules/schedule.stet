@@ -2,6 +2,7 @@
 import ./clock { CronDay, cron_day, day_of, minute_of, minutes_per_day, minutes_per_hour }
 import ./field { BadField, Field }
 import ./values { Values }
+import ./words { is_word }
 
 // The last three fields of a schedule.
 pub data Days {
@@ -17,15 +18,25 @@ pub fn Days.has(self, day: CronDay) -> Bool {
   @months.has(day.month) and if @is_either { on_date or on_weekday } else { on_date and on_weekday }
 }
 
-// Only `read` makes one, so whatever is shown about a Schedule is true of the words that it prints.
+// Each field is read from its own word, so whatever is shown about a Schedule is true of the words
+// that it prints.
 pub type Schedule {
   pub readonly words: List<Text>,
   pub readonly minutes: Values,
   pub readonly hours: Values,
   pub readonly days: Days,
 }
+  claim @words.size == 5 and every word in @words { is_word(word) }
+  claim Field.minute.read(@words[0]) == @minutes
+    and Field.hour.read(@words[1]) == @hours
+    and Field.day.read(@words[2]) == @days.dates
+    and Field.month.read(@words[3]) == @days.months
+    and Field.weekday.read(@words[4]) == @days.weekdays
+  claim @days.is_either == (@words[2][0] != '*' and @words[4][0] != '*')
 
 pub fn Schedule.read(text: Str) -> Schedule fails BadField {
+  claim if succeeds { result.words == text.word_list() }
+
   words = text.words().list()
   [minute, hour, date, month, weekday] = words
     else fail BadField { field: :minute, reason: "A schedule needs five fields." }
