@@ -31,8 +31,15 @@ table shorthand(word: Str) -> Str? {
 }
 
 pub fn read_crontab(text: Str) -> List<SourceLine> {
+  // Every pasted line is there once, in order and under its own number.
+  claim result.size == text.lines().size
+  claim every i, line in result { line.is_line_of(text.lines(), i) }
+
   var lines = List<SourceLine>(), zone_line: Int? = none
   for index, line in text.lines() {
+    invariant lines.size == index and every i, done in lines { done.is_line_of(text.lines(), i) }
+    invariant (zone_line is not none) == is_below_zone(text.lines(), index)
+
     var entry = read_line(line)
 
     // Below a CRON_TZ, the server's offset isn't the job's, so any answer would be a guess.
@@ -54,6 +61,9 @@ pub fn read_crontab(text: Str) -> List<SourceLine> {
 const zone_advice = "CRON_TZ gives the jobs below it a clock of their own. Move them to a server with that offset, and delete this line."
 
 fn read_line(line: Str) -> Entry {
+  claim result.suits(line)
+  claim (result is :setting("CRON_TZ")) == sets_zone(line)
+
   content = line.trim()
   if content.is_empty() or content.starts_with("#") { return :remark }
   if setting_name(content) is some(name) { return :setting(name) }
@@ -149,6 +159,41 @@ fn word_at(line: Str, index: Int, reason: Str) -> Problem {
 }
 
 fn whole(line: Str, reason: Str) -> Problem { Problem { reason, start: 0, end: line.size } }
+
+pub spec fn SourceLine.is_line_of(self, pasted: [[u8]], index: Int) -> Bool {
+  0 <= index < pasted.size
+    and @number == index + 1
+    and @text == pasted[index]
+    and @entry.suits(@text)
+    and (if sets_zone(@text) { @entry is :unreadable(_) })
+    and (if is_below_zone(pasted, index) { @entry is not :job(_) })
+}
+
+pub spec fn Entry.suits(self, line: [u8]) -> Bool {
+  match self {
+    :job(job) => job.is_read_from(line)
+    :remark | :setting(_) | :at_boot => has_no_time(line)
+    :unreadable(_) => true
+  }
+}
+
+// Whether a line is safe to copy to another clock. A job with a time would begin with a digit, a
+// star or another shorthand.
+pub spec fn has_no_time(line: [u8]) -> Bool {
+  content = line.trim()
+  content.size == 0
+    or content[0] is '#' | 'a'..='z' | 'A'..='Z' | '_'
+    or content.word_list().first() == some("@reboot")
+}
+
+pub spec fn sets_zone(line: [u8]) -> Bool {
+  (name, value) = line.trim().cut('=')
+  value is not none and name.trim() == "CRON_TZ"
+}
+
+pub spec fn is_below_zone(pasted: [[u8]], index: Int) -> Bool {
+  any above, line in pasted { above < index and sets_zone(line) }
+}
 
 // Whether the schedule is the words before the command, or else what their shorthand stands for.
 pub spec fn Job.is_read_from(self, line: [u8]) -> Bool {

@@ -1,7 +1,7 @@
 // Every server's lines, with each job converted.
 import ./clock { Offset, Year }
 import ./conversion { Conversion, Request }
-import ./crontab { Job, Problem, SourceLine, read_crontab }
+import ./crontab { Job, Problem, SourceLine, has_no_time, is_below_zone, read_crontab, sets_zone }
 import ./fleet { Fleet, Server }
 import ./memo { Memo }
 
@@ -27,6 +27,11 @@ pub data ShiftedJob {
 pub data SkippedLine { key line_number: Int, source: Text, problem: Problem }
 
 pub fn report_on(fleet: Fleet, year: Year, memo: Memo = Memo.of([])) -> Report {
+  // It has every server, and every line that was pasted there, once each and in order.
+  claim result.target == fleet.target and result.year == year
+  claim result.sections.size == fleet.servers.size
+  claim every i, section in result.sections { section.is_for(fleet.servers[i], fleet.target, year) }
+
   sections = fleet.servers.map(server => Section {
     id: server.id,
     title: server.title(),
@@ -69,6 +74,33 @@ fn row_for(line: SourceLine, server: Server, target: Offset, year: Year, memo: M
   })
 }
 
+pub spec fn Section.is_for(self, server: Server, target: Offset, year: Year) -> Bool {
+  pasted = server.crontab.lines()
+  @id == server.id
+    and @offset == server.offset
+    and @rows.size == pasted.size
+    and every i, row in @rows {
+      match row {
+        // A line that has a time in it is never copied to the new clock as it is.
+        :kept(line) =>
+          line.text == pasted[i] and has_no_time(pasted[i]) and not sets_zone(pasted[i])
+        :skipped(line) => line.source == pasted[i] and line.line_number == i + 1
+        :shifted(it) => it.source == pasted[i]
+          and it.line_number == i + 1
+          and it.server_id == server.id
+          and it.job.is_read_from(pasted[i])
+          and not is_below_zone(pasted, i)
+          and it.conversion.request == Request {
+            original: it.job.schedule,
+            from: server.offset,
+            to: target,
+            year,
+            is_fitted: server.fitted.has(it.source),
+          }
+      }
+    }
+}
+
 pub fn Section.jobs(self) -> List<ShiftedJob> {
   @rows.filter_map(row => if row is :shifted(job) { job } else { none })
 }
@@ -89,6 +121,8 @@ pub data Totals {
 }
 
 pub fn Report.totals(self) -> Totals {
+  claim result.exact + result.exact_this_year + result.inexact == result.jobs
+
   jobs = @jobs()
   verdicts = jobs.map(job => job.conversion.verdict())
   Totals {

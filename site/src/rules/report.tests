@@ -1,0 +1,43 @@
+import ./pasted { Kind, Pastes, fleet_of }
+
+fn told(row: Row) -> (Kind, Text) {
+  match row {
+    :kept(line) => (:copied, line.text)
+    :shifted(job) => (:job, job.source)
+    :skipped(line) => (:refused, line.source)
+  }
+}
+
+test "each pasted line is copied, shifted or refused as its kind calls for, and counted once" (
+  pastes: Pastes,
+  target: Offset,
+  year: Year,
+) {
+  set_time_limit(120s)
+  report = report_on(fleet_of(pastes, target), year)
+  var all = List<(Kind, Text)>()
+  for i, paste in pastes {
+    lines = List.filled_by(paste.lines.size, at => (paste.kind_at(at), Text(paste.lines[at].text)))
+    expect report.sections[i].rows.map(told) == lines
+    all.append(lines)
+  }
+
+  expect report.jobs().map(job => (Kind.job, job.source)) == all.filter(line => line.0 == :job)
+  expect report.totals().jobs == all.count(line => line.0 == :job)
+  expect report.totals().skipped == all.count(line => line.0 == :refused)
+  expect Set.of(report.jobs().map(job => job.id)).size == report.jobs().size
+}
+
+test "what's remembered from one report doesn't change the next" (
+  pastes: Pastes,
+  target: Offset,
+  year: Year,
+) {
+  set_time_limit(120s)
+  fleet = fleet_of(pastes, target)
+  earlier = report_on(fleet, year).jobs()
+    + report_on(Fleet { ..fleet, target: 0 }, year).jobs()
+    + report_on(fleet, 2028).jobs()
+  expect report_on(fleet, year, Memo.of(earlier.map(job => job.conversion)))
+    == report_on(fleet, year)
+}
