@@ -22,7 +22,7 @@ fn row_lines(row: Row) -> List<Text> {
   match row {
     :kept(line) => [line.text]
     :skipped(line) => ["# NOT CONVERTED: {line.source}"]
-    :shifted(job) => [comment_on(job)] + job_lines(job)
+    :shifted(job) => comments_on(job) + job_lines(job)
   }
 }
 
@@ -34,15 +34,14 @@ pub fn job_lines(shifted: ShiftedJob) -> List<Text> {
   shifted.conversion.rewrite.lines.map(line => shifted.job.line_with(line))
 }
 
-fn comment_on(shifted: ShiftedJob) -> Text {
+fn comments_on(shifted: ShiftedJob) -> List<Text> {
   conversion = shifted.conversion
+  was = "# Was {shifted.job.timing}{warning(conversion)}"
+  if not conversion.rewrite.lines.is_empty() { return [was] }
 
   // A job that needs no lines would otherwise vanish, along with its command.
-  if conversion.rewrite.lines.is_empty() {
-    return "# NO RUNS IN {conversion.year()}: {shifted.source}"
-  }
-
-  "# Was {shifted.job.timing}{warning(conversion)}"
+  no_runs = "# NO RUNS IN {conversion.year()}: {shifted.source}"
+  if conversion.verdict() == :exact { [no_runs] } else { [was, no_runs] }
 }
 
 fn warning(conversion: Conversion) -> Text {

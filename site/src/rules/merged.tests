@@ -52,3 +52,11 @@ test "the merged crontab reads back as the lines that were checked, with the sam
       and job.schedule == report.jobs()[0].conversion.rewrite.lines[i]
   }
 }
+
+test "a job with no runs this year is still flagged for the year when it has one" {
+  server = Server { id: 1, name: "tokyo", offset: 540, crontab: "0 1 29 2 */7 rare" }
+  expect merged_crontab(report_on(Fleet { servers: [server] }, 2033)).lines()[3..] == [
+    "# Was 0 1 29 2 */7  REVISIT BEFORE 2060, when it loses 1 run",
+    "# NO RUNS IN 2033: 0 1 29 2 */7 rare",
+  ]
+}
