@@ -9,7 +9,8 @@ pub type Entry =
   | job(Job)
   | unreadable(Problem)
 
-pub data SourceLine { number: Int, text: Text, entry: Entry }
+pub type SourceLine { pub readonly number: Int, pub readonly text: Text, pub readonly entry: Entry }
+  claim @entry.suits(@text) and not @text.has('\n')
 
 // `start` and `end` are the bytes of the line that are at fault.
 pub data Problem { reason: Text, start: Size, end: Size }
@@ -164,7 +165,6 @@ pub spec fn SourceLine.is_line_of(self, pasted: [[u8]], index: Int) -> Bool {
   0 <= index < pasted.size
     and @number == index + 1
     and @text == pasted[index]
-    and @entry.suits(@text)
     and (if sets_zone(@text) { @entry is :unreadable(_) })
     and (if is_below_zone(pasted, index) { @entry is not :job(_) })
 }

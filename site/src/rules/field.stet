@@ -20,13 +20,25 @@ const late_sunday = 7
 pub fn Field.every_value(self) -> Values { Values.between(@first, @last) }
 
 pub fn Field.read(self, word: Str) -> Values fails BadField {
+  // So cron can't take a job's line for a comment or a setting.
+  claim if succeeds and self == :minute { begins_like_minutes(word) }
+
   var numbers = List<Int>()
-  for item in word.split(',') { numbers.append(@read_item(item)) }
+  for item in word.split(',') {
+    invariant if self == :minute {
+      begins_like_minutes(word) or _rest.remaining() == word.parts(',')
+    }
+
+    numbers.append(@read_item(item))
+  }
+
   if self == :weekday and numbers.has(late_sunday) { numbers.push(0) }
   Values.matching(number => number <= @last and numbers.has(number))
 }
 
 fn Field.read_item(self, item: Str) -> List<Int> fails BadField {
+  claim if succeeds and self == :minute { begins_like_minutes(item) }
+
   (range, step_text) = item.cut('/')
   (low, high) = @read_range(range, has_step: step_text is not none)
   step = (step_text else "1").parse_digits(10) else 0
@@ -113,3 +125,5 @@ fn Field.write_stepped(self, values: Values) -> Text? {
   is_whole_range = first == @first and last + step > @last and self is not :day | :weekday
   if is_whole_range { "*/{step}" } else { "{first}-{last}/{step}" }
 }
+
+pub spec fn begins_like_minutes(word: [u8]) -> Bool { word.size > 0 and word[0] is '*' | '0'..='9' }

@@ -18,6 +18,8 @@ pub Fleet is Json
 
 // A name that's fit to show, and to put in a comment.
 pub fn Server.title(self) -> Text {
+  claim not result.has('\n')
+
   if @name.is_blank() { "Server {@id}" } else { @name.words().list().join(" ") }
 }
 

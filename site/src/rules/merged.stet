@@ -3,26 +3,69 @@ import ./clock { offset_text }
 import ./conversion { Conversion }
 import ./report { Report, Row, Section, ShiftedJob }
 import ./wording { change_summary }
+import ./words { joined_lines_read_back }
 
 pub fn merged_crontab(report: Report) -> Text {
+  // After a heading come each server's lines, in order, and the last one ends.
+  spec written = result.parts('\n')
+  claim is_comment(written[0])
+  claim written[1..] == report.sections.flat_map(section => section_lines(section)) + [""]
+
+  // Cron acts on nothing else, whatever a server is called or a refused line says.
+  claim acted_on(written)
+    == report.sections.flat_map(section => section.rows.flat_map(row => active_lines(row)))
+
   heading =
     "# For a server whose clock is {offset_text(report.target)}. Checked against {report.year}."
   lines = [heading] + report.sections.flat_map(section => section_lines(section))
+
+  proof joined_lines_read_back(lines)
+  proof parts_join(lines.join("\n"), '\n', "")
+  proof acted_on_each(
+    report.sections,
+    section => section_lines(section),
+    section => section.rows.flat_map(row => active_lines(row)),
+  )
 
   // Cron ignores a last line that doesn't end.
   lines.join("\n") + "\n"
 }
 
 fn section_lines(section: Section) -> List<Text> {
+  claim result.size >= 2 and result[0] == "" and is_comment(result[1])
+  claim result[2..] == section.rows.flat_map(row => row_lines(row))
+  claim every line in result { not line.has('\n') }
+  claim acted_on(result) == section.rows.flat_map(row => active_lines(row))
+
   heading = "# ===== From {section.title}, which was on {offset_text(section.offset)} ====="
-  ["", heading] + section.rows.flat_map(row => row_lines(row))
+  lines = section.rows.flat_map(row => row_lines(row))
+  proof acted_on_each(section.rows, row => row_lines(row), row => active_lines(row))
+  ["", heading] + lines
 }
 
 fn row_lines(row: Row) -> List<Text> {
+  // Nothing that was pasted is dropped, even if it can't be converted.
+  claim match row {
+    :kept(line) => result == [line.text]
+    :skipped(line) => result == ["# NOT CONVERTED: " + line.source]
+    :shifted(job) => result == comments_on(job) + job_lines(job)
+  }
+
+  claim every line in result { not line.has('\n') }
+  claim acted_on(result) == active_lines(row)
+
   match row {
     :kept(line) => [line.text]
     :skipped(line) => ["# NOT CONVERTED: {line.source}"]
-    :shifted(job) => comments_on(job) + job_lines(job)
+    :shifted(job) => {
+      (comments, lines) = (comments_on(job), job_lines(job))
+
+      // These steps keep the proof quick.
+      prove acted_on(comments).size == 0
+      prove acted_on(lines) == lines
+      prove lines == active_lines(row)
+      comments + lines
+    }
   }
 }
 
@@ -30,11 +73,23 @@ fn row_lines(row: Row) -> List<Text> {
 pub fn job_lines(shifted: ShiftedJob) -> List<Text> {
   claim result
     == shifted.conversion.rewrite.lines.map(line => line.text() + " " + shifted.job.command)
+  claim every line in result { not is_ignored(line) and not line.has('\n') }
 
   shifted.conversion.rewrite.lines.map(line => shifted.job.line_with(line))
 }
 
 fn comments_on(shifted: ShiftedJob) -> List<Text> {
+  claim result.size > 0 and every line in result { is_comment(line) }
+
+  // A job that has any lines, or that isn't always exact, is introduced along with its warning.
+  claim if shifted.conversion.rewrite.lines.size > 0 or shifted.conversion.verdict() != :exact {
+    result[0] == "# Was " + shifted.job.timing + warning(shifted.conversion)
+  }
+
+  claim if shifted.conversion.rewrite.lines.size == 0 {
+    result[result.size - 1].ends_with(shifted.source)
+  }
+
   conversion = shifted.conversion
   was = "# Was {shifted.job.timing}{warning(conversion)}"
   if not conversion.rewrite.lines.is_empty() { return [was] }
@@ -45,10 +100,41 @@ fn comments_on(shifted: ShiftedJob) -> List<Text> {
 }
 
 fn warning(conversion: Conversion) -> Text {
+  claim match conversion.verdict() {
+    :exact => result == ""
+    :exact_this_year => conversion.drift is some(drift)
+      and result == "  REVISIT BEFORE {drift.year}, when it " + change_summary(drift.differences)
+    :inexact =>
+      result == "  NOT EXACT: {change_summary(conversion.differences)} in {conversion.year()}"
+  }
+
   if conversion.verdict() == :inexact {
     return "  NOT EXACT: {change_summary(conversion.differences)} in {conversion.year()}"
   }
 
   drift = conversion.drift else return ""
   "  REVISIT BEFORE {drift.year}, when it {change_summary(drift.differences)}"
+}
+
+spec fn is_comment(line: [u8]) -> Bool { line.size > 0 and line[0] == '#' and not line.has('\n') }
+
+spec fn is_ignored(line: [u8]) -> Bool { line.size == 0 or line[0] == '#' }
+
+spec fn acted_on(lines: [[u8]]) -> [[u8]] { lines.filter(line => not is_ignored(line)) }
+
+// The lines that cron should act on for a row.
+spec fn active_lines(row: Row) -> [[u8]] {
+  match row {
+    :kept(line) => if is_ignored(line.text) { [] } else { [line.text] }
+    :skipped(_) => []
+    :shifted(it) =>
+      it.conversion.rewrite.lines.map(line => line.words.join(" ") + " " + it.job.command)
+  }
+}
+
+proof fn acted_on_each<T: Exact>(parts: [T], written: fn(T) -> [[u8]], active: fn(T) -> [[u8]]) {
+  require every part in parts { acted_on(written(part)) == active(part) }
+  claim acted_on(parts.flat_map(written)) == parts.flat_map(active)
+
+  if parts.size > 0 { acted_on_each(parts[..parts.size - 1], written, active) }
 }

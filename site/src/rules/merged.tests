@@ -1,5 +1,8 @@
+import ./clock { Offset, Year }
 import ./crontab { read_crontab }
 import ./fleet { Fleet, Server }
+import ./pasted { Pastes, fleet_of }
+import ./reference { library_runs }
 import ./report { report_on }
 import ./samples { Sample }
 
@@ -59,4 +62,47 @@ test "a job with no runs this year is still flagged for the year when it has one
     "# Was 0 1 29 2 */7  REVISIT BEFORE 2060, when it loses 1 run",
     "# NO RUNS IN 2033: 0 1 29 2 */7 rare",
   ]
+}
+
+// How the lines that were written do in a year, by Stet's own cron library.
+fn library_summary(shifted: ShiftedJob, year: Int) -> Text {
+  rewrite = shifted.conversion.rewrite
+  wanted = Set.of(library_runs(shifted.job.timing, rewrite.from, rewrite.to, year))
+  fired = Set.of(rewrite.lines.flat_map(it => library_runs(it.text(), 0, 0, year)))
+  gained = fired.keys().count(time => not wanted.has(time))
+  lost = wanted.keys().count(time => not fired.has(time))
+  match (gained, lost) {
+    (0, 0) => ""
+    (_, 0) => "gains {gained.with_noun("run")}"
+    (0, _) => "loses {lost.with_noun("run")}"
+    else => "gains {gained.with_noun("run")} and loses {lost}"
+  }
+}
+
+fn library_warning(shifted: ShiftedJob, year: Int) -> Text {
+  now = library_summary(shifted, year)
+  if now != "" { return "  NOT EXACT: {now} in {year}" }
+  for later in year + 1..year + 45 {
+    summary = library_summary(shifted, later)
+    if summary != "" { return "  REVISIT BEFORE {later}, when it {summary}" }
+  }
+
+  ""
+}
+
+test "each job's warning gives the year and the counts that another cron finds" (
+  pastes: Pastes,
+  target: Offset,
+  year: Year,
+) {
+  set_time_limit(120s)
+  report = report_on(fleet_of(pastes, target), year)
+  var expected = List<Text>()
+  for shifted in report.jobs() {
+    words = library_warning(shifted, year)
+    if words != "" { expected.push("# Was {shifted.job.timing}{words}") }
+  }
+
+  written = merged_crontab(report).lines().filter(line => line.starts_with("# Was "))
+  expect written.filter(line => line.contains("  ")).map(line => Text(line)) == expected
 }

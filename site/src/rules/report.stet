@@ -7,24 +7,36 @@ import ./memo { Memo }
 
 pub data Report { target: Offset, year: Year, sections: List<Section> }
 
-pub data Section { key id: Int, title: Text, offset: Offset, rows: List<Row> }
+pub type Section {
+  pub readonly key id: Int,
+  pub readonly title: Text,
+  pub readonly offset: Offset,
+  pub readonly rows: List<Row>,
+}
+  claim not @title.has('\n')
 
 pub type Row =
   | kept(SourceLine)  // It has no time in it, and is copied as it is.
   | shifted(ShiftedJob)
   | skipped(SkippedLine)
 
-pub data ShiftedJob {
-  key id: Text,
-  server_id: Int,
-  server: Text,
-  line_number: Int,
-  source: Text,
-  job: Job,
-  conversion: Conversion,
+pub type ShiftedJob {
+  pub readonly key id: Text,
+  pub readonly server_id: Int,
+  pub readonly server: Text,
+  pub readonly line_number: Int,
+  pub readonly source: Text,
+  pub readonly job: Job,
+  pub readonly conversion: Conversion,
 }
+  claim @job.is_read_from(@source) and not @source.has('\n')
 
-pub data SkippedLine { key line_number: Int, source: Text, problem: Problem }
+pub type SkippedLine {
+  pub readonly key line_number: Int,
+  pub readonly source: Text,
+  pub readonly problem: Problem,
+}
+  claim not @source.has('\n')
 
 pub fn report_on(fleet: Fleet, year: Year, memo: Memo = Memo.of([])) -> Report {
   // It has every server, and every line that was pasted there, once each and in order.

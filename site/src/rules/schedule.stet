@@ -1,6 +1,6 @@
 // A cron schedule, and when it fires. It follows Vixie cron and cronie, which most of Linux runs.
 import ./clock { CronDay, cron_day, day_of, minute_of, minutes_per_day, minutes_per_hour }
-import ./field { BadField, Field }
+import ./field { BadField, Field, begins_like_minutes }
 import ./values { Values }
 import ./words { is_word }
 
@@ -27,6 +27,7 @@ pub type Schedule {
   pub readonly days: Days,
 }
   claim @words.size == 5 and every word in @words { is_word(word) }
+  claim begins_like_minutes(@words[0])
   claim Field.minute.read(@words[0]) == @minutes
     and Field.hour.read(@words[1]) == @hours
     and Field.day.read(@words[2]) == @days.dates

@@ -35,6 +35,8 @@ pub fn total_text(total: DayTotal) -> Text {
 
 // Such as "gains 1 run and loses 2".
 pub fn change_summary(differences: [Difference]) -> Text {
+  claim not result.has('\n')
+
   gained = differences.sum(it => it.gained())
   lost = differences.sum(it => it.lost())
   if lost == 0 { return "gains {gained.with_noun("run")}" }

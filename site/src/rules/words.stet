@@ -1,4 +1,4 @@
-// What the proofs need to know about how a line divides into words. None of this is built.
+// What the proofs need to know about how text divides into lines and words. None of this is built.
 
 pub spec fn is_word(text: [u8]) -> Bool {
   text.size > 0 and every byte in text { not byte.is_space() }
@@ -73,4 +73,13 @@ pub proof fn joined_words_read_back(words: [[u8]]) {
   joined_words_read_back(others)
   words_join(others.join(" "), " ")
   words_join(others.join(" ") + " ", last)
+}
+
+pub proof fn joined_lines_read_back(lines: [[u8]]) {
+  require lines.size > 0 and every line in lines { not line.has('\n') }
+  claim lines.join("\n").parts('\n') == lines
+
+  (others, last) = (lines[..lines.size - 1], lines[lines.size - 1])
+  parts_join(others.join("\n"), '\n', last)
+  if others.size > 0 { joined_lines_read_back(others) }
 }
