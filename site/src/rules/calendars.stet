@@ -25,7 +25,6 @@ pub proof fn calendar_comes_soon(year: AnyYear, from: Year) {
   gap = if time.is_leap_year(year) { 0 } else { 1 }
   weekday = (calendar_of(year).first_weekday - 2 * gap).floor_mod(7)
   leap = next_leap_year(from, weekday)
-  calendar_is(year)
   calendar_is(leap + gap)
   length_of_year(leap)
   prove calendar_of(leap + gap) == calendar_of(year)
@@ -49,15 +48,12 @@ proof fn calendar_is(year: AnyYear) {
   claim calendar_of(year).first_weekday == (first_day_of(year) + 4).floor_mod(7)
 
   length_of_year(year)
-  cron_day_of_date(time.Date { year, month: 1, day: 1 })
 }
 
 proof fn length_of_year(year: Int) {
   require 0 <= year <= 9998
   claim first_day_of(year + 1) - first_day_of(year)
     == if time.is_leap_year(year) { 366 } else { 365 }
-
-  time.year_length(year)
 }
 
 // The page's calendar is the time library's. Day 0, 1 January 1970, was a Thursday.
@@ -70,8 +66,6 @@ pub proof fn cron_day_of_date(date: time.Date) {
   prove twin.day_number() == date.day_number() - 146_097 * cycles
   prove 0 <= twin.day_number() < 146_097
   time.epoch_day_round_trip(twin)
-  prove date.day_number().floor_mod(146_097) == twin.day_number()
-  prove date_of(twin.day_number()) == twin
 }
 
 // A date is as far into one year as into another of the same length.
@@ -84,11 +78,10 @@ proof fn same_place(date: time.Date, twin: time.Date) {
 proof fn place_in_december(date: time.Date) {
   require date.month == 12 and date.year <= 9998
   claim date.day_number() == first_day_of(date.year + 1) - 32 + date.day
-
-  length_of_year(date.year)
 }
 
-// A shift reaches at most two days into the years on either side.
+// Years with one calendar look alike to cron, and so do the two days on either side of them, which
+// are as far as a shift can reach.
 pub proof fn same_days(a: AnyYear, b: AnyYear, days: Int) {
   require calendar_of(a) == calendar_of(b)
   require -2 <= days < calendar_of(a).length + 2
@@ -99,12 +92,12 @@ pub proof fn same_days(a: AnyYear, b: AnyYear, days: Int) {
   prove date.day_number() == first_day_of(a) + days
   calendar_is(a)
   calendar_is(b)
-  prove time.is_leap_year(a) == time.is_leap_year(b)
   prove date.year == a
     or (date.year == a - 1 and date.month == 12)
     or (date.year == a + 1 and date.month == 1)
   twin = time.Date { year: date.year - a + b, month: date.month, day: date.day }
   prove twin.day_number() == first_day_of(b) + days by {
+    // A day before the year is counted back from its start, since leap days don't matter then.
     if date.year < a {
       place_in_december(date)
       place_in_december(twin)

@@ -38,6 +38,7 @@ pub fn read_crontab(text: Str) -> List<SourceLine> {
 
   var lines = List<SourceLine>(), zone_line: Int? = none
   for index, line in text.lines() {
+    // The lines so far are all read, and a CRON_TZ among them is remembered.
     invariant lines.size == index and every i, done in lines { done.is_line_of(text.lines(), i) }
     invariant (zone_line is not none) == is_below_zone(text.lines(), index)
 
@@ -161,6 +162,7 @@ fn word_at(line: Str, index: Int, reason: Str) -> Problem {
 
 fn whole(line: Str, reason: Str) -> Problem { Problem { reason, start: 0, end: line.size } }
 
+// A CRON_TZ line is refused, and so is any job below it.
 pub spec fn SourceLine.is_line_of(self, pasted: [[u8]], index: Int) -> Bool {
   0 <= index < pasted.size
     and @number == index + 1
