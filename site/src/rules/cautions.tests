@@ -27,3 +27,22 @@ test "a command that reads the date is pointed out if its clock changes" {
   expect cautions_for("@daily update\n@daily log $(/bin/date +\\%F)", "@daily date")
     == ["Line 2 of east calls date, which will now answer by the new clock."]
 }
+
+test "a clock that stays as it is gets no caution, even if it isn't UTC" {
+  servers: List<Server> = [
+    Server { id: 1, name: "east", offset: 540, crontab: "@daily date" },
+    Server { id: 2, name: "west", offset: 0, crontab: "@daily date -R" },
+  ]
+  expect cautions(report_on(Fleet { servers, target: 540 }, 2027))
+    == ["Line 1 of west calls date, which will now answer by the new clock."]
+}
+
+test "a setting that reaches a third server is put down to the last one that set it" {
+  servers: List<Server> = [
+    Server { id: 1, name: "east", offset: 0, crontab: "PATH=/a" },
+    Server { id: 2, name: "west", offset: 0, crontab: "PATH=/b" },
+    Server { id: 3, name: "north", offset: 0, crontab: "@daily c" },
+  ]
+  expect cautions(report_on(Fleet { servers }, 2027))
+    == ["PATH is set by west, and will now apply to jobs from north too."]
+}

@@ -33,6 +33,15 @@ pub fn Fleet.add_server(edit self) -> Int {
 }
 
 pub fn Fleet.set_fitted(edit self, server_id: Int, line: Str, is_fitted: Bool) {
+  // The switch changes that line of that server, and nothing else.
+  claim @target == old @target and @servers.size == old @servers.size
+  claim every i, before in old @servers {
+    @servers[i] == Server { ..before, fitted: @servers[i].fitted } and every text: Text {
+      @servers[i].fitted.has(text)
+        == if before.id == server_id and text == line { is_fitted } else { before.fitted.has(text) }
+    }
+  }
+
   for edit server in @servers {
     if server.id != server_id { continue }
     server.fitted.retain(other => other != line)

@@ -133,7 +133,11 @@ pub data Totals {
 }
 
 pub fn Report.totals(self) -> Totals {
+  // Each job is counted once, under its own verdict.
   claim result.exact + result.exact_this_year + result.inexact == result.jobs
+  claim result.jobs == @jobs().size
+    and result.exact == @jobs().count(job => job.conversion.verdict() == :exact)
+    and result.inexact == @jobs().count(job => job.conversion.verdict() == :inexact)
 
   jobs = @jobs()
   verdicts = jobs.map(job => job.conversion.verdict())

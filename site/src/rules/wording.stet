@@ -46,3 +46,9 @@ pub fn change_summary(differences: [Difference]) -> Text {
 
 expect day_text(20_877) == "Sun 28 Feb 2027"
 expect change_summary([Difference { time: 0, wanted: 1, fired: 3 }]) == "gains 2 runs"
+
+expect change_summary([
+  Difference { time: 0, wanted: 0, fired: 1 },
+  Difference { time: 1, wanted: 1, fired: 0 },
+  Difference { time: 2, wanted: 1, fired: 0 },
+]) == "gains 1 run and loses 2"
