@@ -32,6 +32,14 @@ test "changing either clock moves the job" {
   expect downloaded_jobs(tab) == ["15 22 * * * lunch"]
 }
 
+test "every offset is offered, and one that isn't a whole hour moves the minutes" {
+  set_time_limit(120s)
+  tab = open_with_tokyo("0 12 * * * lunch")
+  expect tab.count(css(".masthead option")) == 40
+  tab.type("Clock of tokyo-shop", "UTC+09:30 · Darwin")
+  expect downloaded_jobs(tab) == ["30 2 * * * lunch"]
+}
+
 test "a line that can't be read is explained and left out, until it's mended" {
   set_time_limit(120s)
   tab = open_with_tokyo("0 9 * * * good\n0 25 * * * bad")

@@ -17,3 +17,15 @@ test "the ruler marks each run, and cuts the day at the new clock's midnight" {
   tab.type("New clock", "UTC+09:00 · Tokyo, Seoul")
   expect tab.texts(css(".days span")) == ["the same day"]
 }
+
+test "the two farthest clocks are up to two days apart" {
+  set_time_limit(120s)
+  tab = open_with_tokyo("0 1 * * * restock")
+  tab.type("Clock of tokyo-shop", "UTC+14:00 · Kiritimati")
+  tab.type("New clock", "UTC-12:00 · Baker Island")
+  expect tab.texts(css(".days span")) == ["two days before", "the day before"]
+
+  tab.type("Clock of tokyo-shop", "UTC-12:00 · Baker Island")
+  tab.type("New clock", "UTC+14:00 · Kiritimati")
+  expect tab.texts(css(".days span")) == ["the day after", "two days after"]
+}

@@ -29,6 +29,7 @@ test "a month-end job lists the runs that it will get wrong in the leap year" {
     "+ Gained", "Mon 28 Feb 2028, 15:00", "Tue 29 Feb 2028, 00:00",
     "− Lost", "Tue 29 Feb 2028, 15:00", "Wed 1 Mar 2028, 00:00",
   ]
+  expect tab.texts(css(".before code")) == ["@monthly"]
   expect tab.texts(css(".flag p b")) == ["It goes wrong in 2028, when it gains 1 run and loses 1."]
   expect tab.texts(css(".flag td")) == runs
 
@@ -88,4 +89,23 @@ test "a card names both clocks, and times a lost run on each, when neither is UT
     and tab.has_text(css(".after dt"), "UTC-05:00")
   expect tab.texts(css(".flag th")) == ["Run", "New clock (UTC-05:00)", "Old clock (UTC+09:00)"]
   expect tab.texts(css(".flag td")) == ["− Lost", "Sun 28 Feb 2027, 12:30", "Mon 1 Mar 2027, 02:30"]
+}
+
+test "a job with no runs this year says so, and lists the run that it will lose" {
+  set_time_limit(120s)
+  tab = open_with_tokyo("0 1 29 2 */7 rare")
+  expect tab.texts(css(".after small")) == ["No lines, since it never runs in 2027"]
+  expect tab.texts(css(".verdict")) == ["Exact in 2027"]
+  expect tab.texts(css(".flag td"))
+    == ["− Lost", "Sat 28 Feb 2032, 16:00", "Sun 29 Feb 2032, 01:00"]
+}
+
+test "a fit is for one line of one server, though another has the same text" {
+  set_time_limit(120s)
+  tab = open_with_tokyo("30 2 * 3 mon mail\n30 3 * 3 mon post")
+  tab.type("Crontab of mumbai-crm", "30 2 * 3 mon mail")
+  tab.click(css(".job:nth-child(1) .fit input"))
+  tab.click(css(".job:nth-child(2) .fit input"))
+  expect tab.texts(css(".verdict")) == ["Exact in 2027", "Exact in 2027", "Not exact"]
+  expect tab.texts(css(".totals li")) == ["2 exact in 2027 but not always", "1 not exact"]
 }

@@ -89,3 +89,17 @@ test "a quiet day is still shaded, and its runs are timed on a new clock that is
   expect tab.has_text(css(".legend"), "61 runs a day")
   expect tab.texts(css(".runs td")) == ["04:00", "lunch", "Fri 1 Jan 2027, 12:00 on tokyo-shop"]
 }
+
+test "a day that gains one job's run and loses another's shows both, and each can be picked" {
+  set_time_limit(120s)
+  tab = open_with_tokyo("30 2 * 3 mon march\n30 3 * 2 mon february")
+  tab.click("Year of runs")
+  tab.click("Sun 28 Feb 2027: 1 run, 1 of them gained, and 1 lost")
+  expect tab.texts(css("button.gains.loses")) == ["±"]
+  expect tab.texts(css(".runs td:first-child")) == ["17:30 − Lost", "18:30 + Gained"]
+
+  tab.type("Job to preview", "tokyo-shop, line 2: february")
+  expect heading(tab) == "2027 on UTC: 4 runs, 1 of them gained, and 1 lost"
+  expect selected_day(tab) == "Sun 31 Jan 2027: 0 runs, and 1 lost"
+  expect tab.texts(css("button.gains")) == ["+"] and tab.texts(css("button.loses")) == ["−"]
+}
