@@ -25,6 +25,7 @@ test planned {
   "0 1 1 * *", -540         => "0 16 31 * * | 0 16 30 4,6,9,11 * | 0 16 28 2 *"
   "0 22 31 * *", 300        => "0 3 1 1,2,4,6,8,9,11 *"
   "0 22 * 6 *", 300         => "0 3 1 7 * | 0 3 2-30 6 *"
+  "0 1 * 2-7 *", -540       => "0 16 1-30 2-7 * | 0 16 31 1,3,5 *"
   "0 1 15 * 1", -540        => "0 16 14 * 0"
   "0 1 1-31 * 1", -540      => "0 16 1-31 * 1"
   "0 1 * mar 1", -540       => "0 16 * mar 0"
@@ -36,6 +37,7 @@ test planned {
 test fitted {
   "0 1 1 * *", -540, 2028   => "0 16 31 * * | 0 16 30 4,6,9,11 * | 0 16 29 2 *"
   "0 1 * 3-8 1", -540, 2027 => "0 16 * 3-8 0 | 0 16 28 2 *"
+  "0 1 * 2,3 4", -540, 2027 => "0 16 3-24/7 2,3 *"
   "0 22 28 * *", 300, 2028  => "0 3 29 * *"
   "0 3 * * 1", -540, 2027   => "0 18 * * 0"
 }
