@@ -82,12 +82,15 @@ fn comments_on(shifted: ShiftedJob) -> List<Text> {
   claim result.size > 0 and every line in result { is_comment(line) }
 
   // A job that has any lines, or that isn't always exact, is introduced along with its warning.
-  claim if shifted.conversion.rewrite.lines.size > 0 or shifted.conversion.verdict() != :exact {
+  spec has_lines = shifted.conversion.rewrite.lines.size > 0
+  spec is_introduced = has_lines or shifted.conversion.verdict() != :exact
+  claim result.size == Int(is_introduced) + Int(not has_lines)
+  claim if is_introduced {
     result[0] == "# Was " + shifted.job.timing + warning(shifted.conversion)
   }
 
-  claim if shifted.conversion.rewrite.lines.size == 0 {
-    result[result.size - 1].ends_with(shifted.source)
+  claim if not has_lines {
+    result[result.size - 1] == "# NO RUNS IN {shifted.conversion.year()}: " + shifted.source
   }
 
   conversion = shifted.conversion
