@@ -26,27 +26,42 @@ for the previewed year, by naming dates that will be wrong in others.
 
 ## The rules, and how they're checked
 
-These are proved, for every schedule, pair of offsets and year from 2000 to 2099.
+These are proved, for any pasted text, pair of offsets and previewed year from 2000 to 2099.
 
 - **A job is marked exact, in either way, just when** one new line fires at each instant of the
   previewed year that the original does, and none fires at any other. So no run is doubled.
-- **Any other job's list is complete and true.** It has each minute of that year at which the two
-  differ, once and in order, and nothing else.
+- **It's marked plain "Exact" just when** that holds in every year from 1 to 9998. If it's exact only
+  in the previewed year, the year that's named is the first later one to go wrong.
+- **A list of gained and lost runs is complete and true,** for the previewed year or that later one.
+  It has each minute of the year at which the two differ, once and in order, and nothing else.
+- **The schedule that's checked is the one on the pasted line,** or the one that its shorthand stands
+  for, on its own server's clock. Each field is read from its own word, in new lines too.
 - **The command isn't altered.** It's the rest of the line, byte for byte, from the word after the
   schedule, and each new line is a checked schedule, a space and that command.
-- **A remembered verdict is never used** for another schedule, offset or year.
+- **Every pasted line is in the report and the merged crontab, once and in order.** It's rewritten,
+  copied, or left as a `NOT CONVERTED` comment. A line is only copied if it's blank, or begins with `#`,
+  a letter, `_` or `@reboot`, so no timed job is. A `CRON_TZ=` line is never copied, and no job below
+  it is rewritten.
+- **The merged crontab has nothing else for cron to act on,** whatever a server is called. Each of its
+  other lines is blank or a comment, and no new line is a comment.
+- **Each job in it has the warning that its verdict calls for:** `NOT EXACT`, `REVISIT BEFORE` with
+  the year, or none. A job that needs no lines has that too, and is kept in a `NO RUNS` comment.
+- **A remembered verdict is never used** for another schedule, offset or year. The totals count each
+  listed job under its own verdict, and a fit applies only to lines with that text on that server.
 
-The proofs are about calls that return, and they take for granted what a cron line means. So these
-are only tested.
+The proofs are about calls that return, and they stop before the views. They take for granted what a
+word of cron means, and they'd still hold if every line were refused. So these are only tested.
 
-- Reading a schedule, the calendar, and when a line fires. They're compared with Stet's own cron
-  library on generated schedules, as are whole years of gained and lost runs.
+- What each shorthand, name, range and step means, and when a line fires. They're compared with plain
+  counting and with Stet's own cron library, as are whole years of gained and lost runs, now and later.
+- That a well-formed line is accepted, and the reason that's given for one that isn't.
+- The list of offsets, which is compared with the tz database for 2026, and how dates and offsets are
+  written, in the crontab's headings too.
 - The planner. It only makes suggestions, and what it writes is read back and checked as above. Tests
   cover how few lines it finds, that it never doubles a run, and that a fit is exact. It may not find
-  the fewest lines possible.
-- That "Exact" holds in later years. The check is run on each of the 14 calendars that a year can have.
-- Splitting a crontab into lines and telling their kinds apart, putting the merged file together,
-  the cautions beside it, and all that the page draws.
+  the fewest lines possible. If it wrote a line that couldn't be read back, a check at run time would stop it.
+- The counts in a warning, the cautions beside the crontab, and the calendar's runs for each day.
+- Gathering the report's jobs for the cards and totals, saving, undo, and all that the page draws.
 
 ## What it takes cron to be
 
@@ -63,7 +78,8 @@ are only tested.
 ## The code
 
 site/src/rules has no state or views. A line goes through crontab.stet, planner.stet and audit.stet,
-and conversion.stet gives the verdict. site/src/workspace.stet has the state, and site/src/views draws it.
+and conversion.stet gives the verdict. calendars.stet and words.stet are mostly lemmas for the proofs.
+site/src/workspace.stet has the state, and site/src/views draws it.
 With 200 jobs, a new clock or year took about a second and a half here, and a key a tenth of a second.
 
 It uses Stet's look, code_view, data_table, tabs, toasts, tooltips and icons. These were left out:
