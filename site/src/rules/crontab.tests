@@ -70,6 +70,13 @@ test "the jobs below a CRON_TZ aren't guessed at" {
   ]
 }
 
+test "nor are those below one whose name is in quotes" {
+  expect read_crontab("\"CRON_TZ\"=Asia/Tokyo\n@daily b").map(summary) == [
+    "[\"CRON_TZ\"=Asia/Tokyo] {zone_advice}",
+    "[@daily b] This job follows the CRON_TZ on line 1, not the server's clock.",
+  ]
+}
+
 test "any text can be read, and each mark is within its line" (before: Text, after: Text) {
   for line in read_crontab("{before}\n0 0 {after}\n@{after}\n0 0 * * * {after}\n{before}={after}") {
     if line.entry is :unreadable(problem) { expect problem.start <= problem.end <= line.text.size }
