@@ -188,9 +188,10 @@ pub spec fn has_no_time(line: [u8]) -> Bool {
     or content.word_list().first() == some("@reboot")
 }
 
+// Cron lets a setting's name be written bare, or in either kind of quotes.
 pub spec fn sets_zone(line: [u8]) -> Bool {
   (name, value) = line.trim().cut('=')
-  value is not none and name.trim() == "CRON_TZ"
+  value is not none and name.trim() is "CRON_TZ" | `"CRON_TZ"` | "'CRON_TZ'"
 }
 
 pub spec fn is_below_zone(pasted: [[u8]], index: Int) -> Bool {

@@ -77,6 +77,23 @@ test "nor are those below one whose name is in quotes" {
   ]
 }
 
+test "a setting is known by its name, in every way that cron lets it be written" {
+  name = each("CRON_TZ", "PATH", "_x1", "MY_CRON_TZ", "cron_tz")
+  quote = each("", "\"", "'")
+  gap = each("", " ", "\t ")
+  value = each("", "Asia/Tokyo", "'a = b'", "0 0 * * * run")
+  line = "{gap}{quote}{name}{quote}{gap}={gap}{value}"
+  expect read_crontab("{line}\n@daily b").map(summary)
+    == if name == "CRON_TZ" {
+      [
+        "[{line}] {zone_advice}",
+        "[@daily b] This job follows the CRON_TZ on line 1, not the server's clock.",
+      ]
+    } else {
+      ["sets {name}", "0 0 * * * runs [b]"]
+    }
+}
+
 test "any text can be read, and each mark is within its line" (before: Text, after: Text) {
   for line in read_crontab("{before}\n0 0 {after}\n@{after}\n0 0 * * * {after}\n{before}={after}") {
     if line.entry is :unreadable(problem) { expect problem.start <= problem.end <= line.text.size }
