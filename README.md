@@ -40,8 +40,8 @@ These are proved, for any pasted text, pair of offsets and previewed year from 2
   schedule, and each new line is a checked schedule, a space and that command.
 - **Every pasted line is in the report and the merged crontab, once and in order.** It's rewritten,
   copied, or left as a `NOT CONVERTED` comment. A line is only copied if it's blank, or begins with `#`,
-  a letter, `_` or `@reboot`, so no timed job is. A `CRON_TZ=` line is never copied, and no job below
-  it is rewritten.
+  a letter, `_`, a quote or `@reboot`, so no timed job is. A `CRON_TZ=` line is never copied, even with
+  its name in quotes, and no job below it is rewritten.
 - **The merged crontab has nothing else for cron to act on,** whatever a server is called. Each of its
   other lines is blank or a comment, and no new line is a comment.
 - **Each job in it has the warning that its verdict calls for:** `NOT EXACT`, `REVISIT BEFORE` with

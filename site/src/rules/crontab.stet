@@ -78,6 +78,10 @@ fn read_line(line: Str) -> Entry {
 fn setting_name(content: Str) -> Str? {
   (before, some(_)) = content.cut('=') else return none
   name = before.trim()
+  if name.size > 2 and name[0] is '"' | '\'' and name[name.size - 1] == name[0] {
+    return name[1..name.size - 1]
+  }
+
   is_name = name.words().list().size == 1 and name[0] is 'a'..='z' | 'A'..='Z' | '_'
   if is_name { name } else { none }
 }
@@ -184,7 +188,7 @@ pub spec fn Entry.suits(self, line: [u8]) -> Bool {
 pub spec fn has_no_time(line: [u8]) -> Bool {
   content = line.trim()
   content.size == 0
-    or content[0] is '#' | 'a'..='z' | 'A'..='Z' | '_'
+    or content[0] is '#' | 'a'..='z' | 'A'..='Z' | '_' | '"' | '\''
     or content.word_list().first() == some("@reboot")
 }
 

@@ -18,6 +18,8 @@ fn read_one(line: Str) -> Text { summary(read_crontab(line)[0]) }
 test read_one {
   "  # 0 0 * * * old"                       => "remark"
   "MAILTO = ops@example.com"                => "sets MAILTO"
+  "'A B' = 1"                               => "sets A B"
+  "\"PATH'=/bin"                            => "[\"PATH'=/bin] A job needs a minute, hour, day of month, month and weekday, and then a command."
   "@reboot A=1 start"                       => "at boot"
   " 0\t3  * * 1   A=1  run\t'é  %' # why  " => "0 3 * * 1 runs [A=1  run\t'é  %' # why  ]"
   "@weekly root tidy"                       => "0 0 * * 0 runs [root tidy]"
