@@ -85,6 +85,26 @@ test "every tab fits a phone, even with a long command" {
   }
 }
 
+test "the keyboard gets across the whole page in both directions, and changes nothing on its way" {
+  set_time_limit(120s)
+  name = each("Jobs", "Year of runs", "New crontab")
+  tab = open_example()
+  tab.type("Crontab of tokyo-shop", "  30 2 * 3 mon mail")
+  tab.click(name)
+  saved = tab.stored(:local, "fleet")
+  expect saved is not none
+
+  tab.focus("New clock")
+  for (key, end) in [("tab", "[role=tabpanel] :focus"), ("shift+tab", ".masthead select:focus")] {
+    for _ in 0..40 {
+      if tab.count(css(end)) == 0 { tab.press(key) }
+    }
+
+    expect tab.stored(:local, "fleet") == saved
+    expect tab.count(css(end)) == 1
+  }
+}
+
 test "clicking and typing at random breaks nothing" {
   set_time_limit(120s)
   open_example().run_random_steps(80)
