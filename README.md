@@ -82,7 +82,8 @@ and conversion.stet gives the verdict. calendars.stet and words.stet are mostly 
 site/src/workspace.stet has the state, and site/src/views draws it.
 With 200 jobs, a new clock or year took about a second and a half here, and a key a tenth of a second.
 
-It uses Stet's look, code_view, data_table, tabs, toasts, tooltips and icons. These were left out:
+It uses Stet's look, code_view, data_table, tabs, toasts, tooltips and icons. Tab is kept from code_view's
+field, which would type an indent into a command. These were left out:
 
 - combobox, since a plain select holds the 40 offsets and can't be left half filled.
 - diff_view, since one line becomes several, and the runs matter more than the words that changed.

@@ -1,4 +1,5 @@
 // One server: its name, its clock and its crontab.
+import browser
 import icons { Icon }
 import extra/code_view { CodeField, Mark }
 import ../rules/fleet { Server }
@@ -14,7 +15,11 @@ pub view ServerCard(edit server: Server, skipped: [SkippedLine], on.remove) {
     end: line.problem.end,
   })
 
-  <article class="server hue-of-{hue_of(@server.id)}" aria-label={@title}>
+  <article
+    class="server hue-of-{hue_of(@server.id)}"
+    aria-label={@title}
+    on.mount={let_tab_through(element)}
+  >
     <header>
       <input
         class="name"
@@ -55,4 +60,12 @@ pub view ServerCard(edit server: Server, skipped: [SkippedLine], on.remove) {
       </ul>
     }
   </article>
+}
+
+// A CodeField takes Tab to mean an indent, so just passing through one would change a command.
+// The key is stopped on its way down to the field, and the browser moves the focus as usual.
+fn let_tab_through(card: HTMLElement) {
+  card.on_keydown(event => {
+    if event.key == "Tab" { event.stop_propagation() }
+  }, capture: true)
 }
