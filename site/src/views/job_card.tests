@@ -1,4 +1,4 @@
-import test_tabs { css }
+import test_tabs { becomes_true, css, role }
 import ../pages { downloaded_jobs, open_example, open_with_tokyo, set_year }
 
 with test_tabs
@@ -10,6 +10,13 @@ test "each job in the example has its verdict, and the totals add up" {
   expect tab.texts(css("#results-title")) == ["7 jobs in 12 new lines"]
   expect tab.texts(css(".totals li"))
     == ["5 exact", "1 exact in 2027 but not always", "1 not exact"]
+}
+
+test "a verdict's meaning can be read with the keyboard" {
+  set_time_limit(120s)
+  tab = open_with_tokyo("@daily tidy")
+  tab.press_in("Preview tokyo-shop, line 1", "tab")
+  expect becomes_true(1s, () => tab.texts(role(:tooltip)) == [meaning(:exact)])
 }
 
 test "a card shows the job before and after" {
