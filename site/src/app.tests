@@ -105,6 +105,16 @@ test "the keyboard gets across the whole page in both directions, and changes no
   }
 }
 
+test "whatever has a tip can take the focus" {
+  set_time_limit(120s)
+  tab = open_example()
+  for name in ["Jobs", "Year of runs", "New crontab"] {
+    tab.click(name)
+    expect tab.count(css("[data-tip]")) > 0
+    expect tab.texts(css("[data-tip]:not(button, [tabindex='0'])")) == []
+  }
+}
+
 test "clicking and typing at random breaks nothing" {
   set_time_limit(120s)
   open_example().run_random_steps(80)
