@@ -35,7 +35,7 @@ pub view JobCard(shifted: ShiftedJob, on.preview) {
 }
 
 view Badge(conversion: Conversion) {
-  <span class="verdict" data-tip={meaning(conversion.verdict())}>
+  <span class="verdict" tabindex="0" data-tip={meaning(conversion.verdict())}>
     match conversion.verdict() {
       :exact => { <Icon name={icons.check}/> "Exact" }
       :exact_this_year => {
