@@ -46,3 +46,10 @@ test "a setting that reaches a third server is put down to the last one that set
   expect cautions(report_on(Fleet { servers }, 2027))
     == ["PATH is set by west, and will now apply to jobs from north too."]
 }
+
+test "an @reboot job is cautioned like any other" {
+  expect cautions_for("@reboot start", "@reboot start")
+    == ["“start” comes from east and west, so one machine will now run each copy."]
+  expect cautions_for("# Boots\n@reboot date >> boots", "")
+    == ["Line 2 of east calls date, which will now answer by the new clock."]
+}
