@@ -53,3 +53,13 @@ test "an @reboot job is cautioned like any other" {
   expect cautions_for("# Boots\n@reboot date >> boots", "")
     == ["Line 2 of east calls date, which will now answer by the new clock."]
 }
+
+test "a command gets the same cautions, whenever it's run and however its line is spaced" {
+  east = each("0 3 * * 1 ", "@daily\t", "@reboot ", " @reboot\t ")
+  west = each("0 3 * * 1 ", "@daily\t", "@reboot ", " @reboot\t ")
+  expect cautions_for("{east}A=1 one", "{west}A=1 other") == []
+  expect cautions_for("{east}date  -R ", "{west}date  -R") == [
+    "“date  -R” comes from east and west, so one machine will now run each copy.",
+    "Line 1 of east calls date, which will now answer by the new clock.",
+  ]
+}
