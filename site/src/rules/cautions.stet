@@ -32,7 +32,7 @@ fn leaked_settings(report: Report) -> List<Text> {
 fn runs_before_setting(section: Section, name: Str) -> Bool {
   for row in section.rows {
     match row {
-      :shifted(_) | :kept(SourceLine { entry: :at_boot, .. }) => return true
+      :shifted(_) | :kept(SourceLine { entry: :at_boot(_), .. }) => return true
       :kept(SourceLine { entry: :setting(other), .. }) if other == name => return false
       else => {}
     }
@@ -41,10 +41,21 @@ fn runs_before_setting(section: Section, name: Str) -> Bool {
   false
 }
 
+data Command { line_number: Int, text: Text }
+
+// All that a server runs, whether at set times or at boot.
+fn commands_of(section: Section) -> List<Command> {
+  section.rows.filter_map(row => match row {
+    :shifted(it) => Command { line_number: it.line_number, text: it.job.command }
+    :kept(SourceLine { number, entry: :at_boot(text), .. }) => Command { line_number: number, text }
+    :kept(_) | :skipped(_) => none
+  })
+}
+
 fn shared_commands(report: Report) -> List<Text> {
   var servers = Map<Text, List<Text>>()
   for section in report.sections {
-    for command in Set.of(section.jobs().map(shifted => Text(shifted.job.command.trim()))) {
+    for command in Set.of(commands_of(section).map(it => Text(it.text.trim()))) {
       servers.get_or_insert(command, []).push(section.title)
     }
   }
@@ -60,8 +71,9 @@ fn shared_commands(report: Report) -> List<Text> {
 
 // Commands are never altered, so one that tests the date may need its author's attention.
 fn clock_readers(report: Report) -> List<Text> {
-  moved = report.jobs().filter(it => it.conversion.rewrite.from != report.target)
-  moved.filter(it => it.job.command.split_in(word_breaks).has("date")).map(it => {
-    "Line {it.line_number} of {it.server} calls date, which will now answer by the new clock."
+  report.sections.filter(section => section.offset != report.target).flat_map(section => {
+    commands_of(section).filter(it => it.text.split_in(word_breaks).has("date")).map(it => {
+      "Line {it.line_number} of {section.title} calls date, which will now answer by the new clock."
+    })
   })
 }

@@ -3,9 +3,9 @@ import ./schedule { Schedule }
 import ./words { joined_words_read_back, trim_keeps_words, words_join }
 
 pub type Entry =
-  | remark               // A comment or a blank line
-  | setting(name: Text)  // Such as MAILTO=ops
-  | at_boot              // An @reboot job, which no clock affects
+  | remark                  // A comment or a blank line
+  | setting(name: Text)     // Such as MAILTO=ops
+  | at_boot(command: Text)  // An @reboot job, which no clock affects
   | job(Job)
   | unreadable(Problem)
 
@@ -69,7 +69,7 @@ fn read_line(line: Str) -> Entry {
   content = line.trim()
   if content.is_empty() or content.starts_with("#") { return :remark }
   if setting_name(content) is some(name) { return :setting(name) }
-  if content.words().list().first() == "@reboot" { return :at_boot }
+  if content.words().list().first() == "@reboot" { return :at_boot(line[word_start(line, 1)..]) }
 
   job = Job.read(line) catch problem { return :unreadable(problem) }
   :job(job)
@@ -178,7 +178,7 @@ pub spec fn SourceLine.is_line_of(self, pasted: [[u8]], index: Int) -> Bool {
 pub spec fn Entry.suits(self, line: [u8]) -> Bool {
   match self {
     :job(job) => job.is_read_from(line)
-    :remark | :setting(_) | :at_boot => has_no_time(line)
+    :remark | :setting(_) | :at_boot(_) => has_no_time(line)
     :unreadable(_) => true
   }
 }

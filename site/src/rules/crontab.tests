@@ -7,7 +7,7 @@ fn summary(line: SourceLine) -> Text {
   match line.entry {
     :remark => "remark"
     :setting(name) => "sets {name}"
-    :at_boot => "at boot"
+    :at_boot(command) => "at boot runs [{command}]"
     :job(job) => "{job.schedule.text()} runs [{job.command}]"
     :unreadable(problem) => "[{line.text[problem.start..problem.end]}] {problem.reason}"
   }
@@ -20,7 +20,7 @@ test read_one {
   "MAILTO = ops@example.com"                => "sets MAILTO"
   "'A B' = 1"                               => "sets A B"
   "\"PATH'=/bin"                            => "[\"PATH'=/bin] A job needs a minute, hour, day of month, month and weekday, and then a command."
-  "@reboot A=1 start"                       => "at boot"
+  "@reboot A=1 start"                       => "at boot runs [A=1 start]"
   " 0\t3  * * 1   A=1  run\t'é  %' # why  " => "0 3 * * 1 runs [A=1  run\t'é  %' # why  ]"
   "@weekly root tidy"                       => "0 0 * * 0 runs [root tidy]"
   "@often tidy"                             => "[@often] “@often” isn't one of cron's shorthands, such as @daily."
