@@ -63,3 +63,8 @@ test "a command gets the same cautions, whenever it's run and however its line i
     "Line 1 of east calls date, which will now answer by the new clock.",
   ]
 }
+
+test "date is seen with a redirection straight after it" {
+  expect cautions_for("@daily date>>log", "")
+    == ["Line 1 of east calls date, which will now answer by the new clock."]
+}
