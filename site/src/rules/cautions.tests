@@ -68,3 +68,14 @@ test "date is seen with a redirection straight after it" {
   expect cautions_for("@daily date>>log", "")
     == ["Line 1 of east calls date, which will now answer by the new clock."]
 }
+
+// These are the shell's blanks, operators and quotes. Cron also ends a command at a %.
+test "date is seen wherever the shell would take it for a word, and not inside a longer one" {
+  before =
+    each("", "a ", "a\t", "a;", "a|", "a&&", "(", "x=$(", "x=`", "sh -c '", "\"", "/bin/", "\\")
+  after = each("", " -R", "\t-R", ";a", "|a", "&", ")", "`", "'", "\"", ">a", "<a", "%a")
+  expect cautions_for("@daily {before}date{after}", "").size == 1
+  for word in ["update", "dates", "--date", "date.sh", "date_of"] {
+    expect cautions_for("@daily {before}{word}{after}", "") == []
+  }
+}
