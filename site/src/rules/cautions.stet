@@ -3,7 +3,7 @@ import ./report { Report, Section }
 import ./crontab { SourceLine }
 import ./wording { with_and }
 
-const word_breaks = ascii_set(" \t/;|&()`'\"")
+const word_breaks = ascii_set(" \t/;|&<>%\\()`'\"")
 
 pub fn cautions(report: Report) -> List<Text> {
   leaked_settings(report) + shared_commands(report) + clock_readers(report)
