@@ -48,6 +48,8 @@ These are proved, for any pasted text, pair of offsets and previewed year from 2
   the year, or none. A job that needs no lines has that too, and is kept in a `NO RUNS` comment.
 - **A remembered verdict is never used** for another schedule, offset or year. The totals count each
   listed job under its own verdict, and a fit applies only to lines with that text on that server.
+- **Adding servers, or putting them back, never gives two the same id,** which is what Remove and a fit
+  go by. Each comes back as it was typed, and none that's there is lost unless it's blank.
 
 The proofs are about calls that return, and they stop before the views. They take for granted what a
 word of cron means, and they'd still hold if every line were refused. So these are only tested.
@@ -61,7 +63,7 @@ word of cron means, and they'd still hold if every line were refused. So these a
   cover how few lines it finds, that it never doubles a run, and that a fit is exact. It may not find
   the fewest lines possible. If it wrote a line that couldn't be read back, a check at run time would stop it.
 - The counts in a warning, the cautions beside the crontab, and the calendar's runs for each day.
-- Gathering the report's jobs for the cards and totals, saving, undo, and all that the page draws.
+- Gathering the report's jobs for the cards and totals, saving, what Undo remembers, and all that the page draws.
 
 ## What it takes cron to be
 

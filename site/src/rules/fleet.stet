@@ -27,6 +27,9 @@ pub fn Fleet.unused_id(self) -> Int { (@servers.map(server => server.id).max() e
 
 // Adds a server with no jobs, and returns its id.
 pub fn Fleet.add_server(edit self) -> Int {
+  claim if (old self).has_own_ids() { @has_own_ids() }
+  claim @servers == old @servers + [Server { id: result, name: "", offset: 0, crontab: "" }]
+
   id = @unused_id()
   @servers.push(Server { id, name: "", offset: 0, crontab: "" })
   id
@@ -54,6 +57,11 @@ pub fn Server.is_blank(self) -> Bool { @name.is_blank() and @crontab.is_blank() 
 
 // Puts servers in at a position, or at the end if that's gone. One whose id is taken gets another.
 pub fn Fleet.insert(edit self, position: Int, servers: [Server]) {
+  claim if (old self).has_own_ids() { @has_own_ids() }
+  claim @servers.size == old @servers.size + servers.size
+  claim every server in old @servers { @servers.has(server) }
+  claim every server in servers { @has_copy_of(server) }
+
   for i, server in servers {
     id = if @servers.any(other => other.id == server.id) { @unused_id() } else { server.id }
     @servers.insert(min(position + i, @servers.size), Server { ..server, id })
@@ -62,6 +70,22 @@ pub fn Fleet.insert(edit self, position: Int, servers: [Server]) {
 
 // Puts servers at the top, in place of any that are blank.
 pub fn Fleet.fill_with(edit self, servers: [Server]) {
+  claim if (old self).has_own_ids() { @has_own_ids() }
+  claim every server in old @servers { server.is_blank() or @servers.has(server) }
+  claim every server in servers { @has_copy_of(server) }
+
   @servers.retain(server => not server.is_blank())
   @insert(0, servers)
+}
+
+// A server is removed or fitted by its id, so one that shared an id could be hit by mistake.
+pub spec fn Fleet.has_own_ids(self) -> Bool {
+  every later in 0..@servers.size {
+    every earlier in 0..later { @servers[earlier].id != @servers[later].id }
+  }
+}
+
+// Whether it has this server as it was typed, under any id.
+pub spec fn Fleet.has_copy_of(self, server: Server) -> Bool {
+  any other in @servers { other == Server { ..server, id: other.id } }
 }
