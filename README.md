@@ -9,6 +9,20 @@ browser. It's written in Stet, whose pages are experimental. It has only been tr
     stet test           # runs the tests, which need Node 22.15 and Chromium
     stet release        # writes the site to site/dist
 
+## Open questions for the owner
+
+1. **Should a job whose command tests the date be marked Exact?** `0 1 8-14 * * [ $(date +\%u) = 1 ] && bill`
+   fires at the same instants once it's moved, but may then act on another day. Only the New crontab tab
+   warns of that, and of a `PATH` or `MAILTO` that reaches another server's jobs. The cards and the file could too.
+2. **Should `5/20` be refused?** It's read as `5-59/20`, and keeps its spelling if that field doesn't move.
+   It isn't in Vixie cron's or cronie's grammar, so the new server may reject it or read it differently.
+3. **Should the planner look harder?** A few jobs are flagged, and their cards say that cron can't express
+   them, when it can. From UTC-05:00 to UTC, the first Saturday, `0 22 */100,1-7 * sat`, gets seven lines
+   that last a year, though `0 3 2-8 * */7` is exact for good. Nor are two lines with one command joined.
+4. **Should an inexact job be fitted from the start?** It would be exact in the previewed year, and worse in later ones.
+5. **Should more be kept?** A reload goes back to this year, and refits jobs to it. Editing a line drops its
+   fit. A removal can be undone for ten seconds. Saved data that's damaged is set aside without a notice.
+
 ## Using it
 
 Paste each server's crontab, pick its offset, and pick the new clock. **Jobs** shows each job before
@@ -67,8 +81,9 @@ word of cron means, and they'd still hold if every line were refused. So these a
 
 ## What it takes cron to be
 
-- Lines are read as Vixie cron and cronie read them. A day matches its date *or* its weekday, unless
-  one of the two begins with `*`. A job that needs both is always fitted to the year if its days move.
+- Apart from `5/20`, lines are read as Vixie cron and cronie read them, though no real cron has been run
+  to compare. A day matches its date *or* its weekday, unless one of the two begins with `*`.
+  A job that needs both is always fitted to the year if its days move.
 - Offsets are fixed, and chosen from those that the world uses. Daylight saving isn't followed.
 - The previewed year runs from January to December on the new clock.
 - Each line is rewritten by itself, so two lines with one command aren't joined.
