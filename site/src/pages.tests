@@ -1,5 +1,7 @@
 // Helpers for the page tests.
-import test_tabs { BrowserTab, css, open_tab }
+import json
+import test_tabs { BrowserTab, css, open_blank_tab, open_tab }
+import ./rules/fleet { Fleet, Server }
 
 // Opens the page on its example, with the year set, whatever the test's clock says.
 pub fn open_example(year: Int = 2027) -> BrowserTab {
@@ -24,13 +26,43 @@ pub fn open_with_tokyo(crontab: Str) -> BrowserTab {
   tab
 }
 
-// The lines that cron would act on, from the downloaded crontab.
-pub fn downloaded_jobs(tab: BrowserTab) -> List<Text> {
+pub fn open_with_saved(text: Str) -> BrowserTab {
+  tab = open_blank_tab()
+  tab.store(:local, "fleet", text)
+  tab.visit("/")
+  tab
+}
+
+pub fn open_with_both(tokyo: Str, new_york: Str) -> BrowserTab {
+  servers: List<Server> = [
+    Server { id: 1, name: "Tokyo", offset: 540, crontab: tokyo },
+    Server { id: 2, name: "New York", offset: -300, crontab: new_york },
+  ]
+  open_with_saved(json.encode(Fleet { servers }))
+}
+
+pub fn downloaded(tab: BrowserTab) -> Text {
   tab.click("New crontab")
   tab.click("Download")
   file = tab.downloads().last() else panic("nothing was downloaded")
   file.text()
+}
+
+// The lines that cron would act on, from the downloaded crontab.
+pub fn downloaded_jobs(tab: BrowserTab) -> List<Text> {
+  downloaded(tab)
     .lines()
     .filter(line => not line.is_empty() and not line.starts_with("#"))
     .map(line => Text(line))
+}
+
+pub fn cautions_on_tab(tab: BrowserTab) -> List<Text> {
+  tab.click("New crontab")
+  tab.texts(css(".cautions li"))
+}
+
+// The cautions that show on each card.
+pub fn cautions_on_cards(tab: BrowserTab) -> List<List<Text>> {
+  tab.click("Jobs")
+  List.filled_by(tab.count(css(".job")), i => tab.texts(css(".job:nth-child({i + 1}) .cautions li")))
 }

@@ -1,0 +1,69 @@
+import test_tabs { css }
+import ../pages { cautions_on_cards, cautions_on_tab, downloaded, open_with_both }
+
+with test_tabs
+
+test "a call of date is cautioned on its card and above its lines, unless its clock stays" {
+  set_time_limit(120s)
+  command = `[ $(date +\%u) = 1 ] && bill`
+  caution = "Line 1 of Tokyo calls date, which will now answer by the new clock."
+  tab = open_with_both("0 1 8-14 * * {command}", "")
+  expect tab.texts(css(".verdict")) == ["Exact"]
+  expect cautions_on_cards(tab) == [[caution]]
+  expect downloaded(tab).lines()[3..6]
+    == ["# CHECK: {caution}", "# Was 0 1 8-14 * *", "0 16 7-13 * * {command}"]
+
+  tab.type("Clock of Tokyo", "UTC · London in winter")
+  expect cautions_on_cards(tab) == [[]] and cautions_on_tab(tab) == []
+  expect not downloaded(tab).contains("CHECK")
+}
+
+test "an inherited setting is under the heading, and on the cards until it's set again" {
+  set_time_limit(120s)
+  caution = "PATH is set by Tokyo, and will now apply to jobs from New York too."
+  tab = open_with_both("PATH=/opt/t\n0 12 * * * a", "0 12 * * * b\nPATH=/opt/n\n0 13 * * * c")
+  expect cautions_on_cards(tab) == [[], [caution], []]
+  expect downloaded(tab) == """
+    # For a server whose clock is UTC. Checked against 2027.
+
+    # ===== From Tokyo, which was on UTC+09:00 =====
+    PATH=/opt/t
+    # Was 0 12 * * *
+    0 3 * * * a
+
+    # ===== From New York, which was on UTC-05:00 =====
+    # CHECK: {caution}
+    # Was 0 12 * * *
+    0 17 * * * b
+    PATH=/opt/n
+    # Was 0 13 * * *
+    0 18 * * * c
+
+    """
+}
+
+test "a shared command is cautioned at each of its jobs, including those at boot" {
+  set_time_limit(120s)
+  shared = "comes from Tokyo and New York, so one machine will now run each copy."
+  tab = open_with_both("@reboot warm\n0 12 * * * sync", "@reboot warm\n0 12 * * * sync")
+  expect cautions_on_cards(tab) == [["“sync” {shared}"], ["“sync” {shared}"]]
+  expect cautions_on_tab(tab) == ["“warm” {shared}", "“sync” {shared}"]
+  expect downloaded(tab) == """
+    # For a server whose clock is UTC. Checked against 2027.
+
+    # ===== From Tokyo, which was on UTC+09:00 =====
+    # CHECK: “warm” {shared}
+    @reboot warm
+    # CHECK: “sync” {shared}
+    # Was 0 12 * * *
+    0 3 * * * sync
+
+    # ===== From New York, which was on UTC-05:00 =====
+    # CHECK: “warm” {shared}
+    @reboot warm
+    # CHECK: “sync” {shared}
+    # Was 0 12 * * *
+    0 17 * * * sync
+
+    """
+}
