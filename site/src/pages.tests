@@ -64,5 +64,8 @@ pub fn cautions_on_tab(tab: BrowserTab) -> List<Text> {
 // The cautions that show on each card.
 pub fn cautions_on_cards(tab: BrowserTab) -> List<List<Text>> {
   tab.click("Jobs")
-  List.filled_by(tab.count(css(".job")), i => tab.texts(css(".job:nth-child({i + 1}) .cautions li")))
+  List.filled_by(
+    tab.count(css(".job")),
+    i => tab.texts(css(".job:nth-child({i + 1}) .cautions li")),
+  )
 }

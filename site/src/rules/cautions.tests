@@ -1,4 +1,6 @@
+import ./cautioned { Hosts, checks_in, expected_for, marked_fleet }
 import ./fleet { Fleet, Server }
+import ./merged { merged_crontab }
 import ./report { report_on }
 
 fn cautions_for(first: Str, second: Str) -> List<Text> {
@@ -78,4 +80,13 @@ test "date is seen wherever the shell would take it for a word, and not inside a
   for word in ["update", "dates", "--date", "date.sh", "date_of"] {
     expect cautions_for("@daily {before}{word}{after}", "") == []
   }
+}
+
+test "any fleet's cautions are listed, and placed in its file, as a plain model has them" (
+  hosts: Hosts,
+) {
+  set_time_limit(120s)
+  (report, expected) = (report_on(marked_fleet(hosts), 2027), expected_for(hosts))
+  expect cautions(report).sorted() == expected.tab
+  expect checks_in(merged_crontab(report)) == expected.file
 }

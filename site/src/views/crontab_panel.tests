@@ -1,5 +1,7 @@
+import json
 import test_tabs { css }
-import ../pages { cautions_on_cards, cautions_on_tab, downloaded, open_with_both }
+import ../pages { cautions_on_cards, cautions_on_tab, downloaded, open_with_both, open_with_saved }
+import ../rules/cautioned { Hosts, checks_in, expected_for, marked_fleet }
 
 with test_tabs
 
@@ -66,4 +68,12 @@ test "a shared command is cautioned at each of its jobs, including those at boot
     0 17 * * * sync
 
     """
+}
+
+test "the tab, the cards and the file agree on any fleet's cautions" (hosts: Hosts) {
+  set_time_limit(120s)
+  (tab, expected) = (open_with_saved(json.encode(marked_fleet(hosts))), expected_for(hosts))
+  expect cautions_on_cards(tab) == expected.cards
+  expect cautions_on_tab(tab).sorted() == expected.tab
+  expect checks_in(downloaded(tab)) == expected.file
 }

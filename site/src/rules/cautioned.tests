@@ -1,0 +1,125 @@
+// Fleets whose lines call for cautions, and a plain model of which line calls for which.
+import ./fleet { Fleet, Server }
+
+pub table Timing | text: Str {
+  at_boot        | "@reboot"
+  daily          | "0 12 * * *"
+  monthly        | "@monthly"
+  never_due      | "0 1 30 2 *"
+}
+
+pub table Command | text: Str {
+  sync            | "sync"
+  log             | "date >> log"
+  odd             | "a=b % * * * * * c # \\"
+}
+
+pub table Setting | word: Str {
+  path            | "PATH"
+  mail            | "MAILTO"
+}
+
+// With so few names, two servers often have the same one.
+pub table Name | typed: Str             | title: Str {
+  east         | "east"                 | "east"
+  odd          | "west\n* * * * * oops" | "west * * * * * oops"
+}
+
+pub type Line = job(Timing, Command) | setting(Setting) | refused(Command)
+pub type Lines = List<Line> where it.size <= 5
+pub data Host { name: Name, is_moved: Bool, lines: Lines }
+pub type Hosts = [Host; 3]
+
+const marker = "# Next line"
+
+// Each line is pasted below a marker, by which its place in the merged file can be found.
+pub fn marked_fleet(hosts: [Host]) -> Fleet {
+  var servers = List<Server>()
+  for i, host in hosts {
+    texts = host.lines.map(line => match line {
+      :job(timing, command) => "{marker}\n{timing.text} {command.text}"
+      :setting(setting) => "{marker}\n{setting.word}=x"
+      :refused(command) => "{marker}\n61 * * * * {command.text}"
+    })
+
+    offset = if host.is_moved { 540 } else { 0 }
+    servers.push(Server { id: 9 - i, name: host.name.typed, offset, crontab: texts.join("\n") })
+  }
+
+  Fleet { servers }
+}
+
+// The cautions just under each heading and each marker. It expects that there are no others.
+pub fn checks_in(file: Str) -> List<List<Text>> {
+  var groups = List<List<Text>>(), is_just_under = false
+  for line in file.lines() {
+    if line.strip_prefix("# CHECK: ") is some(caution) {
+      expect is_just_under
+      groups[groups.size - 1].push(caution)
+    } else {
+      is_just_under = line == marker or line.starts_with("# =====")
+      if is_just_under { groups.push([]) }
+    }
+  }
+
+  groups
+}
+
+// `tab` is sorted, and `file` is in the form that checks_in gives.
+pub data Expected { tab: List<Text>, cards: List<List<Text>>, file: List<List<Text>> }
+
+pub fn expected_for(hosts: [Host]) -> Expected {
+  var tab = Command.all.flat_map(command => shared(hosts, command))
+  var cards = List<List<Text>>(), file = List<List<Text>>()
+  for i, host in hosts {
+    first_job = host.lines.find_where(line => line is :job(_, _))
+    under_heading = first_job.map(at => inherited(hosts[..i], host, at)) else []
+    tab.extend(under_heading)
+    file.push(under_heading)
+
+    for at, line in host.lines {
+      :job(timing, command) = line else {
+        file.push([])
+        continue
+      }
+
+      var own = List<Text>()
+      origin = "Line {2 * at + 2} of {host.name.title}"
+      if command == :log and host.is_moved {
+        own.push("{origin} calls date, which will now answer by the new clock.")
+      }
+
+      tab.extend(own)
+      above = shared(hosts, command) + own
+      file.push(above)
+      if timing != :at_boot { cards.push(inherited(hosts[..i], host, at) + above) }
+    }
+  }
+
+  Expected { tab: tab.sorted(), cards, file }
+}
+
+fn inherited(earlier: [Host], host: Host, at: Int) -> List<Text> {
+  var found = List<Text>()
+  for line in Set.of(earlier.flat_map(other => other.lines)) {
+    :setting(setting) = line else continue
+    if host.lines[..at].has(line) { continue }
+    setter = earlier.last_where(other => other.lines.has(line)) else panic("nobody set it")
+    found.push(
+      "{setting.word} is set by {setter.name.title}, and will now apply to jobs from {host.name.title} too."
+    )
+  }
+
+  found
+}
+
+fn shared(hosts: [Host], command: Command) -> List<Text> {
+  runners = hosts.filter(host => host.lines.any(line => line is :job(_, it) and it == command))
+  titles = match runners.map(host => host.name.title) {
+    [a, b] => "{a} and {b}"
+    [a, b, c] => "{a}, {b} and {c}"
+    else => return []
+  }
+
+  ["“{command.text}” comes from {titles}, so one machine will now run each copy."]
+}
