@@ -9,20 +9,6 @@ browser. It's written in Stet, whose pages are experimental. It has only been tr
     stet test           # runs the tests, which need Node 22.15 and Chromium
     stet release        # writes the site to site/dist
 
-## Open questions for the owner
-
-1. **Should a job whose command tests the date be marked Exact?** `0 1 8-14 * * [ $(date +\%u) = 1 ] && bill`
-   fires at the same instants once it's moved, but may then act on another day. Only the New crontab tab
-   warns of that, and of a `PATH` or `MAILTO` that reaches another server's jobs. The cards and the file could too.
-2. **Should `5/20` be refused?** It's read as `5-59/20`, and keeps its spelling if that field doesn't move.
-   It isn't in Vixie cron's or cronie's grammar, so the new server may reject it or read it differently.
-3. **Should the planner look harder?** A few jobs are flagged, and their cards say that cron can't express
-   them, when it can. From UTC-05:00 to UTC, the first Saturday, `0 22 */100,1-7 * sat`, gets seven lines
-   that last a year, though `0 3 2-8 * */7` is exact for good. Nor are two lines with one command joined.
-4. **Should an inexact job be fitted from the start?** It would be exact in the previewed year, and worse in later ones.
-5. **Should more be kept?** A reload goes back to this year, and refits jobs to it. Editing a line drops its
-   fit. A removal can be undone for ten seconds. Saved data that's damaged is set aside without a notice.
-
 ## Using it
 
 Paste each server's crontab, pick its offset, and pick the new clock. **Jobs** shows each job before
@@ -37,6 +23,16 @@ file to copy or download. Each job gets one of three verdicts.
 
 The lines are chosen to last from year to year. **Fit to 2027's dates** makes an inexact job exact
 for the previewed year, by naming dates that will be wrong in others.
+
+A verdict is only about instants, so what else may change is a **caution**. Each is listed on the
+New crontab tab, shown on the card of each job that it concerns, and written in the file after `# CHECK: `.
+An `@reboot` job has no card, so its cautions are only on the tab and in the file.
+
+| Caution | The jobs that it concerns | In the file |
+|-|-|-|
+| A setting is inherited from another server | That server's, until it sets that name itself | Once, under the server's heading |
+| A command is on two or more servers | Each that has the command | Above each job |
+| A command calls `date`, and its clock changes | That job | Above it |
 
 ## The rules, and how they're checked
 
@@ -56,8 +52,8 @@ These are proved, for any pasted text, pair of offsets and previewed year from 2
   copied, or left as a `NOT CONVERTED` comment. A line is only copied if it's blank, or begins with `#`,
   a letter, `_`, a quote or `@reboot`, so no timed job is. A `CRON_TZ=` line is never copied, even with
   its name in quotes, and no job below it is rewritten.
-- **The merged crontab has nothing else for cron to act on,** whatever a server is called. Each of its
-  other lines is blank or a comment, and no new line is a comment.
+- **The merged crontab has nothing else for cron to act on,** whatever a server or a command is called.
+  Each of its other lines, cautions included, is blank or a comment, and no new line is a comment.
 - **Each job in it has the warning that its verdict calls for:** `NOT EXACT`, `REVISIT BEFORE` with
   the year, or none. A job that needs no lines has that too, and is kept in a `NO RUNS` comment.
 - **A remembered verdict is never used** for another schedule, offset or year. The totals count each
@@ -76,7 +72,9 @@ word of cron means, and they'd still hold if every line were refused. So these a
 - The planner. It only makes suggestions, and what it writes is read back and checked as above. Tests
   cover how few lines it finds, that it never doubles a run, and that a fit is exact. It may not find
   the fewest lines possible. If it wrote a line that couldn't be read back, a check at run time would stop it.
-- The counts in a warning, the cautions beside the crontab, and the calendar's runs for each day.
+- Which cautions there are, and that the tab, the cards and the file agree on them. All three are
+  compared with a plain model.
+- The counts in a warning, and the calendar's runs for each day.
 - Gathering the report's jobs for the cards and totals, saving, what Undo remembers, and all that the page draws.
 
 ## What it takes cron to be
@@ -86,11 +84,17 @@ word of cron means, and they'd still hold if every line were refused. So these a
   A job that needs both is always fitted to the year if its days move.
 - Offsets are fixed, and chosen from those that the world uses. Daylight saving isn't followed.
 - The previewed year runs from January to December on the new clock.
-- Each line is rewritten by itself, so two lines with one command aren't joined.
-- Comments, settings and `@reboot` jobs are copied. The page warns if a setting will now reach another
-  server's jobs, if two servers have the same command, or if a command calls `date`.
+- Comments, settings and `@reboot` jobs are copied. So is a `# CHECK: ` comment that was pasted.
 - `L`, `W`, `#`, `?`, backward ranges and jobs below a `CRON_TZ` aren't converted, and nor is a line
   whose sixth word begins with `*` or `?`. Each is explained, and is left in the merged file as a comment.
+
+## Limits
+
+- `date` is spotted as a word of the command. That can't see inside scripts, and warns needlessly of `date -u`.
+- Fitting is off until it's asked for, and editing a line drops its fit.
+- A removal can be undone for ten seconds.
+- Saved data that's damaged is set aside without a notice.
+- Each line is rewritten by itself, so two lines with one command aren't joined.
 
 ## The code
 

@@ -5,20 +5,39 @@ import ./wording { with_and }
 
 const word_breaks = ascii_set(" \t/;|&<>%\\()`'\"")
 
-pub fn cautions(report: Report) -> List<Text> {
+// Where a job was pasted.
+pub data Origin { server_id: Int, line_number: Int }
+
+// A caution is written in the merged crontab above each of its jobs, or once for their server.
+pub type Place = above_jobs | under_heading(server_id: Int)
+
+pub type Caution {
+  pub readonly text: Text,
+  pub readonly jobs: List<Origin>,
+  pub readonly place: Place,
+}
+  // A second line would be outside the caution's comment, and cron would act on it.
+  claim not @text.has('\n')
+
+pub fn cautions(report: Report) -> List<Caution> {
   leaked_settings(report) + shared_commands(report) + clock_readers(report)
 }
 
+pub fn Caution.concerns(self, server_id: Int, line_number: Int) -> Bool {
+  @jobs.has(Origin { server_id, line_number })
+}
+
 // A setting such as PATH holds to the end of the file, and cron has no way to unset it.
-fn leaked_settings(report: Report) -> List<Text> {
-  var found = List<Text>(), set_by = Map<Text, Text>()
+fn leaked_settings(report: Report) -> List<Caution> {
+  var found = List<Caution>(), set_by = Map<Text, Text>()
   for section in report.sections {
+    invariant every name, setter in set_by { not name.has('\n') and not setter.has('\n') }
+
     for name, setter in set_by {
-      if runs_before_setting(section, name) {
-        found.push(
-          "{name} is set by {setter}, and will now apply to jobs from {section.title} too."
-        )
-      }
+      jobs = jobs_before_setting(section, name)
+      if jobs.is_empty() { continue }
+      text = "{name} is set by {setter}, and will now apply to jobs from {section.title} too."
+      found.push(Caution { text, jobs, place: :under_heading(section.id) })
     }
 
     for row in section.rows {
@@ -29,51 +48,72 @@ fn leaked_settings(report: Report) -> List<Text> {
   found
 }
 
-fn runs_before_setting(section: Section, name: Str) -> Bool {
+fn jobs_before_setting(section: Section, name: Str) -> List<Origin> {
+  var jobs = List<Origin>()
   for row in section.rows {
     match row {
-      :shifted(_) | :kept(SourceLine { entry: :at_boot(_), .. }) => return true
-      :kept(SourceLine { entry: :setting(other), .. }) if other == name => return false
+      :shifted(_) | :kept(SourceLine { entry: :at_boot(_), .. }) =>
+        jobs.push(Origin { server_id: section.id, line_number: row.line_number() })
+      :kept(SourceLine { entry: :setting(other), .. }) if other == name => break
       else => {}
     }
   }
 
-  false
+  jobs
 }
 
-data Command { line_number: Int, text: Text }
+type Command { job: Origin, text: Text }
+  claim not @text.has('\n')
 
 // All that a server runs, whether at set times or at boot.
 fn commands_of(section: Section) -> List<Command> {
-  section.rows.filter_map(row => match row {
-    :shifted(it) => Command { line_number: it.line_number, text: it.job.command }
-    :kept(SourceLine { number, entry: :at_boot(text), .. }) => Command { line_number: number, text }
-    :kept(_) | :skipped(_) => none
+  section.rows.filter_map(row => {
+    job = Origin { server_id: section.id, line_number: row.line_number() }
+    match row {
+      :shifted(it) => Command { job, text: it.job.command }
+      :kept(SourceLine { entry: :at_boot(text), .. }) => Command { job, text }
+      :kept(_) | :skipped(_) => none
+    }
   })
 }
 
-fn shared_commands(report: Report) -> List<Text> {
-  var servers = Map<Text, List<Text>>()
-  for section in report.sections {
-    for command in Set.of(commands_of(section).map(it => Text(it.text.trim()))) {
-      servers.get_or_insert(command, []).push(section.title)
-    }
+fn shared_commands(report: Report) -> List<Caution> {
+  var copies = Map<Text, List<Origin>>()
+  for command in report.sections.flat_map(section => commands_of(section)) {
+    invariant every text, _ in copies { not text.has('\n') }
+
+    copies.get_or_insert(command.text.trim(), []).push(command.job)
   }
 
-  var found = List<Text>()
-  for command, titles in servers {
+  var found = List<Caution>()
+  for command, jobs in copies {
+    titles: List<Text> = report.sections.filter_map(section => {
+      if jobs.any(job => job.server_id == section.id) { section.title } else { none }
+    })
+
     if titles.size < 2 { continue }
-    found.push("“{command}” comes from {with_and(titles)}, so one machine will now run each copy.")
+    text = "“{command}” comes from {with_and(titles)}, so one machine will now run each copy."
+    found.push(Caution { text, jobs, place: :above_jobs })
   }
 
   found
 }
 
 // Commands are never altered, so one that tests the date may need its author's attention.
-fn clock_readers(report: Report) -> List<Text> {
+fn clock_readers(report: Report) -> List<Caution> {
   report.sections.filter(section => section.offset != report.target).flat_map(section => {
     commands_of(section).filter(it => it.text.split_in(word_breaks).has("date")).map(it => {
-      "Line {it.line_number} of {section.title} calls date, which will now answer by the new clock."
+      about_line(section, it.job.line_number, "calls date, which will now answer by the new clock.")
     })
   })
+}
+
+fn about_line(section: Section, line_number: Int, remark: Str) -> Caution {
+  proved require not remark.has('\n')
+
+  Caution {
+    text: "Line {line_number} of {section.title} {remark}",
+    jobs: [Origin { server_id: section.id, line_number }],
+    place: :above_jobs,
+  }
 }

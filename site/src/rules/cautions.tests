@@ -3,12 +3,14 @@ import ./fleet { Fleet, Server }
 import ./merged { merged_crontab }
 import ./report { report_on }
 
+fn listed_for(fleet: Fleet) -> List<Text> { cautions(report_on(fleet, 2027)).map(it => it.text) }
+
 fn cautions_for(first: Str, second: Str) -> List<Text> {
   servers: List<Server> = [
     Server { id: 1, name: "east", offset: 540, crontab: first },
     Server { id: 2, name: "west", offset: 0, crontab: second },
   ]
-  cautions(report_on(Fleet { servers }, 2027))
+  listed_for(Fleet { servers })
 }
 
 test "a setting is only a worry for jobs that don't have their own" {
@@ -35,7 +37,7 @@ test "a clock that stays as it is gets no caution, even if it isn't UTC" {
     Server { id: 1, name: "east", offset: 540, crontab: "@daily date" },
     Server { id: 2, name: "west", offset: 0, crontab: "@daily date -R" },
   ]
-  expect cautions(report_on(Fleet { servers, target: 540 }, 2027))
+  expect listed_for(Fleet { servers, target: 540 })
     == ["Line 1 of west calls date, which will now answer by the new clock."]
 }
 
@@ -45,7 +47,7 @@ test "a setting that reaches a third server is put down to the last one that set
     Server { id: 2, name: "west", offset: 0, crontab: "PATH=/b" },
     Server { id: 3, name: "north", offset: 0, crontab: "@daily c" },
   ]
-  expect cautions(report_on(Fleet { servers }, 2027))
+  expect listed_for(Fleet { servers })
     == ["PATH is set by west, and will now apply to jobs from north too."]
 }
 
@@ -87,6 +89,6 @@ test "any fleet's cautions are listed, and placed in its file, as a plain model 
 ) {
   set_time_limit(120s)
   (report, expected) = (report_on(marked_fleet(hosts), 2027), expected_for(hosts))
-  expect cautions(report).sorted() == expected.tab
+  expect cautions(report).map(it => it.text).sorted() == expected.tab
   expect checks_in(merged_crontab(report)) == expected.file
 }

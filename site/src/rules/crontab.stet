@@ -11,6 +11,7 @@ pub type Entry =
 
 pub type SourceLine { pub readonly number: Int, pub readonly text: Text, pub readonly entry: Entry }
   claim @entry.suits(@text) and not @text.has('\n')
+  claim if @entry is :setting(part) | :at_boot(part) { not part.has('\n') }
 
 // `start` and `end` are the bytes of the line that are at fault.
 pub data Problem { reason: Text, start: Size, end: Size }

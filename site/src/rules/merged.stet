@@ -1,4 +1,5 @@
 // Writes the one crontab that replaces all the others.
+import ./cautions { Caution, cautions }
 import ./clock { offset_text }
 import ./conversion { Conversion }
 import ./report { Report, Row, Section, ShiftedJob }
@@ -9,7 +10,8 @@ pub fn merged_crontab(report: Report) -> Text {
   // After a heading come each server's lines, in order, and the last one ends.
   spec written = result.parts('\n')
   claim is_comment(written[0])
-  claim written[1..] == report.sections.flat_map(section => section_lines(section)) + [""]
+  claim written[1..]
+    == report.sections.flat_map(section => section_lines(section, cautions(report))) + [""]
 
   // Cron acts on nothing else, whatever a server is called or a refused line says.
   claim acted_on(written)
@@ -17,13 +19,14 @@ pub fn merged_crontab(report: Report) -> Text {
 
   heading =
     "# For a server whose clock is {offset_text(report.target)}. Checked against {report.year}."
-  lines = [heading] + report.sections.flat_map(section => section_lines(section))
+  noted = cautions(report)
+  lines = [heading] + report.sections.flat_map(section => section_lines(section, noted))
 
   proof joined_lines_read_back(lines)
   proof parts_join(lines.join("\n"), '\n', "")
   proof acted_on_each(
     report.sections,
-    section => section_lines(section),
+    section => section_lines(section, noted),
     section => section.rows.flat_map(row => active_lines(row)),
   )
 
@@ -31,16 +34,38 @@ pub fn merged_crontab(report: Report) -> Text {
   lines.join("\n") + "\n"
 }
 
-fn section_lines(section: Section) -> List<Text> {
+fn section_lines(section: Section, noted: [Caution]) -> List<Text> {
   claim result.size >= 2 and result[0] == "" and is_comment(result[1])
-  claim result[2..] == section.rows.flat_map(row => row_lines(row))
+  claim result[2..]
+    == heading_checks(section, noted)
+      + section.rows.flat_map(row => row_checks(section, row, noted) + row_lines(row))
   claim every line in result { not line.has('\n') }
   claim acted_on(result) == section.rows.flat_map(row => active_lines(row))
 
   heading = "# ===== From {section.title}, which was on {offset_text(section.offset)} ====="
-  lines = section.rows.flat_map(row => row_lines(row))
-  proof acted_on_each(section.rows, row => row_lines(row), row => active_lines(row))
-  ["", heading] + lines
+  lines = section.rows.flat_map(row => row_checks(section, row, noted) + row_lines(row))
+  proof acted_on_each(
+    section.rows,
+    row => row_checks(section, row, noted) + row_lines(row),
+    row => active_lines(row),
+  )
+  ["", heading] + heading_checks(section, noted) + lines
+}
+
+fn heading_checks(section: Section, noted: [Caution]) -> List<Text> {
+  check_lines(noted.filter(it => it.place == :under_heading(section.id)))
+}
+
+fn row_checks(section: Section, row: Row, noted: [Caution]) -> List<Text> {
+  check_lines(
+    noted.filter(it => it.place == :above_jobs and it.concerns(section.id, row.line_number()))
+  )
+}
+
+fn check_lines(noted: [Caution]) -> List<Text> {
+  claim every line in result { is_comment(line) }
+
+  noted.map(caution => "# CHECK: {caution.text}")
 }
 
 fn row_lines(row: Row) -> List<Text> {

@@ -32,6 +32,7 @@ test "each server's lines are rewritten in place, and nothing is dropped silentl
     # NOT CONVERTED: 61 * * * * typo
 
     # ===== From Server 7, which was on UTC-05:00 =====
+    # CHECK: MAILTO is set by tokyo * * * * * oops, and will now apply to jobs from Server 7 too.
     @reboot start
     # Was 0 22 * * fri
     0 4 * * 6 report

@@ -113,6 +113,14 @@ pub spec fn Section.is_for(self, server: Server, target: Offset, year: Year) -> 
     }
 }
 
+pub fn Row.line_number(self) -> Int {
+  match self {
+    :kept(line) => line.number
+    :shifted(job) => job.line_number
+    :skipped(line) => line.line_number
+  }
+}
+
 pub fn Section.jobs(self) -> List<ShiftedJob> {
   @rows.filter_map(row => if row is :shifted(job) { job } else { none })
 }

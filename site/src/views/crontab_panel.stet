@@ -14,7 +14,7 @@ pub view CrontabPanel(report: Report) {
     <aside class="cautions" aria-labelledby="cautions-title">
       <h3 id="cautions-title">"Before you install this"</h3>
       <ul>
-        for i, note in @notes key i { <li>{note}</li> }
+        for i, note in @notes key i { <li>{note.text}</li> }
       </ul>
     </aside>
   }

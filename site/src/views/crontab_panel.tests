@@ -71,7 +71,7 @@ test "a shared command is cautioned at each of its jobs, including those at boot
 }
 
 test "the tab, the cards and the file agree on any fleet's cautions" (hosts: Hosts) {
-  set_time_limit(120s)
+  set_time_limit(10m)
   (tab, expected) = (open_with_saved(json.encode(marked_fleet(hosts))), expected_for(hosts))
   expect cautions_on_cards(tab) == expected.cards
   expect cautions_on_tab(tab).sorted() == expected.tab

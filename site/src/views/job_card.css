@@ -53,6 +53,26 @@ h3 {
   font-weight: 600;
 }
 
+.cautions {
+  display: grid;
+  gap: 0.3rem;
+  margin: 0;
+  padding: 0.6rem 0.85rem;
+  border-radius: 8px;
+  background: color-mix(in srgb, var(--drift) 9%, transparent);
+  color: var(--drift);
+  font-size: 0.875rem;
+  overflow-wrap: anywhere;
+}
+
+.cautions li {
+  display: grid;
+  grid-template-columns: auto minmax(0, 1fr);
+  align-items: center;
+  gap: 0.5rem;
+  margin: 0;
+}
+
 dl {
   display: grid;
   grid-template-columns: minmax(0, 2fr) minmax(0, 3fr);

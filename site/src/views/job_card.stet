@@ -1,5 +1,6 @@
 // One job: what it was, what it becomes, and how well the two agree.
 import icons { Icon }
+import ../rules/cautions { Caution }
 import ../rules/clock { offset_text }
 import ../rules/conversion { Conversion, Verdict }
 import ../rules/describe { describe, obstacle }
@@ -10,7 +11,7 @@ import ./day_ruler { DayRuler }
 import ./differences { DifferenceTable }
 import ./hues { hue_of }
 
-pub view JobCard(shifted: ShiftedJob, on.preview) {
+pub view JobCard(shifted: ShiftedJob, cautions: [Caution], on.preview) {
   conversion = shifted.conversion
 
   <article class="job hue-of-{hue_of(shifted.server_id)} verdict-{conversion.verdict().name}">
@@ -28,6 +29,7 @@ pub view JobCard(shifted: ShiftedJob, on.preview) {
       </button>
       <Badge conversion={conversion}/>
     </header>
+    if not cautions.is_empty() { <Cautions cautions={cautions}/> }
     <BeforeAndAfter shifted={shifted}/>
     <DayRuler rewrite={conversion.rewrite}/>
     if conversion.verdict() != :exact { <Flag shifted={shifted}/> }
@@ -50,6 +52,14 @@ table meaning(verdict: Verdict) -> Str {
   :exact           => "It fires at the same instants as the original, once each, in every year."
   :exact_this_year => "It fires at the same instants as the original, once each, in the previewed year."
   :inexact         => "It gains or loses the runs that are listed below."
+}
+
+view Cautions(cautions: [Caution]) {
+  <ul class="cautions" aria-label="Cautions">
+    for i, caution in cautions key i {
+      <li><Icon name={icons.circle_alert}/><span>{caution.text}</span></li>
+    }
+  </ul>
 }
 
 view BeforeAndAfter(shifted: ShiftedJob) {

@@ -1,5 +1,6 @@
 // The totals, and the tabs that hold the details.
 import widgets/tabs
+import ../rules/cautions { cautions }
 import ../rules/report { Report, Totals }
 import ./crontab_panel { CrontabPanel }
 import ./job_card { JobCard }
@@ -66,9 +67,16 @@ view Summary(totals: Totals, year: Int) {
 
 view Jobs(report: Report, on.preview: Text) {
   live jobs = report.jobs()
+  live noted = cautions(report)
 
   <div class="jobs">
-    for job in @jobs { <JobCard shifted={job} on.preview={on.preview(job.id)}/> }
+    for job in @jobs {
+      <JobCard
+        shifted={job}
+        cautions={@noted.filter(it => it.concerns(job.server_id, job.line_number))}
+        on.preview={on.preview(job.id)}
+      />
+    }
     if @jobs.is_empty() {
       <div class="empty">
         <h3>"No jobs yet"</h3>
