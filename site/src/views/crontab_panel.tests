@@ -1,6 +1,8 @@
 import json
 import test_tabs { css }
-import ../pages { cautions_on_cards, cautions_on_tab, downloaded, open_with_both, open_with_saved }
+import ../pages {
+  cautions_on_cards, cautions_on_tab, downloaded, downloaded_jobs, open_with_both, open_with_saved,
+}
 import ../rules/cautioned { Hosts, checks_in, expected_for, marked_fleet }
 
 with test_tabs
@@ -68,6 +70,27 @@ test "a shared command is cautioned at each of its jobs, including those at boot
     0 17 * * * sync
 
     """
+}
+
+test "a step on a single value is written as a range, with one caution that says how it was read" {
+  set_time_limit(120s)
+  caution = "Line 1 of Tokyo was read with minute 5/20 as 5-59/20 and day of month 1/10 as 1-31/10, though its old server may have read it differently."
+  tab = open_with_both("5/20 12 1/10 * mon poll", "")
+  expect downloaded(tab).lines()[3..6]
+    == ["# CHECK: {caution}", "# Was 5/20 12 1/10 * mon", "5-59/20 3 1-31/10 * mon poll"]
+  expect cautions_on_tab(tab) == [caution] and cautions_on_cards(tab) == [[caution]]
+  expect tab.texts(css(".verdict")) == ["Exact"]
+  expect tab.texts(css("dd code")) == ["5/20 12 1/10 * mon", "5-59/20 3 1-31/10 * mon"]
+  expect tab.texts(css(".after small"))
+    == ["At 03:05, 03:25 and 03:45, on the 1st, 11th, 21st and 31st and also on Mon"]
+}
+
+test "so is one in a list that doesn't move, but a step on a star is left alone" {
+  set_time_limit(120s)
+  tab = open_with_both("0,5/20 * * * * poll\n*/20 * * * * ping", "")
+  tab.type("Clock of Tokyo", "UTC · London in winter")
+  expect downloaded_jobs(tab) == ["0,5-59/20 * * * * poll", "*/20 * * * * ping"]
+  expect cautions_on_cards(tab).map(card => card.size) == [1, 0]
 }
 
 test "the tab, the cards and the file agree on any fleet's cautions" (hosts: Hosts) {
