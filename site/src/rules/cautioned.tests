@@ -6,6 +6,7 @@ pub table Timing | text: Str {
   daily          | "0 12 * * *"
   monthly        | "@monthly"
   never_due      | "0 1 30 2 *"
+  stepped        | "0,5/20 * * * *"
 }
 
 pub table Command | text: Str {
@@ -87,6 +88,12 @@ pub fn expected_for(hosts: [Host]) -> Expected {
       origin = "Line {2 * at + 2} of {host.name.title}"
       if command == :log and host.is_moved {
         own.push("{origin} calls date, which will now answer by the new clock.")
+      }
+
+      if timing == :stepped {
+        own.push(
+          "{origin} was read with minute 5/20 as 5-59/20, though its old server may have read it differently."
+        )
       }
 
       tab.extend(own)

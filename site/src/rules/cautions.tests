@@ -1,7 +1,9 @@
 import ./cautioned { Hosts, checks_in, expected_for, marked_fleet }
+import ./clock { Offset }
 import ./fleet { Fleet, Server }
 import ./merged { merged_crontab }
 import ./report { report_on }
+import ./samples { FreeSample }
 
 fn listed_for(fleet: Fleet) -> List<Text> { cautions(report_on(fleet, 2027)).map(it => it.text) }
 
@@ -91,4 +93,28 @@ test "any fleet's cautions are listed, and placed in its file, as a plain model 
   (report, expected) = (report_on(marked_fleet(hosts), 2027), expected_for(hosts))
   expect cautions(report).map(it => it.text).sorted() == expected.tab
   expect checks_in(merged_crontab(report)) == expected.file
+}
+
+test "a job has one caution just when it has a step on a single value, and no new line has one" (
+  sample: FreeSample,
+  offset: Offset,
+  is_fitted: Bool,
+) {
+  set_time_limit(120s)
+  crontab = "{sample.text()} run"
+  server = Server {
+    id: 1,
+    name: "",
+    offset,
+    crontab,
+    fitted: if is_fitted { [crontab] } else { [] },
+  }
+
+  report = report_on(Fleet { servers: [server] }, 2027)
+  expect cautions(report).size == Int(sample.has_lone_step())
+  for line in report.jobs()[0].conversion.rewrite.lines {
+    for item in line.words.join(",").split(',') {
+      expect not item.has('/') or item.starts_with("*/") or item.has('-')
+    }
+  }
 }

@@ -2,6 +2,7 @@
 import ./audit { Difference, Rewrite, latest_time, lists_differences }
 import ./calendars { AnyYear, calendar_comes_soon, calendar_of, same_days, years_to_every_calendar }
 import ./clock { Offset, Year, day_of, first_day_of, minutes_per_day }
+import ./field { has_standard_steps }
 import ./planner
 import ./schedule { Schedule }
 
@@ -21,6 +22,9 @@ pub type Conversion {
   claim @rewrite.original == @request.original
     and @rewrite.from == @request.from
     and @rewrite.to == @request.to
+  claim every line in @rewrite.lines {
+    every word in line.words { has_standard_steps(word) }
+  }
   claim lists_differences(@differences, @rewrite, start_of(@year()), start_of(@year() + 1))
   claim if @differences.is_empty() {
     tells_future(@drift, @rewrite, @year())

@@ -127,3 +127,11 @@ fn Field.write_stepped(self, values: Values) -> Text? {
 }
 
 pub spec fn begins_like_minutes(word: [u8]) -> Bool { word.size > 0 and word[0] is '*' | '0'..='9' }
+
+// Whether each step in a field follows a star or a range, which is all that crontab(5) allows.
+pub spec fn has_standard_steps(word: [u8]) -> Bool {
+  every item in word.parts(',') {
+    (range, step) = item.cut('/')
+    step is none or range == "*" or range.has('-')
+  }
+}

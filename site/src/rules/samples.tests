@@ -60,7 +60,15 @@ pub data FreeSample { minutes: Items, hours: Items, dates: Items, months: Items,
 
 // Each number is wrapped into its field's range. No items at all are written as a star.
 pub type Items = List<Item> where it.size <= 3
-pub type Item = number(u8) | name(u8) | range(u8, u8) | stepped(u8, u8, u8) | every_nth(u8)
+
+pub type Item =
+  | number(u8)
+  | name(u8)
+  | range(u8, u8)
+  | stepped(u8, u8, u8)
+  | every_nth(u8)
+  | onward(u8, u8)
+  | onward_from_name(u8, u8)
 
 const month_names = "JAN Feb mar apr may jun jul aug sep oct nov dec"
 const weekday_names = "SUN Mon tue wed thu fri sat"
@@ -77,6 +85,12 @@ pub fn FreeSample.text(self) -> Text {
   words.join(" ")
 }
 
+// Whether it has a step on a single value.
+pub fn FreeSample.has_lone_step(self) -> Bool {
+  items = @minutes + @hours + @dates + @months + @weekdays
+  items.any(item => item is :onward(_, _) | :onward_from_name(_, _))
+}
+
 fn word_for(items: [Item], first: Int, last: Int, names: Str = "") -> Text {
   if items.is_empty() { return "*" }
   items.map(item => item_text(item, first, last - first + 1, names.words().list())).join(",")
@@ -89,5 +103,8 @@ fn item_text(item: Item, first: Int, span: Int, names: [Str]) -> Text {
     :range(a, b) => "{first + min(a % span, b % span)}-{first + max(a % span, b % span)}"
     :stepped(a, b, step) => "{item_text(:range(a, b), first, span, names)}/{1 + step % span}"
     :every_nth(step) => "*/{1 + step % span}"
+    :onward(pick, step) => "{item_text(:number(pick), first, span, names)}/{1 + step % span}"
+    :onward_from_name(pick, step) =>
+      "{item_text(:name(pick), first, span, names)}/{1 + step % span}"
   }
 }
