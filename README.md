@@ -33,6 +33,7 @@ An `@reboot` job has no card, so its cautions are only on the tab and in the fil
 | A setting is inherited from another server | That server's, until it sets that name itself | Once, under the server's heading |
 | A command is on two or more servers | Each that has the command | Above each job |
 | A command calls `date`, and its clock changes | That job | Above it |
+| A schedule has a step on a single value, such as `5/20` | That job | Above it |
 
 ## The rules, and how they're checked
 
@@ -46,6 +47,7 @@ These are proved, for any pasted text, pair of offsets and previewed year from 2
   It has each minute of the year at which the two differ, once and in order, and nothing else.
 - **The schedule that's checked is the one on the pasted line,** or the one that its shorthand stands
   for, on its own server's clock. Each field is read from its own word, in new lines too.
+- **No new line has a step on a single value.** Each step follows a star or a range.
 - **The command isn't altered.** It's the rest of the line, byte for byte, from the word after the
   schedule, and each new line is a checked schedule, a space and that command.
 - **Every pasted line is in the report and the merged crontab, once and in order.** It's rewritten,
@@ -82,6 +84,8 @@ word of cron means, and they'd still hold if every line were refused. So these a
 - Apart from `5/20`, lines are read as Vixie cron and cronie read them, though no real cron has been run
   to compare. A day matches its date *or* its weekday, unless one of the two begins with `*`.
   A job that needs both is always fitted to the year if its days move.
+- A step on a single value runs to the field's end, and is written as a range even if nothing moves:
+  `5/20` as `5-59/20`, and `mon/2` as `1-7/2`, which includes Sunday. The rest of the field keeps its spelling.
 - Offsets are fixed, and chosen from those that the world uses. Daylight saving isn't followed.
 - The previewed year runs from January to December on the new clock.
 - Comments, settings and `@reboot` jobs are copied. So is a `# CHECK: ` comment that was pasted.

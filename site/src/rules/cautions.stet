@@ -1,6 +1,8 @@
 // What else changes when several crontabs become one, though every run is on time.
 import ./report { Report, Section }
 import ./crontab { SourceLine }
+import ./field { Field }
+import ./schedule { Schedule }
 import ./wording { with_and }
 
 const word_breaks = ascii_set(" \t/;|&<>%\\()`'\"")
@@ -20,7 +22,7 @@ pub type Caution {
   claim not @text.has('\n')
 
 pub fn cautions(report: Report) -> List<Caution> {
-  leaked_settings(report) + shared_commands(report) + clock_readers(report)
+  leaked_settings(report) + shared_commands(report) + clock_readers(report) + lone_steps(report)
 }
 
 pub fn Caution.concerns(self, server_id: Int, line_number: Int) -> Bool {
@@ -106,6 +108,33 @@ fn clock_readers(report: Report) -> List<Caution> {
       about_line(section, it.job.line_number, "calls date, which will now answer by the new clock.")
     })
   })
+}
+
+// The old server may not have read "5/20" as the page does, whether or not that field moves.
+fn lone_steps(report: Report) -> List<Caution> {
+  report.sections.flat_map(section => section.jobs().filter_map(it => {
+    readings = step_readings(it.job.schedule)
+    if readings.is_empty() { return none }
+    remark =
+      "was read with {with_and(readings)}, though its old server may have read it differently."
+    about_line(section, it.line_number, remark)
+  }))
+}
+
+fn step_readings(schedule: Schedule) -> List<Text> {
+  claim every reading in result { not reading.has('\n') }
+
+  var readings = List<Text>()
+  for field in Field.all {
+    for item in schedule.words[Int(field)].split(',').list() {
+      invariant every reading in readings { not reading.has('\n') }
+
+      range = field.with_ranges(item)
+      if range != item { readings.push("{field.title} {item} as {range}") }
+    }
+  }
+
+  readings
 }
 
 fn about_line(section: Section, line_number: Int, remark: Str) -> Caution {

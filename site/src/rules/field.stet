@@ -100,6 +100,40 @@ fn Field.highest(self) -> Int {
 
 fn Field.bad(self, reason: Text) -> BadField { BadField { field: self, reason } }
 
+// Crons disagree about a step on a single value, such as "5/20", so this writes each as the range
+// that it's read as here. The rest of the word keeps its spelling.
+pub fn Field.with_ranges(self, word: Str) -> Text {
+  claim has_standard_steps(result)
+  claim result.is_empty() == word.is_empty()
+  claim every byte: u8 {
+    if byte.is_space() and result.has(byte) { word.has(byte) }
+  }
+
+  items = word.split(',').list().map(item => @item_with_range(item))
+  prove every byte: u8 {
+    if byte.is_space() and not word.has(byte) { not items.join(",").has(byte) }
+  } by {
+    prove every part in word.parts(',') { not part.has(byte) }
+    prove every item in items { not item.has(byte) }
+  }
+
+  items.join(",")
+}
+
+fn Field.item_with_range(self, item: Str) -> Text {
+  claim has_standard_step(result)
+  claim every byte: u8 {
+    if (byte.is_space() or byte == ',') and result.has(byte) { item.has(byte) }
+  }
+
+  (range, some(step)) = item.cut('/') else return item
+  if range == "*" or range.has('-') { return item }
+
+  // Not every cron takes a name in a range.
+  rest = "-{@highest()}/{step}"
+  if @named(range.lower_ascii()) is some(number) { "{number}{rest}" } else { "{range}{rest}" }
+}
+
 // Writes a set that isn't empty, in forms that every cron reads alike.
 pub fn Field.write(self, values: Values) -> Text {
   if values == @every_value() { return "*" }
@@ -130,8 +164,10 @@ pub spec fn begins_like_minutes(word: [u8]) -> Bool { word.size > 0 and word[0] 
 
 // Whether each step in a field follows a star or a range, which is all that crontab(5) allows.
 pub spec fn has_standard_steps(word: [u8]) -> Bool {
-  every item in word.parts(',') {
-    (range, step) = item.cut('/')
-    step is none or range == "*" or range.has('-')
-  }
+  every item in word.parts(',') { has_standard_step(item) }
+}
+
+spec fn has_standard_step(item: [u8]) -> Bool {
+  (range, step) = item.cut('/')
+  step is none or range == "*" or range.has('-')
 }

@@ -43,6 +43,17 @@ test written {
   :weekday, [0, 1, 2, 3, 4, 5, 6] => "*"
 }
 
+fn respelled(field: Field, word: Str) -> Text { field.with_ranges(word) }
+
+test respelled {
+  :minute, "00,5/20,*/7,1-9/2" => "00,5-59/20,*/7,1-9/2"
+  :hour, "0/6,23/100"          => "0-23/6,23-23/100"
+  :day, "1/1"                  => "1-31/1"
+  :month, "JAN,feb/3"          => "JAN,2-12/3"
+  :weekday, "mon/2"            => "1-7/2"
+  :weekday, "mon-fri/2"        => "mon-fri/2"
+}
+
 test "what's written reads back the same" (field: Field, picks: List<u8>, step: u8) {
   span = field.last - field.first + 1
   scattered = Values.of(picks.map(pick => field.first + pick % span) + [field.last])

@@ -1,7 +1,7 @@
 // Suggests the lines that replace a schedule on another clock, as few as it can find.
 import ./clock { day_of, minute_of, minutes_per_hour }
 import ./day_shift { fitted_covers, lasting_covers, simplified }
-import ./field { Field }
+import ./field { Field, has_standard_steps }
 import ./schedule { Days, Schedule }
 import ./values { Values }
 
@@ -13,6 +13,10 @@ data Line { minutes: Values, hours: Values, days: Days }
 // `shift` is how many minutes the new clock is ahead of the old one. The lines are meant to last,
 // unless `is_fitted` asks for them to be right in `year` at any cost to other years.
 pub fn plan(original: Schedule, shift: Int, year: Int, is_fitted: Bool) -> List<Schedule> {
+  claim every line in result {
+    every word in line.words { has_standard_steps(word) }
+  }
+
   days = simplified(original.days)
   blocks = shifted_blocks(original, shift)
 
@@ -26,7 +30,7 @@ pub fn plan(original: Schedule, shift: Int, year: Int, is_fitted: Bool) -> List<
   }
 
   best = choices.map(lines => regrouped(lines)).min_by(lines => lines.size) else panic("no covers")
-  best.map(line => written(line, original))
+  best.map(line => written(line, original).with_ranges())
 }
 
 // Splits the times into blocks, by whether the minute runs over into the next hour and by the day.

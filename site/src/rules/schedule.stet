@@ -1,8 +1,8 @@
 // A cron schedule, and when it fires. It follows Vixie cron and cronie, which most of Linux runs.
 import ./clock { CronDay, cron_day, day_of, minute_of, minutes_per_day, minutes_per_hour }
-import ./field { BadField, Field, begins_like_minutes }
+import ./field { BadField, Field, begins_like_minutes, has_standard_steps }
 import ./values { Values }
-import ./words { is_word }
+import ./words { is_word, joined_words_read_back }
 
 // The last three fields of a schedule.
 pub data Days {
@@ -53,6 +53,17 @@ pub fn Schedule.read(text: Str) -> Schedule fails BadField {
       is_either: not date.starts_with("*") and not weekday.starts_with("*"),
     },
   }
+}
+
+// The same schedule, with each step on a single value written as a range.
+pub fn Schedule.with_ranges(self) -> Schedule {
+  claim every word in result.words { has_standard_steps(word) }
+
+  words = List.filled_by(5, i => Field.all[i].with_ranges(@words[i]))
+  if words == @words { return self }
+
+  proof joined_words_read_back(words)
+  Schedule.read(words.join(" ")) catch _ { panic("a respelled schedule can't be read") }
 }
 
 pub fn Schedule.text(self) -> Text { @words.join(" ") }
