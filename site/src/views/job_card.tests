@@ -1,5 +1,5 @@
 import test_tabs { becomes_true, css, role }
-import ../pages { downloaded_jobs, open_example, open_with_tokyo, set_year }
+import ../pages { downloaded_jobs, open_example, open_with_both, open_with_tokyo, set_year }
 
 with test_tabs
 
@@ -115,4 +115,28 @@ test "a fit is for one line of one server, though another has the same text" {
   tab.click(css(".job:nth-child(2) .fit input"))
   expect tab.texts(css(".verdict")) == ["Exact in 2027", "Exact in 2027", "Not exact"]
   expect tab.texts(css(".totals li")) == ["2 exact in 2027 but not always", "1 not exact"]
+}
+
+test "the first Saturday is exact for good once it's moved to a Sunday" {
+  set_time_limit(120s)
+  tab = open_with_both("", "0 22 */100,1-7 * sat patch\n0 18,22 */100,1-7 * sat twice")
+  expect tab.texts(css(".verdict")) == ["Exact", "Exact"]
+  expect downloaded_jobs(tab)
+    == ["0 3 2-8 * */7 patch", "0 23 */100,1-7 * sat twice", "0 3 2-8 * */7 twice"]
+}
+
+test "so is a Sunday whose dates are moved to begin on the 1st" {
+  set_time_limit(120s)
+  tab = open_with_tokyo("0 3 2-8 * */7 scrub")
+  expect tab.texts(css(".verdict")) == ["Exact"]
+  expect downloaded_jobs(tab) == ["0 18 */31,2-7 * 6 scrub"]
+}
+
+test "with neither a Sunday nor a 1st, the card says that no lasting lines were found" {
+  set_time_limit(120s)
+  tab = open_with_tokyo("0 3 8-14 * */7 scrub")
+  expect tab.texts(css(".verdict")) == ["Exact in 2027"] and tab.count(css(".after code")) == 7
+  expect tab.texts(css(".flag p b"))
+    == ["It goes wrong in 2028, when it gains 12 runs and loses 12."]
+  expect tab.has_text(css(".flag p"), "no lasting lines were found")
 }
