@@ -1,6 +1,7 @@
 import ./clock { date_of, day_of, time_text }
+import ./describe { obstacle }
 import ./reference { library_runs }
-import ./samples { FreeSample, Sample }
+import ./samples { FreeSample, Months, Sample }
 
 fn from_tokyo(text: Str, year: Year, is_fitted: Bool = false) -> Conversion {
   convert(Request { original: Schedule.read(text), from: 540, to: 0, year, is_fitted })
@@ -114,4 +115,82 @@ test "a leap day that has to be a Sunday is found, however far off it is" {
   // This is the longest wait, since 2100 has no leap day.
   expect from_tokyo("0 1 29 2 */7", 2089).drift?.year == 2128
   for year in 2000..=2099 { expect_future_told("0 1 29 2 */7", 540, 0, year, false) }
+}
+
+// The days of a year on which a schedule runs once it's moved, by Stet's own cron library.
+fn moved_days(days: Str, carry: Int, year: Int) -> List<Int> {
+  library_runs("0 12 {days}", 0, carry * minutes_per_day, year).map(day_of)
+}
+
+// Whether lasting lines are promised for dates that must also be on these weekdays.
+fn must_last(dates: Str, months: Str, weekdays: Str, carry: Int) -> Bool {
+  if carry == 0 { return true }
+
+  [common, leap] = [2027, 2028].map(year => {
+    moved_days("{dates} {months} *", carry, year).map(day => (date_of(day).month, date_of(day).day))
+  }) else panic("there are two years")
+
+  has_sunday = moved_days("* * {weekdays}", carry, 2027).any(day => date_of(day).weekday() == 7)
+  has_each_first = leap.all(((month, _)) => leap.has((month, 1)))
+  common == leap.filter(date => date != (2, 29)) and (has_sunday or has_each_first)
+}
+
+// Cron needs both a date and a weekday if either begins with a star.
+table Star | date: Str | weekday: Str {
+  first    | "*/31,"   | ""
+  tenths   | "*/10,"   | ""
+  sunday   | ""        | "*/7,"
+  weekend  | ""        | "*/6,"
+}
+
+table Stretch | word: Str {
+  first_week  | "1-7"
+  second      | "2"
+  third       | "3-9"
+  middle      | "8-14"
+  late        | "27"
+  fourth_week | "22-28"
+  leap_day    | "29"
+  thirtieth   | "30"
+  last        | "31"
+  last_week   | "25-31"
+  nearly_all  | "3-31"
+}
+
+type Weekday = Int where 0 <= it <= 7
+
+test "a date and a weekday get lasting lines just when cron can say both" (
+  star: Star,
+  stretches: [Stretch; 2],
+  months: Months,
+  weekday: Weekday,
+  year: Year,
+  is_fitted: Bool,
+) {
+  set_time_limit(120s)
+  dates = star.date + stretches.map(it => it.word).join(",")
+  weekdays = "{star.weekday}{weekday}"
+  original = Schedule.read("0 0,23 {dates} {months.word} {weekdays}")
+  if original.days.dates.list().size == 31 { return }
+
+  clocks: List<(Offset, Offset)> = [(540, 0), (-300, 0), (720, -720), (840, -720), (-720, 840)]
+  for (from, to) in clocks {
+    conversion = convert(Request { original, from, to, year, is_fitted })
+    carries = [0, 23].map(hour => day_of(hour * 60 + to - from))
+    if carries.all(carry => must_last(dates, months.word, weekdays, carry)) {
+      expect conversion.verdict() == :exact
+    } else {
+      expect conversion.verdict() == :exact_this_year
+      expect obstacle(original).contains("no lasting lines were found")
+    }
+
+    expect_listed([], original.text(), conversion.rewrite, year)
+    for line in conversion.rewrite.lines {
+      for i, largest in [59, 23, 31, 12, 7] {
+        for item in line.words[i].split(',') {
+          if item.cut('/').1 is some(step) { expect (try step.to_int()) <= largest }
+        }
+      }
+    }
+  }
 }
