@@ -72,8 +72,9 @@ word of cron means, and they'd still hold if every line were refused. So these a
 - The list of offsets, which is compared with the tz database for 2026, and how dates and offsets are
   written, in the crontab's headings too.
 - The planner. It only makes suggestions, and what it writes is read back and checked as above. Tests
-  cover how few lines it finds, that it never doubles a run, and that a fit is exact. It may not find
-  the fewest lines possible. If it wrote a line that couldn't be read back, a check at run time would stop it.
+  cover how few lines it finds, when they last, the steps that it makes up, that it never doubles a run,
+  and that a fit is exact. It may not find the fewest lines possible.
+  If it wrote a line that couldn't be read back, a check at run time would stop it.
 - Which cautions there are, and that the tab, the cards and the file agree on them. All three are
   compared with a plain model.
 - The counts in a warning, and the calendar's runs for each day.
@@ -83,7 +84,10 @@ word of cron means, and they'd still hold if every line were refused. So these a
 
 - Apart from `5/20`, lines are read as Vixie cron and cronie read them, though no real cron has been run
   to compare. A day matches its date *or* its weekday, unless one of the two begins with `*`.
-  A job that needs both is always fitted to the year if its days move.
+- A job that needs both gets lasting lines if its moved dates don't depend on February's length, and
+  either its moved weekdays include Sunday, written `*/7`, or each month's dates include the 1st, written
+  `*/31`. Otherwise it's always fitted to the year. No step that the page makes up is above its field's
+  largest value.
 - A step on a single value runs to the field's end, and is written as a range even if nothing moves:
   `5/20` as `5-59/20`, and `mon/2` as `1-7/2`, which includes Sunday. The rest of the field keeps its spelling.
 - Offsets are fixed, and chosen from those that the world uses. Daylight saving isn't followed.
@@ -96,6 +100,8 @@ word of cron means, and they'd still hold if every line were refused. So these a
 
 - `date` is spotted as a word of the command. That can't see inside scripts, and warns needlessly of `date -u`.
 - Fitting is off until it's asked for, and editing a line drops its fit.
+- A job that goes by weekdays in some months keeps to those months, and is flagged if its runs cross out of
+  them. Some, such as `0 1 * 6 1` from UTC+09:00, have lasting lines that the planner doesn't look for.
 - A removal can be undone for ten seconds.
 - Saved data that's damaged is set aside without a notice.
 - Each line is rewritten by itself, so two lines with one command aren't joined.

@@ -7,8 +7,9 @@ import ./field { Field }
 import ./schedule { Days }
 import ./values { Values }
 
-// Any year without a leap day would do.
+// Any year without a leap day would do, and any with one.
 const common_year = 2001
+const leap_year = 2004
 
 // How a schedule picks its days within its months.
 pub type DayRule = by_date | by_weekday | by_either | by_both
@@ -34,8 +35,7 @@ pub fn simplified(days: Days) -> Days {
 }
 
 // Covers that are meant to be left in place from year to year. They may miss at the ends of months.
-// There are none for dates that must also be on certain weekdays, since cron can only say that of
-// days that begin with a star.
+// There may be none for dates that must also be on certain weekdays.
 pub fn lasting_covers(days: Days, carry: Int) -> List<List<Days>> {
   if carry == 0 { return [[days]] }
 
@@ -44,8 +44,19 @@ pub fn lasting_covers(days: Days, carry: Int) -> List<List<Days>> {
     :by_date => moved_dates(days, carry).covers()
     :by_weekday => [[Days { ..days, weekdays }]]
     :by_either => [with_weekdays(moved_dates(days, carry), days.months, weekdays)]
-    :by_both => []
+    :by_both => covers_of_both(days, carry, weekdays)
   }
+}
+
+// These are only offered if they're right for good, since the job is otherwise fitted to the year.
+fn covers_of_both(days: Days, carry: Int, weekdays: Values) -> List<List<Days>> {
+  dates = moved_dates(days, carry)
+  if dates != dates_in(leap_year, day => has_date(days, cron_day(day - carry))) { return [] }
+
+  // Cron only needs both if one begins with a star, and that always includes Sunday or the 1st.
+  dates.covers()
+    .filter(cover => weekdays.has(0) or cover.all(it => it.dates.has(1)))
+    .map(cover => cover.map(it => Days { ..it, weekdays }))
 }
 
 // The dates move as they would in a common year, and the leap day stays where it is. So a leap year
@@ -58,8 +69,12 @@ fn moved_dates(days: Days, carry: Int) -> Dates {
       none => CronDay { month, day, weekday: 0 }
     }
 
-    days.months.has(source.month) and days.dates.has(source.day)
+    has_date(days, source)
   })
+}
+
+fn has_date(days: Days, day: CronDay) -> Bool {
+  days.months.has(day.month) and days.dates.has(day.day)
 }
 
 // Each month gets one pattern, or a day that's both a date and a weekday would run twice.

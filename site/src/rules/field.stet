@@ -143,6 +143,14 @@ pub fn Field.write(self, values: Values) -> Text {
   listed
 }
 
+// Writes a set so that it begins with a star. A step this long picks just the field's first value.
+pub fn Field.write_starred(self, values: Values) -> Text {
+  require self is :day | :weekday and values.has(@first)
+
+  (star, rest) = ("*/{@highest()}", values.without(Values.of([@first])))
+  if rest.is_empty() { star } else { "{star},{@write(rest)}" }
+}
+
 fn write_stretch(first: Int, last: Int) -> Text {
   match last - first {
     0 => "{first}"

@@ -1,6 +1,6 @@
 // Suggests the lines that replace a schedule on another clock, as few as it can find.
 import ./clock { day_of, minute_of, minutes_per_hour }
-import ./day_shift { fitted_covers, lasting_covers, simplified }
+import ./day_shift { fitted_covers, lasting_covers, rule_of, simplified }
 import ./field { Field, has_standard_steps }
 import ./schedule { Days, Schedule }
 import ./values { Values }
@@ -97,8 +97,17 @@ fn written(line: Line, original: Schedule) -> Schedule {
   day_words = if days == simplified(original.days) {
     words[2..].join(" ")
   } else {
-    "{Field.day.write(days.dates)} {months} {Field.weekday.write(days.weekdays)}"
+    (dates, weekdays) = date_and_weekday(days)
+    "{dates} {months} {weekdays}"
   }
 
   Schedule.read("{minutes} {hours} {day_words}") catch _ { panic("a planned line can't be read") }
+}
+
+// If a day has to match both, one of them has to begin with a star.
+fn date_and_weekday(days: Days) -> (Text, Text) {
+  (dates, weekdays) = (Field.day.write(days.dates), Field.weekday.write(days.weekdays))
+  if rule_of(days) != :by_both { return (dates, weekdays) }
+  if days.weekdays.has(0) { return (dates, Field.weekday.write_starred(days.weekdays)) }
+  (Field.day.write_starred(days.dates), weekdays)
 }

@@ -34,6 +34,13 @@ test planned {
   "30 23 * * 5", 1560       => "30 1 * * 0"
 }
 
+test "a date and a weekday keep needing each other, in any month that they move into" {
+  expect planned("0 1 */100,1-7 jun mon", -540) == "0 16 31 5 */7 | 0 16 1-6 jun */7"
+  expect planned("0 22 10-12 * */6", 300) == "0 3 11-13 * */7,1"
+  expect planned("0 22 31 12 */7", 300) == "0 3 */31 1 1"
+  expect planned("0 23 */100,1-7 * fri", 1560) == "0 1 3-9 * */7"
+}
+
 test fitted {
   "0 1 1 * *", -540, 2028   => "0 16 31 * * | 0 16 30 4,6,9,11 * | 0 16 29 2 *"
   "0 1 * 3-8 1", -540, 2027 => "0 16 * 3-8 0 | 0 16 28 2 *"
