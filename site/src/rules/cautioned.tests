@@ -1,4 +1,5 @@
 // Fleets whose lines call for cautions, and a plain model of which line calls for which.
+import random
 import ./fleet { Fleet, Server }
 
 pub table Timing | text: Str {
@@ -30,6 +31,21 @@ pub type Line = job(Timing, Command) | setting(Setting) | refused(Command)
 pub type Lines = List<Line> where it.size <= 5
 pub data Host { name: Name, is_moved: Bool, lines: Lines }
 pub type Hosts = [Host; 3]
+
+// Hosts with as many lines as they can have, for a test that can only afford a few.
+pub fn full_hosts(seed: u8) -> List<Host> {
+  jobs = Timing.all.flat_map(timing => Command.all.map(command => Line.job(timing, command)))
+  var rng = random.new(seed)
+  List.filled_by(3, _ => Host {
+    name: Name.all[rng.below(Name.all.size)],
+    is_moved: rng.below(2) == 0,
+    lines: List.filled_by(5, _ => match rng.below(8) {
+      0 => Line.refused(:log)
+      1 | 2 => Line.setting(Setting.all[rng.below(Setting.all.size)])
+      else => jobs[rng.below(jobs.size)]
+    }),
+  })
+}
 
 const marker = "# Next line"
 

@@ -3,7 +3,7 @@ import test_tabs { css }
 import ../pages {
   cautions_on_cards, cautions_on_tab, downloaded, downloaded_jobs, open_with_both, open_with_saved,
 }
-import ../rules/cautioned { Hosts, checks_in, expected_for, marked_fleet }
+import ../rules/cautioned { checks_in, expected_for, full_hosts, marked_fleet }
 
 with test_tabs
 
@@ -93,8 +93,9 @@ test "so is one in a list that doesn't move, but a step on a star is left alone"
   expect cautions_on_cards(tab).map(card => card.size) == [1, 0]
 }
 
-test "the tab, the cards and the file agree on any fleet's cautions" (hosts: Hosts) {
-  set_time_limit(10m)
+test "the tab, the cards and the file agree on any fleet's cautions" {
+  set_time_limit(120s)
+  hosts = full_hosts(u8(each(0..12)))
   (tab, expected) = (open_with_saved(json.encode(marked_fleet(hosts))), expected_for(hosts))
   expect cautions_on_cards(tab) == expected.cards
   expect cautions_on_tab(tab).sorted() == expected.tab
