@@ -10,8 +10,12 @@ pub fn open_example(year: Int = 2027) -> BrowserTab {
   tab
 }
 
+pub fn shown_year(tab: BrowserTab) -> Int {
+  tab.texts(css("output"))[0].to_int() else panic("the year isn't a number")
+}
+
 pub fn set_year(tab: BrowserTab, year: Int) {
-  shown = tab.texts(css("output"))[0].to_int() else panic("the year isn't a number")
+  shown = shown_year(tab)
   for _ in 0..(year - shown).abs() {
     tab.click(if year > shown { "Next year" } else { "Previous year" })
   }

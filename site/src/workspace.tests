@@ -1,5 +1,7 @@
-import test_tabs { BrowserTab, becomes_true, css, open_tab }
-import ./pages { downloaded_jobs, open_example, open_with_tokyo }
+import test_tabs { BrowserTab, becomes_true, css, open_tab, wait }
+import ./pages {
+  downloaded, downloaded_jobs, open_example, open_with_saved, open_with_tokyo, shown_year,
+}
 
 with test_tabs
 
@@ -17,6 +19,31 @@ test "servers, clocks and fits outlast a reload, and reach another tab" {
   other = open_tab("/")
   other.type("Crontab of nyc-office", "@daily tidy")
   expect becomes_true(1s, () => tab.value("Crontab of nyc-office") == "@daily tidy")
+}
+
+test "a chosen year outlasts a reload, until that year has ended" {
+  set_time_limit(120s)
+  tab = open_with_tokyo("0 1 * 3 1 audit")
+  tab.click("Fit to 2027's dates")
+  pages.set_year(tab, 2028)
+  expect downloaded_jobs(tab) == ["0 16 * 3 0 audit"]
+  before = downloaded(tab)
+  tab.reload()
+  expect shown_year(tab) == 2028
+  expect downloaded(tab) == before
+
+  tab.close()
+  wait(24h * 730)
+  expect shown_year(open_tab("/")) == 2029
+}
+
+test "what was saved with no year opens on the current one" {
+  set_time_limit(120s)
+  tab = open_with_saved(
+    `{"servers":[{"id":1,"name":"a","offset":540,"crontab":"0 1 * 3 1 b","fitted":["0 1 * 3 1 b"]}],"target":60}`
+  )
+  expect shown_year(tab) == 2027
+  expect downloaded_jobs(tab) == ["0 17 * 3 0 b", "0 17 28 2 * b"]
 }
 
 test "the page still works when nothing can be saved, or what's saved is damaged" {
