@@ -37,6 +37,52 @@ test "a chosen year outlasts a reload, until that year has ended" {
   expect shown_year(open_tab("/")) == 2029
 }
 
+type Choice = year | new_clock | old_clock | name | crontab | fit | add | remove | clear
+
+fn choose(tab: BrowserTab, choice: Choice) {
+  match choice {
+    :year => tab.click("Next year")
+    :new_clock => tab.type("New clock", "UTC+04:00 · Dubai")
+    :old_clock => tab.type("Clock of tokyo-shop", "UTC+04:00 · Dubai")
+    :name => tab.type("Name of server 1", "osaka")
+    :crontab => tab.type("Crontab of tokyo-shop", "@daily a")
+    :fit => tab.click(css(".job:nth-child(1) .fit input"))
+    :add => tab.click("Add a server")
+    :remove => tab.click("Remove tokyo-shop")
+    :clear => tab.click("Clear all")
+  }
+}
+
+test "whatever has been chosen, a reload and another tab give the same crontab" {
+  set_time_limit(120s)
+  choice = each(Choice.all)
+  (other, tab) = (open_tab("/"), open_example(year: 2028))
+  choose(tab, choice)
+  before = downloaded(tab)
+  tab.reload()
+  expect downloaded(tab) == before
+  expect downloaded(other) == before
+}
+
+test "the page opens on the chosen year, or on the current one if that's later or none was chosen" {
+  set_time_limit(120s)
+  (chosen, now) = (each(2026, 2027, 2028, 2029), each(2027, 2028, 2029))
+  open_example(year: chosen).close()
+  wait(24h * 365 * (now - 2027))
+  expect shown_year(open_tab("/")) == if now > chosen { now } else { chosen }
+}
+
+test "a past year can be previewed, and stays while another tab is opened and edited" {
+  set_time_limit(120s)
+  tab = open_example(year: 2026)
+  other = open_tab("/")
+  other.type("Crontab of nyc-office", "@daily a")
+  expect becomes_true(1s, () => tab.value("Crontab of nyc-office") == "@daily a")
+  tab.type("Crontab of nyc-office", "@daily b")
+  expect becomes_true(1s, () => other.value("Crontab of nyc-office") == "@daily b")
+  expect (shown_year(tab), shown_year(other)) == (2026, 2027)
+}
+
 test "what was saved with no year opens on the current one" {
   set_time_limit(120s)
   tab = open_with_saved(
