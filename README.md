@@ -24,6 +24,9 @@ file to copy or download. Each job gets one of three verdicts.
 The lines are chosen to last from year to year. **Fit to 2027's dates** makes an inexact job exact
 for the previewed year, by naming dates that will be wrong in others.
 
+A year that you choose is saved with the rest, and other open tabs follow it. If none was chosen, or the
+page is opened after that year has ended in UTC, it previews the current year.
+
 A verdict is only about instants, so what else may change is a **caution**. Each is listed on the
 New crontab tab, shown on the card of each job that it concerns, and written in the file after `# CHECK: `.
 An `@reboot` job has no card, so its cautions are only on the tab and in the file.
@@ -78,7 +81,8 @@ word of cron means, and they'd still hold if every line were refused. So these a
 - Which cautions there are, and that the tab, the cards and the file agree on them. All three are
   compared with a plain model.
 - The counts in a warning, and the calendar's runs for each day.
-- Gathering the report's jobs for the cards and totals, saving, what Undo remembers, and all that the page draws.
+- Gathering the report's jobs for the cards and totals, saving, the year that the page opens on,
+  what Undo remembers, and all that the page draws.
 
 ## What it takes cron to be
 

@@ -12,7 +12,7 @@ import ./views/server_card { ServerCard }
 live saved = storage.slot("fleet", example, on.outside_change: reload())
 
 pub var fleet: Fleet = @saved.value
-pub var year: Year = time.date(Clock.now()).year.clamp(2000, 2099)
+pub var year: Year = @fleet.opening_year(current_year())
 
 var memo = Memo.of([])
 
@@ -30,12 +30,19 @@ task save {
   if @fleet != @saved.value { @saved.set(@fleet) }
 }
 
-fn reload() { @fleet = @saved.value }
+fn current_year() -> Year { time.date(Clock.now()).year.clamp(2000, 2099) }
+
+// Takes what another tab has saved. Its year is only followed if it's newly chosen, since an older
+// choice may have lapsed.
+fn reload() {
+  if @saved.value.chosen_year is some(chosen) and @fleet.chosen_year != chosen { @year = chosen }
+  @fleet = @saved.value
+}
 
 pub fn set_target(offset: Offset) { @fleet.target = offset }
 
 pub fn set_year(year: Int) {
-  if Year.of(year) is some(valid) { @year = valid }
+  if Year.of(year) is some(valid) { (@year, @fleet.chosen_year) = (valid, valid) }
 }
 
 pub fn add_server() -> Int { @fleet.add_server() }

@@ -1,6 +1,6 @@
-// What the engineer enters: the servers, and the clock that they're moving to.
+// What the engineer enters: the servers, the clock that they're moving to, and a year to preview.
 import json { Json }
-import ./clock { Offset }
+import ./clock { Offset, Year }
 
 pub data Server {
   key id: Int,
@@ -11,7 +11,7 @@ pub data Server {
   fitted: List<Text> = [],
 }
 
-pub data Fleet { servers: List<Server>, target: Offset = 0 }
+pub data Fleet { servers: List<Server>, target: Offset = 0, chosen_year: Year? = none }
 
 pub Server is Json
 pub Fleet is Json
@@ -21,6 +21,11 @@ pub fn Server.title(self) -> Text {
   claim not result.has('\n')
 
   if @name.is_blank() { "Server {@id}" } else { @name.words().list().join(" ") }
+}
+
+// The year to preview when the page is opened. A choice lapses once its year has ended.
+pub fn Fleet.opening_year(self, current: Year) -> Year {
+  if @chosen_year is some(chosen) and chosen >= current { chosen } else { current }
 }
 
 pub fn Fleet.unused_id(self) -> Int { (@servers.map(server => server.id).max() else 0) + 1 }
@@ -37,7 +42,8 @@ pub fn Fleet.add_server(edit self) -> Int {
 
 pub fn Fleet.set_fitted(edit self, server_id: Int, line: Str, is_fitted: Bool) {
   // The switch changes that line of that server, and nothing else.
-  claim @target == old @target and @servers.size == old @servers.size
+  claim @target == old @target and @chosen_year == old @chosen_year
+  claim @servers.size == old @servers.size
   claim every i, before in old @servers {
     @servers[i] == Server { ..before, fitted: @servers[i].fitted } and every text: Text {
       @servers[i].fitted.has(text)
