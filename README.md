@@ -90,8 +90,8 @@ word of cron means, and they'd still hold if every line were refused. So these a
   to compare. A day matches its date *or* its weekday, unless one of the two begins with `*`.
 - A job that needs both gets lasting lines if its moved dates don't depend on February's length, and
   either its moved weekdays include Sunday, written `*/7`, or each month's dates include the 1st, written
-  `*/31`. Otherwise it's always fitted to the year. No step that the page makes up is above its field's
-  largest value.
+  `*/31`. Any other whose days move is always fitted to the year. No step that the page makes up is
+  above its field's largest value.
 - A step on a single value runs to the field's end, and is written as a range even if nothing moves:
   `5/20` as `5-59/20`, and `mon/2` as `1-7/2`, which includes Sunday. The rest of the field keeps its spelling.
 - Offsets are fixed, and chosen from those that the world uses. Daylight saving isn't followed.
