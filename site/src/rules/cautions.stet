@@ -13,25 +13,33 @@ pub data Origin { server_id: Int, line_number: Int }
 // A caution is written in the merged crontab above each of its jobs, or once for their server.
 pub type Place = above_jobs | under_heading(server_id: Int)
 
-pub type Caution {
-  pub readonly text: Text,
-  pub readonly jobs: List<Origin>,
-  pub readonly place: Place,
-}
+pub type Caution { pub readonly text: Text, pub readonly place: Place }
   // A second line would be outside the caution's comment, and cron would act on it.
   claim not @text.has('\n')
 
-pub fn cautions(report: Report) -> List<Caution> {
-  leaked_settings(report) + shared_commands(report) + clock_readers(report) + lone_steps(report)
+// A caution, and the jobs that it concerns.
+data Finding { caution: Caution, jobs: List<Origin> }
+
+pub type Cautions { pub readonly all: List<Caution>, by_job: Map<Origin, List<Caution>> }
+
+pub fn cautions(report: Report) -> Cautions {
+  found =
+    leaked_settings(report) + shared_commands(report) + clock_readers(report) + lone_steps(report)
+  var by_job = Map<Origin, List<Caution>>()
+  for finding in found {
+    for job in finding.jobs { by_job.get_or_insert(job, []).push(finding.caution) }
+  }
+
+  Cautions { all: found.map(finding => finding.caution), by_job }
 }
 
-pub fn Caution.concerns(self, server_id: Int, line_number: Int) -> Bool {
-  @jobs.has(Origin { server_id, line_number })
+pub fn Cautions.for_job(self, server_id: Int, line_number: Int) -> List<Caution> {
+  @by_job.get(Origin { server_id, line_number }) else []
 }
 
 // A setting such as PATH holds to the end of the file, and cron has no way to unset it.
-fn leaked_settings(report: Report) -> List<Caution> {
-  var found = List<Caution>(), set_by = Map<Text, Text>()
+fn leaked_settings(report: Report) -> List<Finding> {
+  var found = List<Finding>(), set_by = Map<Text, Text>()
   for section in report.sections {
     invariant every name, setter in set_by { not name.has('\n') and not setter.has('\n') }
 
@@ -39,7 +47,7 @@ fn leaked_settings(report: Report) -> List<Caution> {
       jobs = jobs_before_setting(section, name)
       if jobs.is_empty() { continue }
       text = "{name} is set by {setter}, and will now apply to jobs from {section.title} too."
-      found.push(Caution { text, jobs, place: :under_heading(section.id) })
+      found.push(Finding { caution: Caution { text, place: :under_heading(section.id) }, jobs })
     }
 
     for row in section.rows {
@@ -79,7 +87,7 @@ fn commands_of(section: Section) -> List<Command> {
   })
 }
 
-fn shared_commands(report: Report) -> List<Caution> {
+fn shared_commands(report: Report) -> List<Finding> {
   var copies = Map<Text, List<Origin>>()
   for command in report.sections.flat_map(section => commands_of(section)) {
     invariant every text, _ in copies { not text.has('\n') }
@@ -87,7 +95,7 @@ fn shared_commands(report: Report) -> List<Caution> {
     copies.get_or_insert(command.text.trim(), []).push(command.job)
   }
 
-  var found = List<Caution>()
+  var found = List<Finding>()
   for command, jobs in copies {
     titles: List<Text> = report.sections.filter_map(section => {
       if jobs.any(job => job.server_id == section.id) { section.title } else { none }
@@ -95,14 +103,14 @@ fn shared_commands(report: Report) -> List<Caution> {
 
     if titles.size < 2 { continue }
     text = "“{command}” comes from {with_and(titles)}, so one machine will now run each copy."
-    found.push(Caution { text, jobs, place: :above_jobs })
+    found.push(Finding { caution: Caution { text, place: :above_jobs }, jobs })
   }
 
   found
 }
 
 // Commands are never altered, so one that tests the date may need its author's attention.
-fn clock_readers(report: Report) -> List<Caution> {
+fn clock_readers(report: Report) -> List<Finding> {
   report.sections.filter(section => section.offset != report.target).flat_map(section => {
     commands_of(section).filter(it => it.text.split_in(word_breaks).has("date")).map(it => {
       about_line(section, it.job.line_number, "calls date, which will now answer by the new clock.")
@@ -111,7 +119,7 @@ fn clock_readers(report: Report) -> List<Caution> {
 }
 
 // The old server may not have read "5/20" as the page does, whether or not that field moves.
-fn lone_steps(report: Report) -> List<Caution> {
+fn lone_steps(report: Report) -> List<Finding> {
   report.sections.flat_map(section => section.jobs().filter_map(it => {
     readings = step_readings(it.job.schedule)
     if readings.is_empty() { return none }
@@ -137,12 +145,11 @@ fn step_readings(schedule: Schedule) -> List<Text> {
   readings
 }
 
-fn about_line(section: Section, line_number: Int, remark: Str) -> Caution {
+fn about_line(section: Section, line_number: Int, remark: Str) -> Finding {
   proved require not remark.has('\n')
 
-  Caution {
-    text: "Line {line_number} of {section.title} {remark}",
+  Finding {
+    caution: Caution { text: "Line {line_number} of {section.title} {remark}", place: :above_jobs },
     jobs: [Origin { server_id: section.id, line_number }],
-    place: :above_jobs,
   }
 }

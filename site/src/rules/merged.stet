@@ -1,5 +1,5 @@
 // Writes the one crontab that replaces all the others.
-import ./cautions { Caution, cautions }
+import ./cautions { Caution, Cautions, cautions }
 import ./clock { offset_text }
 import ./conversion { Conversion }
 import ./report { Report, Row, Section, ShiftedJob }
@@ -34,7 +34,7 @@ pub fn merged_crontab(report: Report) -> Text {
   lines.join("\n") + "\n"
 }
 
-fn section_lines(section: Section, noted: [Caution]) -> List<Text> {
+fn section_lines(section: Section, noted: Cautions) -> List<Text> {
   claim result.size >= 2 and result[0] == "" and is_comment(result[1])
   claim result[2..]
     == heading_checks(section, noted)
@@ -52,14 +52,12 @@ fn section_lines(section: Section, noted: [Caution]) -> List<Text> {
   ["", heading] + heading_checks(section, noted) + lines
 }
 
-fn heading_checks(section: Section, noted: [Caution]) -> List<Text> {
-  check_lines(noted.filter(it => it.place == :under_heading(section.id)))
+fn heading_checks(section: Section, noted: Cautions) -> List<Text> {
+  check_lines(noted.all.filter(it => it.place == :under_heading(section.id)))
 }
 
-fn row_checks(section: Section, row: Row, noted: [Caution]) -> List<Text> {
-  check_lines(
-    noted.filter(it => it.place == :above_jobs and it.concerns(section.id, row.line_number()))
-  )
+fn row_checks(section: Section, row: Row, noted: Cautions) -> List<Text> {
+  check_lines(noted.for_job(section.id, row.line_number()).filter(it => it.place == :above_jobs))
 }
 
 fn check_lines(noted: [Caution]) -> List<Text> {

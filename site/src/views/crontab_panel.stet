@@ -8,7 +8,7 @@ import ../rules/report { Report }
 
 pub view CrontabPanel(report: Report) {
   live text = merged_crontab(report)
-  live notes = cautions(report)
+  live notes = cautions(report).all
 
   if not @notes.is_empty() {
     <aside class="cautions" aria-labelledby="cautions-title">

@@ -73,7 +73,7 @@ view Jobs(report: Report, on.preview: Text) {
     for job in @jobs {
       <JobCard
         shifted={job}
-        cautions={@noted.filter(it => it.concerns(job.server_id, job.line_number))}
+        cautions={@noted.for_job(job.server_id, job.line_number)}
         on.preview={on.preview(job.id)}
       />
     }
