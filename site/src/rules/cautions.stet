@@ -23,14 +23,20 @@ data Finding { caution: Caution, jobs: List<Origin> }
 pub type Cautions { pub readonly all: List<Caution>, by_job: Map<Origin, List<Caution>> }
 
 pub fn cautions(report: Report) -> Cautions {
+  // A job is never given a caution that's missing from the list.
+  claim every _, own in result.by_job {
+    every caution in own { result.all.has(caution) }
+  }
+
   found =
     leaked_settings(report) + shared_commands(report) + clock_readers(report) + lone_steps(report)
-  var by_job = Map<Origin, List<Caution>>()
+  var all = List<Caution>(), by_job = Map<Origin, List<Caution>>()
   for finding in found {
+    all.push(finding.caution)
     for job in finding.jobs { by_job.get_or_insert(job, []).push(finding.caution) }
   }
 
-  Cautions { all: found.map(finding => finding.caution), by_job }
+  Cautions { all, by_job }
 }
 
 pub fn Cautions.for_job(self, server_id: Int, line_number: Int) -> List<Caution> {
