@@ -38,6 +38,34 @@ An `@reboot` job has no card, so its cautions are only on the tab and in the fil
 | A command calls `date`, and its clock changes | That job | Above it |
 | A schedule has a step on a single value, such as `5/20` | That job | Above it |
 
+**Show only jobs that need attention** hides each card that's plain Exact, has no caution and doesn't offer
+Run once. It changes nothing else, and isn't saved. The calendar is shaded from the quietest day that has
+runs to the busiest. If those have as many runs as each other, they get the darkest shade.
+
+## Joining lines
+
+**Join lines with the same command** is off at first, and is saved. Two or more jobs, from any servers, form
+a **group** if all of this holds. Any other timed job that shares its command says on its card why it's in none.
+
+- Their commands are the same, byte for byte.
+- Each is plain Exact, has runs in some year, and doesn't need both a date and a weekday.
+- Every setting has the same value at their places in the merged file, inherited ones included. Values are
+  compared as they're written, apart from spaces around them, and unset differs from empty.
+
+| If a group's jobs | Then |
+|-|-|
+| never start in the same minute | They get as few lasting lines as the page can find. If that saves no line, they stay as they are |
+| do, in any year | They stay as they are. Their cards give the first such minute from the previewed year on, and offer **Run once** |
+| do, and Run once is on | They're joined even if that takes more lines, and start once in those minutes. Their cards count the starts dropped in the previewed year |
+
+Run once is saved for the command, so it covers each of that command's groups that starts together. It doesn't
+apply to a group that never does, or while joining is off.
+
+In the file, a joined job keeps its cautions and its `# Was` line, followed by a `# JOINED: ` comment. The group's
+lines come under its first job, below a `# RUN ONCE: ` comment if that applies. The count of new lines, the calendar and
+the year's total follow the file, and a day lists a shared start as one row. Previewing one job shows all its own runs.
+The caution about a shared command goes only when every job that it concerns is in one group that runs once.
+
 ## The rules, and how they're checked
 
 These are proved, for any pasted text, pair of offsets and previewed year from 2000 to 2099.
@@ -108,7 +136,6 @@ word of cron means, and they'd still hold if every line were refused. So these a
   them. Some, such as `0 1 * 6 1` from UTC+09:00, have lasting lines that the planner doesn't look for.
 - A removal can be undone for ten seconds.
 - Saved data that's damaged is set aside without a notice.
-- Each line is rewritten by itself, so two lines with one command aren't joined.
 
 ## The code
 
