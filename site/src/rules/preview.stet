@@ -38,6 +38,29 @@ pub fn notable_day(totals: [DayTotal]) -> Int {
   (changed else totals.first_where(total => total.runs > 0) else totals[0]).day
 }
 
+pub const shades = 4
+
+// The fewest and the most runs in a day, among the days that have any.
+pub data Shading { quietest: Int, busiest: Int }
+
+pub fn shading_of(totals: [DayTotal]) -> Shading {
+  counts = totals.map(total => total.runs).filter(runs => runs > 0)
+  Shading { quietest: counts.min() else 0, busiest: counts.max() else 0 }
+}
+
+pub fn Shading.shade(self, runs: Int) -> Int {
+  require runs == 0 or 0 < @quietest <= runs <= @busiest
+
+  // A day with runs never looks like a day with none, and the whole scale is used.
+  claim 0 <= result <= shades and (result == 0) == (runs == 0)
+  claim if runs > 0 and runs == @busiest { result == shades }
+  claim if runs > 0 and runs == @quietest and runs < @busiest { result == 1 }
+
+  if runs == 0 { return 0 }
+  if runs == @busiest { return shades }
+  1 + (runs - @quietest) * shades / (@busiest - @quietest)
+}
+
 // A job's runs on a day of the previewed year, in order, along with any that it loses.
 pub fn runs_on(conversion: Conversion, day: Int) -> List<Run> {
   changed = conversion.differences.filter(it => day_of(it.time) == day)

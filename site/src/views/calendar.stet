@@ -1,12 +1,10 @@
 // The year as a row of days for each month, shaded by how many runs each day has.
 import ../rules/clock { cron_day, date_of }
-import ../rules/preview { DayTotal }
+import ../rules/preview { DayTotal, Shading, shades, shading_of }
 import ../rules/wording { day_text, month_name, total_text }
 
-const shades = 4
-
 pub view Calendar(totals: [DayTotal], selected: Int, on.select: Int) {
-  live busiest = totals.map(total => total.runs).max() else 0
+  live shading = shading_of(totals)
 
   fn move_to(day: Int) {
     if not totals.any(total => total.day == day) { return }
@@ -33,7 +31,7 @@ pub view Calendar(totals: [DayTotal], selected: Int, on.select: Int) {
         for total in totals.filter(it => cron_day(it.day).month == month) {
           <DayCell
             total={total}
-            busiest={@busiest}
+            shade={@shading.shade(total.runs)}
             is_selected={total.day == selected}
             on.click={on.select(total.day)}
           />
@@ -41,15 +39,15 @@ pub view Calendar(totals: [DayTotal], selected: Int, on.select: Int) {
       </div>
     }
   </div>
-  <Legend busiest={@busiest}/>
+  <Legend shading={@shading}/>
 }
 
-view DayCell(total: DayTotal, busiest: Int, is_selected: Bool, ...button) {
+view DayCell(total: DayTotal, shade: Int, is_selected: Bool, ...button) {
   label = "{day_text(total.day)}: {total_text(total)}"
 
   <button
     id="day-{total.day}"
-    class="plain day shade-{shade(total.runs, busiest)}"
+    class="plain day shade-{shade}"
     class.gains={total.gained > 0}
     class.loses={total.lost > 0}
     aria-label={label}
@@ -68,20 +66,22 @@ view DayCell(total: DayTotal, busiest: Int, is_selected: Bool, ...button) {
   </button>
 }
 
-view Legend(busiest: Int) {
+view Legend(shading: Shading) {
   <p class="legend">
-    <span>
-      "0"
-      for level in 0..=shades { <i class="day shade-{level}"></i> }
-      "{busiest.with_noun("run")} a day"
-    </span>
+    <span><i class="day shade-0"></i>"no runs"</span>
+    if shading.busiest > 0 {
+      <span>
+        if shading.quietest < shading.busiest {
+          {shading.quietest.with_commas()}
+          for level in 1..shades { <i class="day shade-{level}"></i> }
+        }
+        <i class="day shade-{shades}"></i>
+        "{shading.busiest.with_noun("run")} a day"
+      </span>
+    }
     <span><i class="day gains">"+"</i>"gains a run"</span>
     <span><i class="day loses">"−"</i>"loses a run"</span>
   </p>
-}
-
-fn shade(runs: Int, busiest: Int) -> Int {
-  if runs == 0 { 0 } else { (runs * shades).ceil_div(busiest) }
 }
 
 fn months_on(day: Int, months: Int) -> Int {

@@ -103,3 +103,15 @@ test "a day that gains one job's run and loses another's shows both, and each ca
   expect selected_day(tab) == "Sun 31 Jan 2027: 0 runs, and 1 lost"
   expect tab.texts(css("button.gains")) == ["+"] and tab.texts(css("button.loses")) == ["−"]
 }
+
+test "a frequent job doesn't hide the others, since the shades start from the quietest day" {
+  set_time_limit(120s)
+  tab = open_with_tokyo("*/5 * * * * beat\n0 12 * * mon a\n0 1 1 * * bill")
+  tab.click("Year of runs")
+  expect tab.name_of(css("button.shade-4")) == "Mon 31 May 2027: 290 runs"
+  expect tab.count(css("button.shade-1[aria-label='Fri 1 Jan 2027: 288 runs']")) == 1
+
+  // There are 51 other Mondays, and 11 other ends of months.
+  expect tab.count(css("button.shade-3")) == 62 and tab.count(css("button.shade-1")) == 302
+  expect tab.texts(css(".legend span:nth-child(2)"))[0].replace(" ", "") == "288290runsaday"
+}
