@@ -45,6 +45,22 @@ h2 {
   background: currentColor;
 }
 
+.choice {
+  display: flex;
+  flex-wrap: wrap;
+  align-items: center;
+  gap: 0.2rem 0.75rem;
+}
+
+.choice small {
+  color: var(--muted-foreground);
+  font-size: 0.8rem;
+}
+
+.filter {
+  margin-bottom: 0.85rem;
+}
+
 section :global([role="tabpanel"]) {
   margin: 0;
   padding: 0;

@@ -1,7 +1,7 @@
 // The totals, and the tabs that hold the details.
 import widgets/tabs
-import ../rules/cautions { cautions }
-import ../rules/report { Report, Totals }
+import ../rules/cautions { Cautions, cautions }
+import ../rules/report { Report, ShiftedJob, Totals }
 import ./crontab_panel { CrontabPanel }
 import ./job_card { JobCard }
 import ./year_panel { YearPanel }
@@ -15,6 +15,7 @@ table Tab | title: Str {
 pub view Results(report: Report) {
   var tab = Tab.jobs
   var previewed_job = ""
+  var is_filtered = false
   live totals = report.totals()
 
   fn preview(job_id: Str) {
@@ -35,7 +36,7 @@ pub view Results(report: Report) {
     </tabs.Tabs>
     <tabs.Panel id="results">
       match @tab {
-        :jobs => <Jobs report={report} on.preview={preview(value)}/>
+        :jobs => <Jobs report={report} is_filtered={edit @is_filtered} on.preview={preview(value)}/>
         :year => <YearPanel report={report} job_id={edit @previewed_job}/>
         :crontab => <CrontabPanel report={report}/>
       }
@@ -65,12 +66,24 @@ view Summary(totals: Totals, year: Int) {
   </header>
 }
 
-view Jobs(report: Report, on.preview: Text) {
+view Jobs(report: Report, edit is_filtered: Bool, on.preview: Text) {
   live jobs = report.jobs()
   live noted = cautions(report)
+  live shown = @jobs.filter(job => not @is_filtered or needs_attention(job, @noted))
 
+  if not @jobs.is_empty() {
+    <div class="choice filter">
+      <label>
+        <input type="checkbox" role="switch" checked={edit @is_filtered}/>
+        "Show only jobs that need attention"
+      </label>
+      <small role="status">
+        if @is_filtered { "Showing {@shown.size} of {@jobs.size.with_noun("job")}" }
+      </small>
+    </div>
+  }
   <div class="jobs">
-    for job in @jobs {
+    for job in @shown {
       <JobCard
         shifted={job}
         cautions={@noted.for_job(job.server_id, job.line_number)}
@@ -86,6 +99,12 @@ view Jobs(report: Report, on.preview: Text) {
           " into a server, and choose its clock."
         </p>
       </div>
+    } else if @shown.is_empty() {
+      <div class="empty"><h3>"No job needs attention"</h3></div>
     }
   </div>
+}
+
+fn needs_attention(job: ShiftedJob, noted: Cautions) -> Bool {
+  job.conversion.verdict() != :exact or not noted.for_job(job.server_id, job.line_number).is_empty()
 }

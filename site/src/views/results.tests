@@ -1,0 +1,37 @@
+import test_tabs { css }
+import ../pages { downloaded, open_with_both }
+
+with test_tabs
+
+const filter = "Show only jobs that need attention"
+
+test "hiding the jobs that need no attention changes neither the totals nor the file" {
+  set_time_limit(120s)
+  tab = open_with_both("*/5 * * * * beat\n0 12 * * mon a\n0 1 1 * * bill", "")
+  before = downloaded(tab)
+  tab.click("Jobs")
+  expect tab.texts(css(".job h3")) == ["beat", "a", "bill"]
+
+  tab.click(filter)
+  expect tab.texts(css(".job h3")) == ["bill"]
+  expect tab.texts(css(".filter small")) == ["Showing 1 of 3 jobs"]
+  expect tab.texts(css("#results-title")) == ["3 jobs in 5 new lines"]
+  expect tab.texts(css(".totals li")) == ["2 exact", "1 exact in 2027 but not always"]
+  expect downloaded(tab) == before
+
+  tab.click("Jobs")
+  expect tab.texts(css(".job h3")) == ["bill"]
+  tab.click(filter)
+  expect tab.texts(css(".job h3")) == ["beat", "a", "bill"]
+}
+
+test "a job that isn't exact needs attention, and so does an exact one with a caution" {
+  set_time_limit(120s)
+  tab = open_with_both("0 1 * 3 1 audit\n@daily tidy\n@daily date", "")
+  tab.click(filter)
+  expect tab.texts(css(".job h3")) == ["audit", "date"]
+  expect not tab.is_visible("No job needs attention")
+
+  tab.type("Crontab of Tokyo", "@daily tidy")
+  expect tab.count(css(".job")) == 0 and tab.is_visible("No job needs attention")
+}
