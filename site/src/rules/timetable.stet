@@ -1,0 +1,93 @@
+// When a command that has several lines is started, and when it's started twice at once.
+import ./calendars { years_to_every_calendar }
+import ./clock { CronDay, Year, cron_day, first_day_of, minutes_per_day }
+import ./day_set { DaySet, is_real, no_days }
+import ./schedule { Schedule }
+
+// How many of the lines fire when their clock shows `time`.
+pub spec fn starts_at(lines: [Schedule], time: Int) -> Int {
+  lines.count(line => line.fires_at(time))
+}
+
+spec fn starts_on(lines: [Schedule], day: CronDay, minute: Int) -> Int {
+  lines.count(line => line.days.has(day) and line.has_minute(minute))
+}
+
+// For a minute of the day, the days on which any line fires then, and those on which several do.
+data Slot { once: DaySet, twice: DaySet }
+
+const idle = Slot { once: no_days, twice: no_days }
+
+spec fn Slot.is_for(self, lines: [Schedule], minute: Int) -> Bool {
+  every day: CronDay {
+    if is_real(day) {
+      @once.has(day) == (starts_on(lines, day, minute) >= 1)
+        and @twice.has(day) == (starts_on(lines, day, minute) >= 2)
+    }
+  }
+}
+
+// A minute at which no line ever fires may have no slot.
+pub type Timetable { pub readonly lines: List<Schedule>, slots: List<Slot?> }
+  claim @slots.size == minutes_per_day
+  claim every minute, slot in @slots { (slot else idle).is_for(@lines, minute) }
+
+pub fn Timetable.of(lines: [Schedule]) -> Timetable {
+  claim result.lines == lines
+
+  days = lines.map(line => DaySet.of(line.days))
+  Timetable { lines, slots: List.filled_by(minutes_per_day, at => slot_at(lines, days, at)) }
+}
+
+fn slot_at(lines: [Schedule], days: [DaySet], minute: Int) -> Slot? {
+  proved require days.size == lines.size
+    and every i, line in lines { days[i] == DaySet.of(line.days) }
+  claim (result else idle).is_for(lines, minute)
+
+  var found: Slot? = none
+  for i, line in lines {
+    invariant (found else idle).is_for(lines[..i], minute)
+
+    if not line.has_minute(minute) { continue }
+    found = match found {
+      none => Slot { once: days[i], twice: no_days }
+      some(slot) => Slot {
+        once: slot.once.union(days[i]),
+        twice: slot.twice.union(slot.once.common(days[i])),
+      }
+    }
+  }
+
+  found
+}
+
+// The first minute, from the start of `year` on, in which two of the lines fire.
+pub fn Timetable.first_together(self, year: Year) -> Int? {
+  claim tells_first_together(result, @lines, year)
+
+  var doubled = no_days
+  for slot in @slots {
+    if slot is some(it) { doubled = doubled.union(it.twice) }
+  }
+
+  if doubled.is_empty() { return none }
+
+  for day in first_day_of(year)..first_day_of(year + years_to_every_calendar + 1) {
+    today = cron_day(day)
+    if not doubled.has(today) { continue }
+    if @slots.find_where(slot => slot is some(it) and it.twice.has(today)) is some(minute) {
+      return day * minutes_per_day + minute
+    }
+  }
+
+  panic("a day that's in no calendar")
+}
+
+// `found` may only be none if two of the lines never fire in one minute, in any year.
+pub spec fn tells_first_together(found: Int?, lines: [Schedule], year: Year) -> Bool {
+  start = first_day_of(year) * minutes_per_day
+  first = found else return every time: Int { starts_at(lines, time) <= 1 }
+  first >= start
+    and starts_at(lines, first) >= 2
+    and every time in start..first { starts_at(lines, time) <= 1 }
+}
