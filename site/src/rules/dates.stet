@@ -8,6 +8,10 @@ const month_lengths = [31, 29, 31, 30, 31, 30, 31, 31, 30, 31, 30, 31]
 
 pub fn length_of(month: Int) -> Int { month_lengths[month - 1] }
 
+pub fn longest_first(months: Values) -> List<Int> {
+  months.list().sorted_by(month => -length_of(month))
+}
+
 // The days that are wanted in each month, from January on.
 pub type Dates { by_month: List<Values> }
 
@@ -40,7 +44,7 @@ pub fn Dates.covers(self) -> List<List<Days>> {
 // its end, since cron passes over those, so the long months choose first.
 pub fn Dates.group_months(self, months: Values) -> List<Days> {
   var groups = List<Days>()
-  for month in months.list().sorted_by(month => -length_of(month)) {
+  for month in longest_first(months) {
     wanted = @by_month[month - 1]
     whole_month = Values.between(1, length_of(month))
     if groups.find_where(group => group.dates.common(whole_month) == wanted) is some(at) {

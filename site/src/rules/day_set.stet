@@ -1,7 +1,8 @@
 // A set of days in any year. Cron only knows a day by its month, date and weekday, so two sets that
 // are equal here are the same days for good.
 import ./clock { CronDay }
-import ./dates { length_of }
+import ./dates { length_of, longest_first }
+import ./field { Field }
 import ./schedule { Days }
 import ./values { Values }
 
@@ -43,13 +44,16 @@ pub fn DaySet.of(days: Days) -> DaySet {
 
   dates = bits_of(days.dates)
   var bits = no_days.bits
-  for cell in 0..cells { bits[cell] = bits_in(days, dates, cell / 7 + 1, cell % 7) }
+  for cell in 0..cells {
+    (month, weekday) = (cell / 7 + 1, cell % 7)
+    if days.months.has(month) { bits[cell] = bits_in(days, dates, month, weekday) }
+  }
+
   DaySet { bits }
 }
 
+// The dates that a pattern would pick on a weekday, if the month were one of its own.
 fn bits_in(days: Days, dates: u32, month: Int, weekday: Int) -> u32 {
-  if not days.months.has(month) { return 0 }
-
   match (days.weekdays.has(weekday), days.is_either) {
     (true, true) => whole(month)
     (false, false) => 0
@@ -78,3 +82,56 @@ pub fn DaySet.common(self, other: DaySet) -> DaySet {
   for cell in 0..cells { bits[cell] &= other.bits[cell] }
   DaySet { bits }
 }
+
+pub fn DaySet.without(self, other: DaySet) -> DaySet {
+  var bits = @bits
+  for cell in 0..cells { bits[cell] &= ~other.bits[cell] }
+  DaySet { bits }
+}
+
+const months_in_turn = longest_first(Field.month.every_value())
+
+// Names each of the days once, with just one pattern if one will do. It's none if some month needs
+// both a date and a weekday. A short month can join a pattern that has dates beyond its end.
+pub fn DaySet.cover(self) -> List<Days>? {
+  var patterns = List<Days>()
+  for month in months_in_turn {
+    if @in_month(month).all(dates => dates == 0) { continue }
+
+    if patterns.find_where(pattern => @follows(pattern, month)) is some(at) {
+      patterns[at].months.add(month)
+    } else {
+      pattern = @pattern_for(month)
+      if not @follows(pattern, month) { return none }
+      patterns.push(pattern)
+    }
+  }
+
+  patterns
+}
+
+// The dates that it has on each weekday.
+fn DaySet.in_month(self, month: Int) -> [u32] { @bits[cell_of(month, 0)..cell_of(month + 1, 0)] }
+
+fn DaySet.follows(self, pattern: Days, month: Int) -> Bool {
+  dates = bits_of(pattern.dates)
+  every weekday, bits in @in_month(month) { bits == bits_in(pattern, dates, month, weekday) }
+}
+
+// The dates that it has on every weekday, or the weekdays that it has on every date, or either.
+fn DaySet.pattern_for(self, month: Int) -> Days {
+  week = @in_month(month)
+  var always = whole(month)
+  for dates in week { always &= dates }
+
+  dates = Values.matching(date => has_date(always, date))
+  weekdays = Values.matching(weekday => week.get(weekday) == whole(month))
+  any_day = Days { dates: any_date, months: Values.of([month]), weekdays: any_weekday }
+  if always == whole(month) { return any_day }
+  if always == 0 { return Days { ..any_day, weekdays } }
+  if weekdays.is_empty() { return Days { ..any_day, dates } }
+  Days { ..any_day, dates, weekdays, is_either: true }
+}
+
+const any_date = Field.day.every_value()
+const any_weekday = Field.weekday.every_value()

@@ -1,7 +1,8 @@
 // The runs of the new lines, by the day and by the minute. All times are on the new clock.
-import ./clock { Year, cron_day, day_of, first_day_of, minutes_per_day }
+import ./clock { CronDay, Year, cron_day, day_of, first_day_of, minutes_per_day }
 import ./conversion { Conversion }
 import ./report { ShiftedJob }
+import ./schedule { Schedule }
 
 // `runs` is what the new lines fire, so it includes the gained runs and not the lost ones.
 pub data DayTotal { key day: Int, runs: Int = 0, gained: Int = 0, lost: Int = 0 }
@@ -13,10 +14,10 @@ pub data Run { time: Int, change: Change }
 pub fn daily_totals(jobs: [ShiftedJob], year: Year) -> List<DayTotal> {
   first = first_day_of(year)
   var totals = List.filled_by(first_day_of(year + 1) - first, i => DayTotal { day: first + i })
-  calendar = totals.map(total => cron_day(total.day))
+  calendar = days_of(year)
   for job in jobs {
     for line in job.conversion.rewrite.lines {
-      runs_a_day = line.minutes.list().size * line.hours.list().size
+      runs_a_day = line.runs_a_day()
       for i, day in calendar {
         if line.days.has(day) { totals[i].runs += runs_a_day }
       }
@@ -30,6 +31,16 @@ pub fn daily_totals(jobs: [ShiftedJob], year: Year) -> List<DayTotal> {
   }
 
   totals
+}
+
+pub fn runs_in(lines: [Schedule], year: Year) -> Int {
+  calendar = days_of(year)
+  lines.sum(line => line.runs_a_day() * calendar.count(day => line.days.has(day)))
+}
+
+fn days_of(year: Year) -> List<CronDay> {
+  first = first_day_of(year)
+  List.filled_by(first_day_of(year + 1) - first, i => cron_day(first + i))
 }
 
 // The day that's most worth a look: the first with a difference, or else the first with a run.

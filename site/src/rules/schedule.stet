@@ -82,3 +82,5 @@ pub fn Schedule.minutes_of_day(self) -> List<Int> {
   minutes = @minutes.list()
   @hours.list().flat_map(hour => minutes.map(minute => hour * minutes_per_hour + minute))
 }
+
+pub fn Schedule.runs_a_day(self) -> Int { @minutes.list().size * @hours.list().size }

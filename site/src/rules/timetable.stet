@@ -61,6 +61,27 @@ fn slot_at(lines: [Schedule], days: [DaySet], minute: Int) -> Slot? {
   found
 }
 
+// The minutes of the day at which any line fires, gathered by the days on which one does.
+pub fn Timetable.minutes_by_days(self) -> Map<DaySet, List<Int>> {
+  var gathered = Map<DaySet, List<Int>>()
+  for minute, slot in @slots {
+    if slot is some(it) and not it.once.is_empty() { gathered.get_or_insert(it.once, []).push(minute) }
+  }
+
+  gathered
+}
+
+// Whether just one of its lines fires whenever any of the other's do, and none at any other time.
+pub fn Timetable.starts_once_for(self, other: Timetable) -> Bool {
+  claim if result {
+    every time: Int { starts_at(@lines, time) == min(starts_at(other.lines, time), 1) }
+  }
+
+  every minute, slot in @slots {
+    (slot else idle) == Slot { once: (other.slots[minute] else idle).once, twice: no_days }
+  }
+}
+
 // The first minute, from the start of `year` on, in which two of the lines fire.
 pub fn Timetable.first_together(self, year: Year) -> Int? {
   claim tells_first_together(result, @lines, year)
