@@ -4,6 +4,7 @@ import ./conversion { Conversion, Request }
 import ./crontab { Job, Problem, SourceLine, has_no_time, is_below_zone, read_crontab, sets_zone }
 import ./fleet { Fleet, Server }
 import ./memo { Memo }
+import ./settings { Settings, no_settings }
 
 pub data Report { target: Offset, year: Year, sections: List<Section> }
 
@@ -28,6 +29,8 @@ pub type ShiftedJob {
   pub readonly source: Text,
   pub readonly job: Job,
   pub readonly conversion: Conversion,
+  // Those at its place in the merged crontab, including any that it inherits from another server.
+  pub readonly settings: Settings,
 }
   claim @job.is_read_from(@source) and not @source.has('\n')
 
@@ -44,17 +47,28 @@ pub fn report_on(fleet: Fleet, year: Year, memo: Memo = Memo.of([])) -> Report {
   claim result.sections.size == fleet.servers.size
   claim every i, section in result.sections { section.is_for(fleet.servers[i], fleet.target, year) }
 
-  sections = fleet.servers.map(server => Section {
-    id: server.id,
-    title: server.title(),
-    offset: server.offset,
-    rows: read_crontab(server.crontab).map(line => row_for(line, server, fleet.target, year, memo)),
-  })
+  var sections = List<Section>(), settings = no_settings
+  for server in fleet.servers {
+    var rows = List<Row>()
+    for line in read_crontab(server.crontab) {
+      rows.push(row_for(line, settings, server, fleet.target, year, memo))
+      settings = settings.after(line)
+    }
+
+    sections.push(Section { id: server.id, title: server.title(), offset: server.offset, rows })
+  }
 
   Report { target: fleet.target, year, sections }
 }
 
-fn row_for(line: SourceLine, server: Server, target: Offset, year: Year, memo: Memo) -> Row {
+fn row_for(
+  line: SourceLine,
+  settings: Settings,
+  server: Server,
+  target: Offset,
+  year: Year,
+  memo: Memo,
+) -> Row {
   // Each job is checked as its own schedule, on its own server's clock, against the chosen year.
   claim if line.entry is :job(job) {
     result is :shifted(it)
@@ -83,6 +97,7 @@ fn row_for(line: SourceLine, server: Server, target: Offset, year: Year, memo: M
     source: line.text,
     job,
     conversion: memo.convert(request),
+    settings,
   })
 }
 
