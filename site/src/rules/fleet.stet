@@ -11,7 +11,14 @@ pub data Server {
   fitted: List<Text> = [],
 }
 
-pub data Fleet { servers: List<Server>, target: Offset = 0, chosen_year: Year? = none }
+pub data Fleet {
+  servers: List<Server>,
+  target: Offset = 0,
+  chosen_year: Year? = none,
+  is_joining: Bool = false,
+  // The commands for which Run once is on.
+  run_once: List<Text> = [],
+}
 
 pub Server is Json
 pub Fleet is Json
@@ -43,6 +50,7 @@ pub fn Fleet.add_server(edit self) -> Int {
 pub fn Fleet.set_fitted(edit self, server_id: Int, line: Str, is_fitted: Bool) {
   // The switch changes that line of that server, and nothing else.
   claim @target == old @target and @chosen_year == old @chosen_year
+  claim @is_joining == old @is_joining and @run_once == old @run_once
   claim @servers.size == old @servers.size
   claim every i, before in old @servers {
     @servers[i] == Server { ..before, fitted: @servers[i].fitted } and every text: Text {

@@ -3,10 +3,18 @@ import ./clock { Offset, Year }
 import ./conversion { Conversion, Request }
 import ./crontab { Job, Problem, SourceLine, has_no_time, is_below_zone, read_crontab, sets_zone }
 import ./fleet { Fleet, Server }
+import ./groups { Groups }
 import ./memo { Memo }
+import ./schedule { Schedule }
 import ./settings { Settings, no_settings }
 
-pub data Report { target: Offset, year: Year, sections: List<Section> }
+pub type Report {
+  pub readonly target: Offset,
+  pub readonly year: Year,
+  pub readonly sections: List<Section>,
+  // There are none while joining is off.
+  pub readonly groups: Groups,
+}
 
 pub type Section {
   pub readonly key id: Int,
@@ -58,7 +66,13 @@ pub fn report_on(fleet: Fleet, year: Year, memo: Memo = Memo.of([])) -> Report {
     sections.push(Section { id: server.id, title: server.title(), offset: server.offset, rows })
   }
 
-  Report { target: fleet.target, year, sections }
+  groups = if fleet.is_joining {
+    Groups.of(jobs_in(sections), fleet.run_once, year, memo)
+  } else {
+    Groups.empty()
+  }
+
+  Report { target: fleet.target, year, sections, groups }
 }
 
 fn row_for(
@@ -144,7 +158,12 @@ pub fn Section.skipped(self) -> List<SkippedLine> {
   @rows.filter_map(row => if row is :skipped(line) { line } else { none })
 }
 
-pub fn Report.jobs(self) -> List<ShiftedJob> { @sections.flat_map(section => section.jobs()) }
+fn jobs_in(sections: [Section]) -> List<ShiftedJob> { sections.flat_map(section => section.jobs()) }
+
+pub fn Report.jobs(self) -> List<ShiftedJob> { jobs_in(@sections) }
+
+// The new lines that it has if it isn't joined.
+pub fn ShiftedJob.lines(self) -> List<Schedule> { @conversion.rewrite.lines }
 
 pub data Totals {
   jobs: Int,
@@ -166,7 +185,7 @@ pub fn Report.totals(self) -> Totals {
   verdicts = jobs.map(job => job.conversion.verdict())
   Totals {
     jobs: jobs.size,
-    lines: jobs.sum(job => job.conversion.rewrite.lines.size),
+    lines: jobs.sum(job => @groups.lines_at(job).size),
     exact: verdicts.count(verdict => verdict == :exact),
     exact_this_year: verdicts.count(verdict => verdict == :exact_this_year),
     inexact: verdicts.count(verdict => verdict == :inexact),
