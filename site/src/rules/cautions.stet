@@ -101,8 +101,14 @@ fn shared_commands(report: Report) -> List<Finding> {
     copies.get_or_insert(command.text.trim(), []).push(command.job)
   }
 
+  // A group's jobs are all among their command's copies, so as many of them are all of the copies.
+  run_once = report.groups.all().filter(group => group.join.runs_once())
+  settled = Set.of(run_once.map(group => (Text(group.jobs[0].job.command.trim()), group.jobs.size)))
+
   var found = List<Finding>()
   for command, jobs in copies {
+    if settled.has((command, jobs.size)) { continue }
+
     titles: List<Text> = report.sections.filter_map(section => {
       if jobs.any(job => job.server_id == section.id) { section.title } else { none }
     })

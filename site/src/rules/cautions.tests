@@ -1,6 +1,7 @@
 import ./cautioned { Hosts, checks_in, expected_for, marked_fleet }
 import ./clock { Offset }
 import ./fleet { Fleet, Server }
+import ./joinable { joining }
 import ./merged { merged_crontab }
 import ./report { report_on }
 import ./samples { FreeSample }
@@ -119,4 +120,20 @@ test "a job has one caution just when it has a step on a single value, and no ne
       expect not item.has('/') or item.starts_with("*/") or item.has('-')
     }
   }
+}
+
+fn is_still_shared(london: Str) -> Bool {
+  fleet = joining([(:tokyo, "@hourly x"), (:london, london)], run_once: ["x", "x "])
+  listed_for(fleet).any(text => text.starts_with("“x” comes from"))
+}
+
+// The caution only goes when all the command's jobs are in one group that runs once.
+test is_still_shared {
+  "@daily x"                          => false
+  "@daily x\n30 1 * * * x\n@daily y"  => false
+  "30 1 * * * x"                      => true
+  "@daily x\n@reboot x"               => true
+  "@daily x\n@daily x "               => true
+  "@daily x\n0 0 30 2 * x"            => true
+  "@daily x\nA=1\n@daily x\n@daily x" => true
 }

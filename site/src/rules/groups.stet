@@ -63,7 +63,7 @@ fn lone_reason(sharers: [ShiftedJob]) -> Reason {
   if places.size < 2 { :no_partner } else { :other_settings(unlike_names(places)) }
 }
 
-pub fn Groups.joins(self) -> List<Join> { @by_kind.map((_, group) => group.join) }
+pub fn Groups.all(self) -> List<Group> { @by_kind.values() }
 
 pub fn Groups.group_of(self, job: ShiftedJob) -> read Group? { @by_kind.get(kind_of(job)) }
 

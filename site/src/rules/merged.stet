@@ -2,8 +2,9 @@
 import ./cautions { Caution, Cautions, cautions }
 import ./clock { offset_text }
 import ./conversion { Conversion }
+import ./groups { Groups }
 import ./report { Report, Row, Section, ShiftedJob }
-import ./wording { change_summary }
+import ./wording { change_summary, dropped_text, places_text }
 import ./words { joined_lines_read_back }
 
 pub fn merged_crontab(report: Report) -> Text {
@@ -11,43 +12,45 @@ pub fn merged_crontab(report: Report) -> Text {
   spec written = result.parts('\n')
   claim is_comment(written[0])
   claim written[1..]
-    == report.sections.flat_map(section => section_lines(section, cautions(report))) + [""]
+    == report.sections.flat_map(section => section_lines(section, cautions(report), report.groups))
+      + [""]
 
   // Cron acts on nothing else, whatever a server is called or a refused line says.
-  claim acted_on(written)
-    == report.sections.flat_map(section => section.rows.flat_map(row => active_lines(row)))
+  claim acted_on(written) == report.sections.flat_map(
+    section => section.rows.flat_map(row => active_lines(row, report.groups))
+  )
 
   heading =
     "# For a server whose clock is {offset_text(report.target)}. Checked against {report.year}."
-  noted = cautions(report)
-  lines = [heading] + report.sections.flat_map(section => section_lines(section, noted))
+  (noted, groups) = (cautions(report), report.groups)
+  lines = [heading] + report.sections.flat_map(section => section_lines(section, noted, groups))
 
   proof joined_lines_read_back(lines)
   proof parts_join(lines.join("\n"), '\n', "")
   proof acted_on_each(
     report.sections,
-    section => section_lines(section, noted),
-    section => section.rows.flat_map(row => active_lines(row)),
+    section => section_lines(section, noted, groups),
+    section => section.rows.flat_map(row => active_lines(row, groups)),
   )
 
   // Cron ignores a last line that doesn't end.
   lines.join("\n") + "\n"
 }
 
-fn section_lines(section: Section, noted: Cautions) -> List<Text> {
+fn section_lines(section: Section, noted: Cautions, groups: Groups) -> List<Text> {
   claim result.size >= 2 and result[0] == "" and is_comment(result[1])
   claim result[2..]
     == heading_checks(section, noted)
-      + section.rows.flat_map(row => row_checks(section, row, noted) + row_lines(row))
+      + section.rows.flat_map(row => row_checks(section, row, noted) + row_lines(row, groups))
   claim every line in result { not line.has('\n') }
-  claim acted_on(result) == section.rows.flat_map(row => active_lines(row))
+  claim acted_on(result) == section.rows.flat_map(row => active_lines(row, groups))
 
   heading = "# ===== From {section.title}, which was on {offset_text(section.offset)} ====="
-  lines = section.rows.flat_map(row => row_checks(section, row, noted) + row_lines(row))
+  lines = section.rows.flat_map(row => row_checks(section, row, noted) + row_lines(row, groups))
   proof acted_on_each(
     section.rows,
-    row => row_checks(section, row, noted) + row_lines(row),
-    row => active_lines(row),
+    row => row_checks(section, row, noted) + row_lines(row, groups),
+    row => active_lines(row, groups),
   )
   ["", heading] + heading_checks(section, noted) + lines
 }
@@ -66,39 +69,39 @@ fn check_lines(noted: [Caution]) -> List<Text> {
   noted.map(caution => "# CHECK: {caution.text}")
 }
 
-fn row_lines(row: Row) -> List<Text> {
+fn row_lines(row: Row, groups: Groups) -> List<Text> {
   // Nothing that was pasted is dropped, even if it can't be converted.
   claim match row {
     :kept(line) => result == [line.text]
     :skipped(line) => result == ["# NOT CONVERTED: " + line.source]
-    :shifted(job) => result == comments_on(job) + job_lines(job)
+    :shifted(job) =>
+      result == comments_on(job) + join_comments(job, groups) + job_lines(job, groups)
   }
 
   claim every line in result { not line.has('\n') }
-  claim acted_on(result) == active_lines(row)
+  claim acted_on(result) == active_lines(row, groups)
 
   match row {
     :kept(line) => [line.text]
     :skipped(line) => ["# NOT CONVERTED: {line.source}"]
     :shifted(job) => {
-      (comments, lines) = (comments_on(job), job_lines(job))
+      (comments, lines) = (comments_on(job) + join_comments(job, groups), job_lines(job, groups))
 
       // These steps keep the proof quick.
       prove acted_on(comments).size == 0
       prove acted_on(lines) == lines
-      prove lines == active_lines(row)
+      prove lines == active_lines(row, groups)
       comments + lines
     }
   }
 }
 
 // The lines that were checked are the ones that are written, each with the job's own command.
-pub fn job_lines(shifted: ShiftedJob) -> List<Text> {
-  claim result
-    == shifted.conversion.rewrite.lines.map(line => line.text() + " " + shifted.job.command)
+pub fn job_lines(shifted: ShiftedJob, groups: Groups) -> List<Text> {
+  claim result == groups.lines_at(shifted).map(line => line.text() + " " + shifted.job.command)
   claim every line in result { not is_ignored(line) and not line.has('\n') }
 
-  shifted.conversion.rewrite.lines.map(line => shifted.job.line_with(line))
+  groups.lines_at(shifted).map(line => shifted.job.line_with(line))
 }
 
 fn comments_on(shifted: ShiftedJob) -> List<Text> {
@@ -125,6 +128,17 @@ fn comments_on(shifted: ShiftedJob) -> List<Text> {
   if conversion.verdict() == :exact { [no_runs] } else { [was, no_runs] }
 }
 
+fn join_comments(shifted: ShiftedJob, groups: Groups) -> List<Text> {
+  claim every line in result { is_comment(line) }
+
+  group = groups.group_of(shifted) else return []
+  if group.join.lines is none { return [] }
+  if not group.is_led_by(shifted) { return ["# JOINED: with {places_text(group.jobs[..1])}"] }
+
+  joined = "# JOINED: with {places_text(group.jobs[1..])}"
+  if group.join.runs_once() { [joined, "# RUN ONCE: {dropped_text(group.join)}"] } else { [joined] }
+}
+
 fn warning(conversion: Conversion) -> Text {
   claim match conversion.verdict() {
     :exact => result == ""
@@ -149,12 +163,11 @@ spec fn is_ignored(line: [u8]) -> Bool { line.size == 0 or line[0] == '#' }
 spec fn acted_on(lines: [[u8]]) -> [[u8]] { lines.filter(line => not is_ignored(line)) }
 
 // The lines that cron should act on for a row.
-spec fn active_lines(row: Row) -> [[u8]] {
+spec fn active_lines(row: Row, groups: Groups) -> [[u8]] {
   match row {
     :kept(line) => if is_ignored(line.text) { [] } else { [line.text] }
     :skipped(_) => []
-    :shifted(it) =>
-      it.conversion.rewrite.lines.map(line => line.words.join(" ") + " " + it.job.command)
+    :shifted(it) => groups.lines_at(it).map(line => line.words.join(" ") + " " + it.job.command)
   }
 }
 

@@ -1,6 +1,7 @@
 import ./clock { Offset, Year }
 import ./crontab { read_crontab }
 import ./fleet { Fleet, Server }
+import ./joinable { joining }
 import ./pasted { Pastes, fleet_of }
 import ./reference { library_runs }
 import ./report { report_on }
@@ -106,4 +107,49 @@ test "each job's warning gives the year and the counts that another cron finds" 
 
   written = merged_crontab(report).lines().filter(line => line.starts_with("# Was "))
   expect written.filter(line => line.contains("  ")).map(line => Text(line)) == expected
+}
+
+test "a joined job keeps its place, and the group's lines come under the first" {
+  fleet = joining(
+    [
+      (:tokyo, "# Beat\n0,5/20 * * * * beat\n0 12 * * * sync"),
+      (:new_york, "0 12 * * * sync\n@hourly beat"),
+      (:london, "30 * * * * beat"),
+    ],
+    run_once: ["beat", "sync"],
+  )
+  shared = "# CHECK: “sync” comes from Tokyo and New York, so one machine will now run each copy."
+  expect merged_crontab(report_on(fleet, 2027)) == """
+    # For a server whose clock is UTC. Checked against 2027.
+
+    # ===== From Tokyo, which was on UTC+09:00 =====
+    # Beat
+    # CHECK: Line 2 of Tokyo was read with minute 5/20 as 5-59/20, though its old server may have read it differently.
+    # Was 0,5/20 * * * *
+    # JOINED: with line 2 of New York and line 1 of London
+    # RUN ONCE: 8,760 starts dropped in 2027
+    0,5,25,30,45 * * * * beat
+    {shared}
+    # Was 0 12 * * *
+    # JOINED: with line 1 of New York
+    0 3,17 * * * sync
+
+    # ===== From New York, which was on UTC-05:00 =====
+    {shared}
+    # Was 0 12 * * *
+    # JOINED: with line 3 of Tokyo
+    # Was @hourly
+    # JOINED: with line 2 of Tokyo
+
+    # ===== From London, which was on UTC =====
+    # Was 30 * * * *
+    # JOINED: with line 2 of Tokyo
+
+    """
+}
+
+test "a group that saves no line, or that starts together, is written as if joining were off" {
+  fleet = joining([(:london, each("0 6 1 * * z\n0 7 * * 1 z", "0 0 1 1 * y\n0 0 * * MON y"))])
+  expect merged_crontab(report_on(fleet, 2027))
+    == merged_crontab(report_on(Fleet { ..fleet, is_joining: false }, 2027))
 }

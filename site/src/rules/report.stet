@@ -40,7 +40,7 @@ pub type ShiftedJob {
   // Those at its place in the merged crontab, including any that it inherits from another server.
   pub readonly settings: Settings,
 }
-  claim @job.is_read_from(@source) and not @source.has('\n')
+  claim @job.is_read_from(@source) and not @source.has('\n') and not @server.has('\n')
 
 pub type SkippedLine {
   pub readonly key line_number: Int,

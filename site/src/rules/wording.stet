@@ -2,7 +2,9 @@
 import time
 import ./audit { Difference }
 import ./clock { cron_day, date_of, day_of, time_text }
+import ./join { Join }
 import ./preview { DayTotal }
+import ./report { ShiftedJob }
 
 const weekday_names = ["Sun", "Mon", "Tue", "Wed", "Thu", "Fri", "Sat"]
 
@@ -42,6 +44,20 @@ pub fn change_summary(differences: [Difference]) -> Text {
   if lost == 0 { return "gains {gained.with_noun("run")}" }
   if gained == 0 { return "loses {lost.with_noun("run")}" }
   "gains {gained.with_noun("run")} and loses {lost.with_commas()}"
+}
+
+// Such as "line 2 of tokyo and line 1 of london".
+pub fn places_text(jobs: [ShiftedJob]) -> Text {
+  claim not result.has('\n')
+
+  with_and(jobs.map(job => "line {job.line_number} of {job.server}"))
+}
+
+// Such as "3 starts dropped in 2027".
+pub fn dropped_text(join: Join) -> Text {
+  claim not result.has('\n')
+
+  "{join.dropped.with_noun("start")} dropped in {join.request.year}"
 }
 
 expect day_text(20_877) == "Sun 28 Feb 2027"
