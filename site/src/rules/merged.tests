@@ -1,7 +1,7 @@
 import ./clock { Offset, Year }
 import ./crontab { read_crontab }
 import ./fleet { Fleet, Server }
-import ./joinable { joining }
+import ./joinable { Timing, crowded_fleet, joining }
 import ./pasted { Pastes, fleet_of }
 import ./reference { library_runs }
 import ./report { report_on }
@@ -152,4 +152,74 @@ test "a group that saves no line, or that starts together, is written as if join
   fleet = joining([(:london, each("0 6 1 * * z\n0 7 * * 1 z", "0 0 1 1 * y\n0 0 * * MON y"))])
   expect merged_crontab(report_on(fleet, 2027))
     == merged_crontab(report_on(Fleet { ..fleet, is_joining: false }, 2027))
+}
+
+// Each start that cron makes from a file, as its command, its settings and its time.
+fn starts_from(file: Str, year: Int) -> List<(Text, Text, Int)> {
+  var starts = List<(Text, Text, Int)>(), settings = Map<Text, Text>()
+  for line in file.lines() {
+    if line.is_empty() or line[0] is '#' | '@' { continue }
+
+    if line.cut('=') is (name, some(value)) {
+      settings[name.trim()] = value.trim()
+    } else if line.cut_last(' ') is (timing, some(command)) {
+      in_force = settings.map((name, value) => "{name}={value}").sorted().join(" ")
+      for time in library_runs(timing, 0, 0, year) { starts.push((command, in_force, time)) }
+    }
+  }
+
+  starts
+}
+
+test "joining changes no start, command or setting, except that Run once drops the doubles" (
+  seed: u32,
+) {
+  set_time_limit(120s)
+  fleet = crowded_fleet(seed)
+  (apart, joined) = (report_on(Fleet { ..fleet, is_joining: false }, 2027), report_on(fleet, 2027))
+
+  // The starts of the jobs that may be dropped for Run once are read from a file of their own.
+  var droppable = List<Text>(), others = List<Text>()
+  for row in apart.sections.flat_map(section => section.rows) {
+    lines = row_lines(row, apart.groups)
+    :shifted(it) = row else {
+      droppable.extend(lines)
+      others.extend(lines)
+      continue
+    }
+
+    may_drop = fleet.run_once.has(it.job.command)
+      and it.conversion.verdict() == :exact
+      and Timing.all.any(timing => timing.text == it.job.timing and timing.is_fit)
+    if may_drop { droppable.extend(lines) } else { others.extend(lines) }
+  }
+
+  for year in [2027, 2028, 2036] {
+    once = Set.of(starts_from(droppable.join("\n"), year)).keys()
+    expect starts_from(merged_crontab(joined), year).sorted()
+      == (once + starts_from(others.join("\n"), year)).sorted()
+  }
+}
+
+// All that a file has in the place of the pasted lines, apart from what joining may change.
+fn accounted_for(file: Str) -> List<Text> {
+  changed = ["# JOINED: ", "# RUN ONCE: ", "# CHECK: “x” comes from"]
+  file.lines()
+    .filter(line => not line.is_empty() and line[0] is not '*' | '0'..='9')
+    .filter(line => not changed.any(start => line.starts_with(start)))
+    .map(line => Text(line))
+}
+
+test "joining leaves each pasted line accounted for in its place, and the count follows the file" (
+  seed: u32,
+) {
+  set_time_limit(120s)
+  fleet = crowded_fleet(seed)
+  (apart, joined) = (report_on(Fleet { ..fleet, is_joining: false }, 2027), report_on(fleet, 2027))
+  file = merged_crontab(joined)
+  expect accounted_for(file) == accounted_for(merged_crontab(apart))
+  expect joined.totals().lines == read_crontab(file).count(line => line.entry is :job(_))
+  for i, line in file.lines() {
+    if line.starts_with("# JOINED: ") { expect file.lines()[i - 1].starts_with("# Was ") }
+  }
 }
