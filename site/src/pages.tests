@@ -2,6 +2,7 @@
 import json
 import test_tabs { BrowserTab, css, open_blank_tab, open_tab }
 import ./rules/fleet { Fleet, Server }
+import ./rules/joinable { City, joining }
 
 // Opens the page on its example, with the year set, whatever the test's clock says.
 pub fn open_example(year: Int = 2027) -> BrowserTab {
@@ -43,6 +44,26 @@ pub fn open_with_both(tokyo: Str, new_york: Str) -> BrowserTab {
     Server { id: 2, name: "New York", offset: -300, crontab: new_york },
   ]
   open_with_saved(json.encode(Fleet { servers }))
+}
+
+pub const join_switch = "Join lines with the same command"
+
+// Opens the page with these servers, and turns joining on.
+pub fn open_joining(crontabs: [(City, Str)]) -> BrowserTab {
+  tab = open_with_saved(json.encode(Fleet { servers: joining(crontabs).servers }))
+  tab.click(join_switch)
+  tab
+}
+
+// Flips the switch on the first card.
+pub fn flip_run_once(tab: BrowserTab) {
+  tab.click("Jobs")
+  tab.click(css(".job:nth-child(1) .once input"))
+}
+
+pub fn year_heading(tab: BrowserTab) -> Text {
+  tab.click("Year of runs")
+  tab.texts(css(".year-panel > header h3"))[0]
 }
 
 pub fn downloaded(tab: BrowserTab) -> Text {

@@ -21,7 +21,10 @@ pub live report = report_on(@fleet, @year, @memo)
 task remember {
   restart on @fleet, @year
 
-  @memo = Memo.of(@report.jobs().map(job => job.conversion), joins: @report.groups.all().map(it => it.join))
+  @memo = Memo.of(
+    @report.jobs().map(job => job.conversion),
+    joins: @report.groups.all().map(it => it.join),
+  )
 }
 
 task save {
@@ -72,6 +75,10 @@ pub fn load_example() { @fleet.fill_with(example.servers) }
 pub fn set_fitted(job: ShiftedJob, is_fitted: Bool) {
   @fleet.set_fitted(job.server_id, job.source, is_fitted)
 }
+
+pub fn set_joining(is_on: Bool) { @fleet.is_joining = is_on }
+
+pub fn set_run_once(job: ShiftedJob, is_on: Bool) { @fleet.set_run_once(job.job.command, is_on) }
 
 pub view ServerCards() {
   for i, section in @report.sections {

@@ -37,7 +37,18 @@ test "a chosen year outlasts a reload, until that year has ended" {
   expect shown_year(open_tab("/")) == 2029
 }
 
-type Choice = year | new_clock | old_clock | name | crontab | fit | add | remove | clear
+type Choice =
+  | year
+  | new_clock
+  | old_clock
+  | name
+  | crontab
+  | fit
+  | add
+  | remove
+  | clear
+  | joining
+  | run_once
 
 fn choose(tab: BrowserTab, choice: Choice) {
   match choice {
@@ -50,6 +61,11 @@ fn choose(tab: BrowserTab, choice: Choice) {
     :add => tab.click("Add a server")
     :remove => tab.click("Remove tokyo-shop")
     :clear => tab.click("Clear all")
+    :joining | :run_once => {
+      tab.type("Crontab of tokyo-shop", "0 1 * * * a\n0 2 * * * a\n@daily b\n@hourly b")
+      tab.click(pages.join_switch)
+      if choice == :run_once { tab.click(css(".job:nth-child(3) .once input")) }
+    }
   }
 }
 
@@ -88,7 +104,7 @@ test "what was saved with no year opens on the current one" {
   tab = open_with_saved(
     `{"servers":[{"id":1,"name":"a","offset":540,"crontab":"0 1 * 3 1 b","fitted":["0 1 * 3 1 b"]}],"target":60}`
   )
-  expect shown_year(tab) == 2027
+  expect shown_year(tab) == 2027 and not tab.is_checked(pages.join_switch)
   expect downloaded_jobs(tab) == ["0 17 * 3 0 b", "0 17 28 2 * b"]
 }
 

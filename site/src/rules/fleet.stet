@@ -66,6 +66,17 @@ pub fn Fleet.set_fitted(edit self, server_id: Int, line: Str, is_fitted: Bool) {
   }
 }
 
+pub fn Fleet.set_run_once(edit self, command: Str, is_on: Bool) {
+  // The switch changes that command, and nothing else.
+  claim self == Fleet { ..old self, run_once: @run_once }
+  claim every text: Text {
+    @run_once.has(text) == if text == command { is_on } else { old @run_once.has(text) }
+  }
+
+  @run_once.retain(other => other != command)
+  if is_on { @run_once.push(command) }
+}
+
 // Whether nothing has been typed into it.
 pub fn Server.is_blank(self) -> Bool { @name.is_blank() and @crontab.is_blank() }
 

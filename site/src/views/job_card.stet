@@ -4,14 +4,17 @@ import ../rules/cautions { Caution }
 import ../rules/clock { offset_text }
 import ../rules/conversion { Conversion, Verdict }
 import ../rules/describe { describe, obstacle }
+import ../rules/groups { Group, Reason }
 import ../rules/report { ShiftedJob }
+import ../rules/schedule { Schedule }
 import ../rules/wording { change_summary }
 import ../workspace
 import ./day_ruler { DayRuler }
 import ./differences { DifferenceTable }
 import ./hues { hue_of }
+import ./join_note { ApartNote, GroupNote }
 
-pub view JobCard(shifted: ShiftedJob, cautions: [Caution], on.preview) {
+pub view JobCard(shifted: ShiftedJob, cautions: [Caution], group: Group?, why_apart: Reason?, on.preview) {
   conversion = shifted.conversion
 
   <article class="job hue-of-{hue_of(shifted.server_id)} verdict-{conversion.verdict().name}">
@@ -30,7 +33,9 @@ pub view JobCard(shifted: ShiftedJob, cautions: [Caution], on.preview) {
       <Badge conversion={conversion}/>
     </header>
     if not cautions.is_empty() { <Cautions cautions={cautions}/> }
-    <BeforeAndAfter shifted={shifted}/>
+    <BeforeAndAfter shifted={shifted} lines={group?.join.lines else shifted.lines()}/>
+    if group is some(it) { <GroupNote shifted={shifted} group={it}/> }
+    if why_apart is some(reason) { <ApartNote reason={reason}/> }
     <DayRuler rewrite={conversion.rewrite}/>
     if conversion.verdict() != :exact { <Flag shifted={shifted}/> }
   </article>
@@ -62,7 +67,7 @@ view Cautions(cautions: [Caution]) {
   </ul>
 }
 
-view BeforeAndAfter(shifted: ShiftedJob) {
+view BeforeAndAfter(shifted: ShiftedJob, lines: [Schedule]) {
   rewrite = shifted.conversion.rewrite
 
   <dl>
@@ -72,10 +77,10 @@ view BeforeAndAfter(shifted: ShiftedJob) {
     </div>
     <div class="after">
       <dt>"Becomes, on {offset_text(rewrite.to)}"</dt>
-      for i, line in rewrite.lines key i {
+      for i, line in lines key i {
         <dd><code>{line.text()}</code><small>{describe(line)}</small></dd>
       }
-      if rewrite.lines.is_empty() {
+      if lines.is_empty() {
         <dd><small>"No lines, since it never runs in {shifted.conversion.year()}"</small></dd>
       }
     </div>

@@ -45,20 +45,21 @@ h2 {
   background: currentColor;
 }
 
-.choice {
+.filter {
   display: flex;
   flex-wrap: wrap;
   align-items: center;
   gap: 0.2rem 0.75rem;
+  margin-bottom: 0.85rem;
 }
 
-.choice small {
+.filter small {
   color: var(--muted-foreground);
   font-size: 0.8rem;
 }
 
-.filter {
-  margin-bottom: 0.85rem;
+label {
+  width: fit-content;
 }
 
 section :global([role="tabpanel"]) {

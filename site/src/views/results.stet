@@ -1,7 +1,9 @@
 // The totals, and the tabs that hold the details.
 import widgets/tabs
 import ../rules/cautions { Cautions, cautions }
+import ../rules/groups { Groups }
 import ../rules/report { Report, ShiftedJob, Totals }
+import ../workspace
 import ./crontab_panel { CrontabPanel }
 import ./job_card { JobCard }
 import ./year_panel { YearPanel }
@@ -25,6 +27,15 @@ pub view Results(report: Report) {
 
   <section aria-labelledby="results-title">
     <Summary totals={@totals} year={report.year}/>
+    <label>
+      <input
+        type="checkbox"
+        role="switch"
+        checked={workspace.fleet.is_joining}
+        on.change={workspace.set_joining(checked)}
+      />
+      "Join lines with the same command"
+    </label>
     <tabs.Tabs
       id="results"
       aria-label="Results"
@@ -69,10 +80,10 @@ view Summary(totals: Totals, year: Int) {
 view Jobs(report: Report, edit is_filtered: Bool, on.preview: Text) {
   live jobs = report.jobs()
   live noted = cautions(report)
-  live shown = @jobs.filter(job => not @is_filtered or needs_attention(job, @noted))
+  live shown = @jobs.filter(job => not @is_filtered or needs_attention(job, @noted, report.groups))
 
   if not @jobs.is_empty() {
-    <div class="choice filter">
+    <div class="filter">
       <label>
         <input type="checkbox" role="switch" checked={edit @is_filtered}/>
         "Show only jobs that need attention"
@@ -87,6 +98,8 @@ view Jobs(report: Report, edit is_filtered: Bool, on.preview: Text) {
       <JobCard
         shifted={job}
         cautions={@noted.for_job(job.server_id, job.line_number)}
+        group={report.groups.group_of(job)}
+        why_apart={report.groups.why_apart(job)}
         on.preview={on.preview(job.id)}
       />
     }
@@ -105,6 +118,8 @@ view Jobs(report: Report, edit is_filtered: Bool, on.preview: Text) {
   </div>
 }
 
-fn needs_attention(job: ShiftedJob, noted: Cautions) -> Bool {
-  job.conversion.verdict() != :exact or not noted.for_job(job.server_id, job.line_number).is_empty()
+fn needs_attention(job: ShiftedJob, noted: Cautions, groups: Groups) -> Bool {
+  job.conversion.verdict() != :exact
+    or not noted.for_job(job.server_id, job.line_number).is_empty()
+    or (groups.group_of(job) is some(group) and group.join.together is not none)
 }

@@ -1,5 +1,5 @@
 import test_tabs { css }
-import ../pages { downloaded, open_with_both }
+import ../pages { downloaded, flip_run_once, open_joining, open_with_both }
 
 with test_tabs
 
@@ -34,4 +34,13 @@ test "a job that isn't exact needs attention, and so does an exact one with a ca
 
   tab.type("Crontab of Tokyo", "@daily tidy")
   expect tab.count(css(".job")) == 0 and tab.is_visible("No job needs attention")
+}
+
+test "a card that offers Run once needs attention, whether that's on or off" {
+  set_time_limit(120s)
+  tab = open_joining([(:london, "@daily a\n@hourly a\n0 1 * * * b\n0 2 * * * b")])
+  tab.click(filter)
+  expect tab.texts(css(".job h3")) == ["a", "a"]
+  flip_run_once(tab)
+  expect tab.texts(css(".job h3")) == ["a", "a"] and tab.count(css(".once input:checked")) == 2
 }
