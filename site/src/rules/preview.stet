@@ -1,6 +1,7 @@
 // The runs of the new lines, by the day and by the minute. All times are on the new clock.
 import ./clock { CronDay, Year, cron_day, day_of, first_day_of, minutes_per_day }
 import ./conversion { Conversion }
+import ./groups { Groups }
 import ./report { ShiftedJob }
 import ./schedule { Schedule }
 
@@ -11,12 +12,17 @@ pub type Change = same | gained | lost
 
 pub data Run { time: Int, change: Change }
 
-pub fn daily_totals(jobs: [ShiftedJob], year: Year) -> List<DayTotal> {
+// With no groups, each job counts all its own runs.
+pub fn daily_totals(
+  jobs: [ShiftedJob],
+  year: Year,
+  groups: Groups = Groups.empty(),
+) -> List<DayTotal> {
   first = first_day_of(year)
   var totals = List.filled_by(first_day_of(year + 1) - first, i => DayTotal { day: first + i })
   calendar = days_of(year)
   for job in jobs {
-    for line in job.conversion.rewrite.lines {
+    for line in groups.lines_at(job) {
       runs_a_day = line.runs_a_day()
       for i, day in calendar {
         if line.days.has(day) { totals[i].runs += runs_a_day }

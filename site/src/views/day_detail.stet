@@ -2,6 +2,7 @@
 import fields
 import extra/data_table
 import ../rules/clock { minute_of, offset_text, time_text }
+import ../rules/groups { Groups }
 import ../rules/preview { Change, Run, runs_on }
 import ../rules/report { ShiftedJob }
 import ../rules/wording { day_text, moment_text }
@@ -11,14 +12,24 @@ import ./hues { hue_of }
 
 const page_size = 10
 
-data Lane { key id: Text, command: Text, server: Text, hue: Int, shift: Int, runs: List<Run> }
+data Lane {
+  key id: Text,
+  command: Text,
+  server: Text,
+  line_number: Int,
+  hue: Int,
+  shift: Int,
+  runs: List<Run>,
+  // If its group runs once, this is the id of that group's first job.
+  leader: Text?,
+}
 
-// `lane` is a position in the day's lanes.
+// `lane` is a position in the day's lanes. A shared start is listed under the first lane that has it.
 data ListedRun { time: Int, lane: Int, is_gained: Bool, is_lost: Bool }
 ListedRun is fields.Fields
 
-pub view DayDetail(jobs: [ShiftedJob], day: Int) {
-  live lanes = jobs.map(job => lane_for(job, day)).filter(lane => not lane.runs.is_empty())
+pub view DayDetail(jobs: [ShiftedJob], groups: Groups, day: Int) {
+  live lanes = jobs.map(job => lane_for(job, groups, day)).filter(lane => not lane.runs.is_empty())
 
   <section aria-labelledby="day-title">
     <h3 id="day-title">{day_text(day)}</h3>
@@ -31,15 +42,17 @@ pub view DayDetail(jobs: [ShiftedJob], day: Int) {
   </section>
 }
 
-fn lane_for(shifted: ShiftedJob, day: Int) -> Lane {
+fn lane_for(shifted: ShiftedJob, groups: Groups, day: Int) -> Lane {
   rewrite = shifted.conversion.rewrite
   Lane {
     id: shifted.id,
     command: shifted.job.command,
     server: shifted.server,
+    line_number: shifted.line_number,
     hue: hue_of(shifted.server_id),
     shift: Int(rewrite.to) - rewrite.from,
     runs: runs_on(shifted.conversion, day),
+    leader: if groups.group_of(shifted) is some(group) and group.join.runs_once() { group.jobs[0].id } else { none },
   }
 }
 
@@ -86,17 +99,35 @@ view RunTable(lanes: [Lane]) {
           if run.is_gained or run.is_lost { <ChangeMark is_lost={run.is_lost}/> }
         }
         "command" => <code>{lane.command}</code>
-        else => "{moment_text(run.time - lane.shift)} on {lane.server}"
+        else => <Origins time={run.time} lanes={sharers(lanes, lane, run.time)}/>
       }
     }
   </data_table.Table>
   if @runs.size > page_size { <data_table.Footer table={@table}/> }
 }
 
+// Jobs that share a start may be from one server, so they're told apart by their lines.
+view Origins(time: Int, lanes: [Lane]) {
+  for lane in lanes {
+    <div>
+      "{moment_text(time - lane.shift)} on {lane.server}"
+      if lanes.size > 1 { ", line {lane.line_number}" }
+    </div>
+  }
+}
+
+// The lanes whose runs at this time are the same start as `lane`'s, including itself.
+fn sharers(lanes: [Lane], lane: Lane, time: Int) -> List<Lane> {
+  if lane.leader is none { return [lane] }
+  lanes.filter(other => other.leader == lane.leader and other.runs.any(run => run.time == time))
+}
+
 fn listed_runs(lanes: [Lane]) -> List<ListedRun> {
-  var listed = List<ListedRun>()
+  var listed = List<ListedRun>(), started = Map<Text, Set<Int>>()
   for i, lane in lanes {
     for run in lane.runs {
+      if lane.leader is some(id) and not started.get_or_insert(id, Set()).add(run.time) { continue }
+
       listed.push(ListedRun {
         time: run.time,
         lane: i,

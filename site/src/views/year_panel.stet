@@ -1,5 +1,6 @@
 // A year of the new lines' runs, for all the jobs or for one.
 import ../rules/clock { offset_text }
+import ../rules/groups { Groups }
 import ../rules/preview { DayTotal, daily_totals, notable_day }
 import ../rules/report { Report }
 import ../rules/wording { total_text }
@@ -14,7 +15,8 @@ pub view YearPanel(report: Report, edit job_id: Text) {
   live all_jobs = report.jobs()
   live chosen = @all_jobs.first_where(job => job.id == @job_id)
   live jobs = @all_jobs.filter(job => @chosen is none or job.id == @job_id)
-  live totals = daily_totals(@jobs, report.year)
+  live groups = if @chosen is none { report.groups } else { Groups.empty() }
+  live totals = daily_totals(@jobs, report.year, groups: @groups)
   live day = @totals.first_where(total => @picked_day == total.day)?.day else notable_day(@totals)
   live whole_year = DayTotal {
     day: 0,
@@ -44,6 +46,6 @@ pub view YearPanel(report: Report, edit job_id: Text) {
       </select>
     </header>
     <Calendar totals={@totals} selected={@day} on.select={@picked_day = value}/>
-    <DayDetail jobs={@jobs} day={@day}/>
+    <DayDetail jobs={@jobs} groups={@groups} day={@day}/>
   </div>
 }

@@ -1,5 +1,7 @@
 import test_tabs { BrowserTab, css, role }
-import ../pages { open_example, open_with_tokyo, set_year }
+import ../pages {
+  flip_run_once, open_example, open_joining, open_with_tokyo, set_year, year_heading,
+}
 
 with test_tabs
 
@@ -114,4 +116,49 @@ test "a frequent job doesn't hide the others, since the shades start from the qu
   // There are 51 other Mondays, and 11 other ends of months.
   expect tab.count(css("button.shade-3")) == 62 and tab.count(css("button.shade-1")) == 302
   expect tab.texts(css(".legend span:nth-child(2)"))[0].replace(" ", "") == "288290runsaday"
+}
+
+test "the year follows the file, and a start that three jobs share is one row" {
+  set_time_limit(120s)
+  beat = "*/5 * * * * beat"
+  tab = open_joining([(:tokyo, beat), (:mumbai, beat), (:new_york, beat)])
+  expect year_heading(tab) == "2027 on UTC: 315,360 runs"
+  expect tab.has_text(css(".year-panel section"), "of 864")
+
+  flip_run_once(tab)
+  expect year_heading(tab) == "2027 on UTC: 105,120 runs"
+  expect selected_day(tab) == "Fri 1 Jan 2027: 288 runs"
+  expect tab.has_text(css(".year-panel section"), "of 288")
+  expect tab.texts(css(".runs td:first-child"))[..3] == ["00:00", "00:05", "00:10"]
+  expect tab.texts(css(".runs tr:nth-child(2) td:last-child div")) == [
+    "Fri 1 Jan 2027, 09:05 on Tokyo, line 1",
+    "Fri 1 Jan 2027, 05:35 on Mumbai, line 1",
+    "Thu 31 Dec 2026, 19:05 on New York, line 1",
+  ]
+}
+
+test "a row names only the jobs that share its start, and one job's preview has all its runs" {
+  set_time_limit(120s)
+  tab = open_joining([(:london, "0 0,12 13 * * x\n0 0 * * 5 x\nA=1\n0 0 13 8 * x")])
+  flip_run_once(tab)
+  expect year_heading(tab) == "2027 on UTC: 77 runs"
+  tab.click("Fri 13 Aug 2027: 3 runs")
+  expect tab.texts(css(".runs td:first-child")) == ["00:00", "00:00", "12:00"]
+  expect tab.texts(css(".runs td:last-child div")) == [
+    "Fri 13 Aug 2027, 00:00 on London, line 1",
+    "Fri 13 Aug 2027, 00:00 on London, line 2",
+    "Fri 13 Aug 2027, 00:00 on London",
+    "Fri 13 Aug 2027, 12:00 on London",
+  ]
+
+  tab.type("Job to preview", "London, line 2: x")
+  expect heading(tab) == "2027 on UTC: 53 runs"
+  tab.click("Fri 13 Aug 2027: 1 run")
+  expect tab.texts(css(".runs td")) == ["00:00", "x", "Fri 13 Aug 2027, 00:00 on London"]
+  tab.type("Job to preview", "London, line 1: x")
+  expect heading(tab) == "2027 on UTC: 24 runs"
+
+  tab.type("Job to preview", "All jobs")
+  tab.type("Crontab of London", "0 0,12 13 * * x\n0 0 * * 5 x")
+  expect heading(tab) == "2027 on UTC: 76 runs"
 }
