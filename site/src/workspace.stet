@@ -23,7 +23,7 @@ task remember {
 
   @memo = Memo.of(
     @report.jobs().map(job => job.conversion),
-    joins: @report.groups.all().map(it => it.join),
+    joins: @report.groups.joins(),
   )
 }
 

@@ -101,9 +101,11 @@ fn shared_commands(report: Report) -> List<Finding> {
     copies.get_or_insert(command.text.trim(), []).push(command.job)
   }
 
-  // A group's jobs are all among their command's copies, so as many of them are all of the copies.
-  run_once = report.groups.all().filter(group => group.join.runs_once())
-  settled = Set.of(run_once.map(group => (Text(group.jobs[0].job.command.trim()), group.jobs.size)))
+  // A group's jobs are among their command's copies, so if it has as many, it has them all.
+  var settled = Set<(Text, Int)>()
+  for kind, group in report.groups.by_kind {
+    if group.join.runs_once() { _ = settled.add((kind.command.trim(), group.jobs.size)) }
+  }
 
   var found = List<Finding>()
   for command, jobs in copies {

@@ -62,7 +62,9 @@ fn bits_in(days: Days, dates: u32, month: Int, weekday: Int) -> u32 {
 }
 
 pub fn DaySet.is_empty(self) -> Bool {
-  claim if result { every day: CronDay { not @has(day) } }
+  claim if result {
+    every day: CronDay { not @has(day) }
+  }
 
   @bits.all(dates => dates == 0)
 }
@@ -75,9 +77,20 @@ pub fn DaySet.union(self, other: DaySet) -> DaySet {
   DaySet { bits }
 }
 
-pub fn DaySet.common(self, other: DaySet) -> DaySet {
-  claim every day: CronDay { result.has(day) == (@has(day) and other.has(day)) }
+// Adds the other's days, and adds those that it already had to `repeated`.
+pub fn DaySet.add(edit self, other: DaySet, edit repeated: DaySet) {
+  claim every day: CronDay {
+    @has(day) == (old @has(day) or other.has(day))
+      and repeated.has(day) == ((old repeated).has(day) or (old @has(day) and other.has(day)))
+  }
 
+  for cell in 0..cells {
+    repeated.bits[cell] |= @bits[cell] & other.bits[cell]
+    @bits[cell] |= other.bits[cell]
+  }
+}
+
+pub fn DaySet.common(self, other: DaySet) -> DaySet {
   var bits = @bits
   for cell in 0..cells { bits[cell] &= other.bits[cell] }
   DaySet { bits }

@@ -12,6 +12,12 @@ pub fn describe(schedule: Schedule) -> Text {
   "{describe_times(schedule)}, {describe_days(simplified(schedule.days))}"
 }
 
+pub data Described { text: Text, reading: Text }
+
+pub fn with_reading(schedule: Schedule) -> Described {
+  Described { text: schedule.text(), reading: describe(schedule) }
+}
+
 fn describe_times(schedule: Schedule) -> Text {
   times = schedule.minutes_of_day()
   if times.size <= most_times_listed { return "At {with_and(times.map(time_text))}" }

@@ -34,7 +34,7 @@ pub fn kind_of(job: ShiftedJob) -> Kind {
 pub type Group { pub readonly jobs: List<ShiftedJob>, pub readonly join: Join }
 
 pub type Groups {
-  by_kind: Map<Kind, Group>,
+  pub readonly by_kind: Map<Kind, Group>,
   // For each command that several jobs have, why one that could be joined would be left alone.
   lone_reasons: Map<Text, Reason>,
 }
@@ -51,19 +51,19 @@ pub fn Groups.of(jobs: [ShiftedJob], run_once: [Text], year: Year, memo: Memo) -
     groups.by_kind[kind] = Group { jobs: members, join: memo.join(request) }
   }
 
-  for command, sharers in jobs.group_by(job => job.job.command) {
-    if sharers.size >= 2 { groups.lone_reasons[command] = lone_reason(sharers) }
+  for command, kinds in jobs.map(kind_of).group_by(kind => kind.command) {
+    if kinds.size >= 2 { groups.lone_reasons[command] = lone_reason(kinds) }
   }
 
   groups
 }
 
-fn lone_reason(sharers: [ShiftedJob]) -> Reason {
-  places = sharers.filter(job => own_reason(job) is none).map(job => job.settings)
+fn lone_reason(kinds: [Kind]) -> Reason {
+  places = kinds.filter(kind => kind.can_join).map(kind => kind.settings)
   if places.size < 2 { :no_partner } else { :other_settings(unlike_names(places)) }
 }
 
-pub fn Groups.all(self) -> List<Group> { @by_kind.values() }
+pub fn Groups.joins(self) -> List<Join> { @by_kind.map((_, group) => group.join) }
 
 pub fn Groups.group_of(self, job: ShiftedJob) -> read Group? { @by_kind.get(kind_of(job)) }
 

@@ -48,6 +48,6 @@ test "a remembered join isn't used for another year, or once Run once has change
   earlier = report_on(joining([(:london, crontab)], run_once: ["y"]), 2027)
   fleet = joining([(:london, crontab)], run_once: [each("x", "y")])
   year = Year(each(2027, 2029, 2030))
-  expect report_on(fleet, year, Memo.of([], joins: earlier.groups.all().map(it => it.join)))
+  expect report_on(fleet, year, Memo.of([], joins: earlier.groups.joins()))
     == report_on(fleet, year)
 }

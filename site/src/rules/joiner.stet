@@ -59,7 +59,8 @@ fn lines_for(part: Part) -> List<Line> {
   by_hour = rectangles(times)
   by_minute = rectangles(times.map(((hour, minute)) => (minute, hour)))
   blocks = if by_minute.size < by_hour.size { by_minute.map(it => (it.1, it.0)) } else { by_hour }
-  pieces_of(part.days).flat_map(days => blocks.map(((hours, minutes)) => Line { minutes, hours, days }))
+  pieces_of(part.days)
+    .flat_map(days => blocks.map(((hours, minutes)) => Line { minutes, hours, days }))
 }
 
 // Covers some pairs of a row and a column, by gathering the rows that have the same columns.
@@ -73,7 +74,9 @@ fn rectangles(pairs: [(Int, Int)]) -> List<(Values, Values)> {
 const no_values = Values.of([])
 
 fn pieces_of(days: DaySet) -> List<DaySet> {
-  (days.cover() else panic("a joined line needs both a date and a weekday")).map(it => DaySet.of(it))
+  (days.cover() else panic("a joined line needs both a date and a weekday")).map(
+    it => DaySet.of(it)
+  )
 }
 
 // Joins lines until no two are left that differ only in their minutes, their hours or their days,
@@ -90,6 +93,7 @@ fn shortened(take lines: List<Line>) -> List<Line> {
 
 fn with_times_joined(lines: [Line], kept: fn(Line) -> Values) -> List<Line> {
   var gathered = Map<(Values, DaySet), Line>()
+  gathered.reserve(lines.size)
   for line in lines {
     edit joined = gathered.get_or_insert((kept(line), line.days), line)
     if joined == line { continue }
@@ -102,7 +106,11 @@ fn with_times_joined(lines: [Line], kept: fn(Line) -> Values) -> List<Line> {
 
 fn with_days_joined(lines: [Line]) -> List<Line> {
   var gathered = Map<(Values, Values), List<DaySet>>()
-  for line in lines { gathered.get_or_insert((line.minutes, line.hours), []).push(line.days) }
+  gathered.reserve(lines.size)
+  for line in lines {
+    gathered.get_or_insert((line.minutes, line.hours), []).push(line.days)
+  }
+
   gathered.into_list().flat_map(((key, sets)) => {
     fewer_days(sets).map(days => Line { minutes: key.0, hours: key.1, days })
   })

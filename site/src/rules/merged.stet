@@ -4,7 +4,7 @@ import ./clock { offset_text }
 import ./conversion { Conversion }
 import ./groups { Groups }
 import ./report { Report, Row, Section, ShiftedJob }
-import ./wording { change_summary, dropped_text, places_text }
+import ./wording { change_summary, dropped_text, place_text, with_and }
 import ./words { joined_lines_read_back }
 
 pub fn merged_crontab(report: Report) -> Text {
@@ -133,9 +133,9 @@ fn join_comments(shifted: ShiftedJob, groups: Groups) -> List<Text> {
 
   group = groups.group_of(shifted) else return []
   if group.join.lines is none { return [] }
-  if not group.is_led_by(shifted) { return ["# JOINED: with {places_text(group.jobs[..1])}"] }
+  if not group.is_led_by(shifted) { return ["# JOINED: with {place_text(group.jobs[0])}"] }
 
-  joined = "# JOINED: with {places_text(group.jobs[1..])}"
+  joined = "# JOINED: with {with_and(group.jobs[1..].map(place_text))}"
   if group.join.runs_once() { [joined, "# RUN ONCE: {dropped_text(group.join)}"] } else { [joined] }
 }
 

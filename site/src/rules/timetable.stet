@@ -1,6 +1,6 @@
 // When a command that has several lines is started, and when it's started twice at once.
 import ./calendars { years_to_every_calendar }
-import ./clock { CronDay, Year, cron_day, first_day_of, minutes_per_day }
+import ./clock { CronDay, Year, cron_day, first_day_of, minutes_per_day, minutes_per_hour }
 import ./day_set { DaySet, is_real, no_days }
 import ./schedule { Schedule }
 
@@ -44,28 +44,27 @@ fn slot_at(lines: [Schedule], days: [DaySet], minute: Int) -> Slot? {
     and every i, line in lines { days[i] == DaySet.of(line.days) }
   claim (result else idle).is_for(lines, minute)
 
-  var found: Slot? = none
-  for i, line in lines {
-    invariant (found else idle).is_for(lines[..i], minute)
+  // Dividing for each line, as has_minute would, took most of the time.
+  (hour, past) = (minute / minutes_per_hour, minute % minutes_per_hour)
+  if not lines.any(line => line.hours.has(hour) and line.minutes.has(past)) { return none }
 
-    if not line.has_minute(minute) { continue }
-    found = match found {
-      none => Slot { once: days[i], twice: no_days }
-      some(slot) => Slot {
-        once: slot.once.union(days[i]),
-        twice: slot.twice.union(slot.once.common(days[i])),
-      }
-    }
+  var slot = idle
+  for i, line in lines {
+    invariant slot.is_for(lines[..i], minute)
+
+    if line.hours.has(hour) and line.minutes.has(past) { slot.once.add(days[i], edit slot.twice) }
   }
 
-  found
+  slot
 }
 
 // The minutes of the day at which any line fires, gathered by the days on which one does.
 pub fn Timetable.minutes_by_days(self) -> Map<DaySet, List<Int>> {
   var gathered = Map<DaySet, List<Int>>()
   for minute, slot in @slots {
-    if slot is some(it) and not it.once.is_empty() { gathered.get_or_insert(it.once, []).push(minute) }
+    if slot is some(it) and not it.once.is_empty() {
+      gathered.get_or_insert(it.once, []).push(minute)
+    }
   }
 
   gathered
@@ -74,7 +73,9 @@ pub fn Timetable.minutes_by_days(self) -> Map<DaySet, List<Int>> {
 // Whether just one of its lines fires whenever any of the other's do, and none at any other time.
 pub fn Timetable.starts_once_for(self, other: Timetable) -> Bool {
   claim if result {
-    every time: Int { starts_at(@lines, time) == min(starts_at(other.lines, time), 1) }
+    every time: Int {
+      starts_at(@lines, time) == min(starts_at(other.lines, time), 1)
+    }
   }
 
   every minute, slot in @slots {

@@ -46,11 +46,11 @@ pub fn change_summary(differences: [Difference]) -> Text {
   "gains {gained.with_noun("run")} and loses {lost.with_commas()}"
 }
 
-// Such as "line 2 of tokyo and line 1 of london".
-pub fn places_text(jobs: [ShiftedJob]) -> Text {
+// Such as "line 2 of tokyo".
+pub fn place_text(job: ShiftedJob) -> Text {
   claim not result.has('\n')
 
-  with_and(jobs.map(job => "line {job.line_number} of {job.server}"))
+  "line {job.line_number} of {job.server}"
 }
 
 // Such as "3 starts dropped in 2027".

@@ -24,7 +24,8 @@ data Lane {
   leader: Text?,
 }
 
-// `lane` is a position in the day's lanes. A shared start is listed under the first lane that has it.
+// `lane` is a position in the day's lanes. A shared start is listed under the first lane that has
+// it.
 data ListedRun { time: Int, lane: Int, is_gained: Bool, is_lost: Bool }
 ListedRun is fields.Fields
 
@@ -52,7 +53,11 @@ fn lane_for(shifted: ShiftedJob, groups: Groups, day: Int) -> Lane {
     hue: hue_of(shifted.server_id),
     shift: Int(rewrite.to) - rewrite.from,
     runs: runs_on(shifted.conversion, day),
-    leader: if groups.group_of(shifted) is some(group) and group.join.runs_once() { group.jobs[0].id } else { none },
+    leader: if groups.group_of(shifted) is some(group) and group.join.runs_once() {
+      group.jobs[0].id
+    } else {
+      none
+    },
   }
 }
 

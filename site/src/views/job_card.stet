@@ -3,10 +3,9 @@ import icons { Icon }
 import ../rules/cautions { Caution }
 import ../rules/clock { offset_text }
 import ../rules/conversion { Conversion, Verdict }
-import ../rules/describe { describe, obstacle }
-import ../rules/groups { Group, Reason }
+import ../rules/describe { Described, describe, obstacle, with_reading }
 import ../rules/report { ShiftedJob }
-import ../rules/schedule { Schedule }
+import ../rules/standing { Standing }
 import ../rules/wording { change_summary }
 import ../workspace
 import ./day_ruler { DayRuler }
@@ -14,7 +13,13 @@ import ./differences { DifferenceTable }
 import ./hues { hue_of }
 import ./join_note { ApartNote, GroupNote }
 
-pub view JobCard(shifted: ShiftedJob, cautions: [Caution], group: Group?, why_apart: Reason?, on.preview) {
+pub view JobCard(
+  shifted: ShiftedJob,
+  cautions: [Caution],
+  standing: Standing,
+  on.fold,
+  on.preview,
+) {
   conversion = shifted.conversion
 
   <article class="job hue-of-{hue_of(shifted.server_id)} verdict-{conversion.verdict().name}">
@@ -33,9 +38,12 @@ pub view JobCard(shifted: ShiftedJob, cautions: [Caution], group: Group?, why_ap
       <Badge conversion={conversion}/>
     </header>
     if not cautions.is_empty() { <Cautions cautions={cautions}/> }
-    <BeforeAndAfter shifted={shifted} lines={group?.join.lines else shifted.lines()}/>
-    if group is some(it) { <GroupNote shifted={shifted} group={it}/> }
-    if why_apart is some(reason) { <ApartNote reason={reason}/> }
+    <BeforeAndAfter shifted={shifted} standing={standing}/>
+    match standing {
+      :alone => {}
+      :apart(reason) => <ApartNote reason={reason}/>
+      :grouped(group) => <GroupNote shifted={shifted} group={group} on.fold={on.fold()}/>
+    }
     <DayRuler rewrite={conversion.rewrite}/>
     if conversion.verdict() != :exact { <Flag shifted={shifted}/> }
   </article>
@@ -67,7 +75,7 @@ view Cautions(cautions: [Caution]) {
   </ul>
 }
 
-view BeforeAndAfter(shifted: ShiftedJob, lines: [Schedule]) {
+view BeforeAndAfter(shifted: ShiftedJob, standing: Standing) {
   rewrite = shifted.conversion.rewrite
 
   <dl>
@@ -77,14 +85,25 @@ view BeforeAndAfter(shifted: ShiftedJob, lines: [Schedule]) {
     </div>
     <div class="after">
       <dt>"Becomes, on {offset_text(rewrite.to)}"</dt>
-      for i, line in lines key i {
-        <dd><code>{line.text()}</code><small>{describe(line)}</small></dd>
+      if standing is :grouped(group) and not group.lines.is_empty() {
+        <NewLines lines={group.lines}/>
+        if group.more_lines > 0 {
+          <dd><small>"and {group.more_lines.with_noun("more line")}"</small></dd>
+        }
+      } else {
+        <NewLines lines={rewrite.lines.map(with_reading)}/>
       }
-      if lines.is_empty() {
+      if rewrite.lines.is_empty() {
         <dd><small>"No lines, since it never runs in {shifted.conversion.year()}"</small></dd>
       }
     </div>
   </dl>
+}
+
+view NewLines(lines: [Described]) {
+  for i, line in lines key i {
+    <dd><code>{line.text}</code><small>{line.reading}</small></dd>
+  }
 }
 
 view Flag(shifted: ShiftedJob) {

@@ -9,6 +9,10 @@
   overflow-wrap: anywhere;
 }
 
+button {
+  justify-self: start;
+}
+
 .once {
   display: flex;
   flex-wrap: wrap;

@@ -1,23 +1,26 @@
 // What a job's card says about joining.
 import ../rules/clock { day_of, time_text }
-import ../rules/groups { Group, Reason }
+import ../rules/groups { Reason }
 import ../rules/report { ShiftedJob }
-import ../rules/wording { day_text, dropped_text, places_text, with_and }
+import ../rules/standing { Membership }
+import ../rules/wording { day_text, with_and }
 import ../workspace
 
-pub view GroupNote(shifted: ShiftedJob, group: Group) {
-  join = group.join
-  others = places_text(group.jobs.filter(job => job.id != shifted.id))
-
+pub view GroupNote(shifted: ShiftedJob, group: Membership, on.fold) {
   <div class="joining">
-    if join.lines is not none {
-      <p><b>"Joined"</b>" with {others}."</p>
-    } else if join.together is none {
-      <p><b>"Not joined"</b>" with {others}, since that would save no line."</p>
+    if not group.lines.is_empty() {
+      <p><b>"Joined"</b>" with {group.others}."</p>
+    } else if group.together is none {
+      <p><b>"Not joined"</b>" with {group.others}, since that would save no line."</p>
     } else {
-      <p><b>"Not joined"</b>" with {others}, since two copies may be deliberate."</p>
+      <p><b>"Not joined"</b>" with {group.others}, since two copies may be deliberate."</p>
     }
-    if join.together is some(time) {
+    if group.is_long {
+      <button class="link" aria-expanded={group.is_unfolded} on.click={on.fold()}>
+        if group.is_unfolded { "Show less of the group" } else { "Show the whole group" }
+      </button>
+    }
+    if group.together is some(time) {
       <p>
         "Jobs in this group first start together on {day_text(day_of(time))} at {time_text(time)}."
       </p>
@@ -26,17 +29,13 @@ pub view GroupNote(shifted: ShiftedJob, group: Group) {
           <input
             type="checkbox"
             role="switch"
-            checked={join.runs_once()}
+            checked={group.dropped is not none}
             on.change={workspace.set_run_once(shifted, checked)}
           />
           "Run once"
         </label>
         <small>
-          if join.runs_once() {
-            {dropped_text(join)}
-          } else {
-            "This joins them, and starts the command once in such a minute."
-          }
+          {group.dropped else "This joins them, and starts the command once in such a minute."}
         </small>
       </div>
     }

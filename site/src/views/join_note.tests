@@ -183,3 +183,25 @@ test "each other reason for being in no group is put into words" {
     "",
   ]
 }
+
+test "a long group is folded on each card, and any card can show all its jobs and lines" {
+  set_time_limit(120s)
+  timings = List.filled_by(12, i => "{i} {i} * * *") + ["0 20 * * *"]
+  tab = open_joining([(:london, timings.map(timing => "{timing} x").join("\n"))])
+  (first, last) = (".job:nth-child(1)", ".job:nth-child(13)")
+  expect notes(tab)[0].ends_with("line 10 of London, line 11 of London and 2 more jobs.")
+  expect notes(tab)[12].ends_with("line 9 of London, line 10 of London and 2 more jobs.")
+  expect tab.count(css("{last} .after code")) == 10
+  expect tab.texts(css("{last} .after small")).last() == "and 2 more lines"
+
+  tab.click(css("{last} .joining button"))
+  others = List.filled_by(11, i => "line {i + 1} of London").join(", ")
+  expect notes(tab)[12] == "Joined with {others} and line 12 of London."
+  expect tab.texts(css("{last} .after code")) == ["0 0,20 * * *"] + timings[1..12]
+  expect tab.count(css("{first} .after code")) == 10
+
+  tab.click("Show less of the group")
+  expect tab.count(css("{last} .after code")) == 10
+  tab.type("Crontab of London", "0 1 * * * x\n0 2 * * * x")
+  expect tab.count(css(".joining button")) == 0
+}

@@ -1,8 +1,8 @@
 // The totals, and the tabs that hold the details.
 import widgets/tabs
 import ../rules/cautions { Cautions, cautions }
-import ../rules/groups { Groups }
 import ../rules/report { Report, ShiftedJob, Totals }
+import ../rules/standing { Standing, standings }
 import ../workspace
 import ./crontab_panel { CrontabPanel }
 import ./job_card { JobCard }
@@ -78,9 +78,12 @@ view Summary(totals: Totals, year: Int) {
 }
 
 view Jobs(report: Report, edit is_filtered: Bool, on.preview: Text) {
+  var unfolded = Set<Text>()
   live jobs = report.jobs()
   live noted = cautions(report)
-  live shown = @jobs.filter(job => not @is_filtered or needs_attention(job, @noted, report.groups))
+  live standing = standings(@jobs, report.groups, @unfolded)
+  live shown =
+    @jobs.filter(job => not @is_filtered or needs_attention(job, @noted, @standing[job.id]))
 
   if not @jobs.is_empty() {
     <div class="filter">
@@ -98,8 +101,8 @@ view Jobs(report: Report, edit is_filtered: Bool, on.preview: Text) {
       <JobCard
         shifted={job}
         cautions={@noted.for_job(job.server_id, job.line_number)}
-        group={report.groups.group_of(job)}
-        why_apart={report.groups.why_apart(job)}
+        standing={@standing[job.id]}
+        on.fold={if not @unfolded.add(job.id) { @unfolded.swap_remove(job.id) }}
         on.preview={on.preview(job.id)}
       />
     }
@@ -118,8 +121,8 @@ view Jobs(report: Report, edit is_filtered: Bool, on.preview: Text) {
   </div>
 }
 
-fn needs_attention(job: ShiftedJob, noted: Cautions, groups: Groups) -> Bool {
+fn needs_attention(job: ShiftedJob, noted: Cautions, standing: Standing) -> Bool {
   job.conversion.verdict() != :exact
     or not noted.for_job(job.server_id, job.line_number).is_empty()
-    or (groups.group_of(job) is some(group) and group.join.together is not none)
+    or standing.offers_run_once()
 }
