@@ -90,6 +90,10 @@ pub fn DaySet.add(edit self, other: DaySet, edit repeated: DaySet) {
   }
 }
 
+pub fn DaySet.meets(self, other: DaySet) -> Bool {
+  any cell in 0..cells { @bits[cell] & other.bits[cell] != 0 }
+}
+
 pub fn DaySet.common(self, other: DaySet) -> DaySet {
   var bits = @bits
   for cell in 0..cells { bits[cell] &= other.bits[cell] }

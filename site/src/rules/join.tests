@@ -128,3 +128,9 @@ test "joined lines have every start once, and no two are left that could be one"
   expect after.flat_map(every_start).sorted() == Set.of(before).keys().sorted()
   for i, line in after { expect not after[..i].any(other => can_be_one(other, line)) }
 }
+
+test "lines that meet no other are left whole when Run once untangles the rest" {
+  apart = "0,10 1,2 1 * * | 10,20 2,3 2 * * | 20,30 1,3 3 * *"
+  expect joined_once("{apart} | 0 12 13 * * | 0 12 * * 5") == "{apart} | 0 12 13 * 5"
+  expect joined_once("{apart} | 5 1,2 * * 1 | 5 2,3 4 * *").split('|').list().size == 6
+}

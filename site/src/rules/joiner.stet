@@ -14,17 +14,53 @@ pub type Line { minutes: Values, hours: Values, days: DaySet }
 // Some minutes of the day, on some days.
 data Part { days: DaySet, times: List<Int> }
 
-// The shortest comes first. If the given lines fire together, the suggestion that starts from them
+// The shortest comes first. If the given lines fire together, the suggestion that only shortens them
 // may still do so, but the others never do.
 pub fn suggestions(timetable: Timetable) -> List<List<Line>> {
   given = timetable.lines
     .map(it => Line { minutes: it.minutes, hours: it.hours, days: DaySet.of(it.days) })
     .filter(line => not line.days.is_empty())
 
-  by_times = timetable.minutes_by_days().map((days, times) => Part { days, times })
+  by_times = parts_of(timetable.slots.map(slot => slot?.once))
   var starts: List<List<Line>> = [given, by_times.flat_map(lines_for)]
   if by_days(by_times) is some(parts) { starts.push(parts.flat_map(lines_for)) }
+  if untangled(given, timetable) is some(lines) { starts.push(lines) }
   starts.map(lines => shortened(lines)).sorted_by(lines => lines.size)
+}
+
+// Gathers the minutes of the day that have the same days.
+fn parts_of(days_by_minute: [DaySet?]) -> List<Part> {
+  var gathered = Map<DaySet, List<Int>>()
+  for minute, found in days_by_minute {
+    if found is some(days) and not days.is_empty() { gathered.get_or_insert(days, []).push(minute) }
+  }
+
+  gathered.map((days, times) => Part { days, times })
+}
+
+// Takes from each line just the times at which it meets another, and gives those new lines. It's
+// none if no two meet.
+fn untangled(lines: [Line], timetable: Timetable) -> List<Line>? {
+  var tangled: List<DaySet?> = timetable.slots.map(slot => {
+    if slot is some(it) and not it.twice.is_empty() { it.once } else { none }
+  })
+
+  if tangled.all(days => days is none) { return none }
+
+  var kept = List<Line>()
+  for line in Set.of(lines) {
+    minutes = line.minutes.list()
+    times = line.hours.list()
+      .flat_map(hour => minutes.map(minute => hour * minutes_per_hour + minute))
+      .filter(time => timetable.slots[time] is some(slot) and not slot.twice.meets(line.days))
+
+    kept.append(lines_for(Part { days: line.days, times }))
+    for time in times {
+      if edit tangled[time] is some(days) { days = days.without(line.days) }
+    }
+  }
+
+  kept + parts_of(tangled).flat_map(lines_for)
 }
 
 // Cuts the parts again so that no day is in two of them. It's none if cron can't name their days.

@@ -14,7 +14,7 @@ spec fn starts_on(lines: [Schedule], day: CronDay, minute: Int) -> Int {
 }
 
 // For a minute of the day, the days on which any line fires then, and those on which several do.
-data Slot { once: DaySet, twice: DaySet }
+pub data Slot { once: DaySet, twice: DaySet }
 
 const idle = Slot { once: no_days, twice: no_days }
 
@@ -28,7 +28,7 @@ spec fn Slot.is_for(self, lines: [Schedule], minute: Int) -> Bool {
 }
 
 // A minute at which no line ever fires may have no slot.
-pub type Timetable { pub readonly lines: List<Schedule>, slots: List<Slot?> }
+pub type Timetable { pub readonly lines: List<Schedule>, pub readonly slots: List<Slot?> }
   claim @slots.size == minutes_per_day
   claim every minute, slot in @slots { (slot else idle).is_for(@lines, minute) }
 
@@ -56,18 +56,6 @@ fn slot_at(lines: [Schedule], days: [DaySet], minute: Int) -> Slot? {
   }
 
   slot
-}
-
-// The minutes of the day at which any line fires, gathered by the days on which one does.
-pub fn Timetable.minutes_by_days(self) -> Map<DaySet, List<Int>> {
-  var gathered = Map<DaySet, List<Int>>()
-  for minute, slot in @slots {
-    if slot is some(it) and not it.once.is_empty() {
-      gathered.get_or_insert(it.once, []).push(minute)
-    }
-  }
-
-  gathered
 }
 
 // Whether just one of its lines fires whenever any of the other's do, and none at any other time.
