@@ -21,10 +21,7 @@ pub live report = report_on(@fleet, @year, @memo)
 task remember {
   restart on @fleet, @year
 
-  @memo = Memo.of(
-    @report.jobs().map(job => job.conversion),
-    joins: @report.groups.joins(),
-  )
+  @memo = Memo.of(@report.jobs().map(job => job.conversion), joins: @report.groups.joins())
 }
 
 task save {

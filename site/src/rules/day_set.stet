@@ -24,6 +24,10 @@ pub fn DaySet.has(self, day: CronDay) -> Bool {
   is_real(day) and has_date(@bits[cell_of(day.month, day.weekday)], day.day)
 }
 
+pub spec fn DaySet.is_same_as(self, days: Days) -> Bool {
+  every day: CronDay { @has(day) == (is_real(day) and days.has(day)) }
+}
+
 fn has_date(bits: u32, date: Int) -> Bool { 1 <= date <= 31 and (bits >> (date - 1)) & 1 == 1 }
 
 fn whole(month: Int) -> u32 { (u32(1) << length_of(month)) - 1 }
@@ -40,7 +44,7 @@ fn bits_of(dates: Values) -> u32 {
 }
 
 pub fn DaySet.of(days: Days) -> DaySet {
-  claim every day: CronDay { result.has(day) == (is_real(day) and days.has(day)) }
+  claim result.is_same_as(days)
 
   dates = bits_of(days.dates)
   var bits = no_days.bits

@@ -14,8 +14,8 @@ pub type Line { minutes: Values, hours: Values, days: DaySet }
 // Some minutes of the day, on some days.
 data Part { days: DaySet, times: List<Int> }
 
-// The shortest comes first. If the given lines fire together, the suggestion that only shortens them
-// may still do so, but the others never do.
+// The shortest comes first. If the given lines fire together, the suggestion that only shortens
+// them may still do so, but the others never do.
 pub fn suggestions(timetable: Timetable) -> List<List<Line>> {
   given = timetable.lines
     .map(it => Line { minutes: it.minutes, hours: it.hours, days: DaySet.of(it.days) })

@@ -131,6 +131,9 @@ fn comments_on(shifted: ShiftedJob) -> List<Text> {
 fn join_comments(shifted: ShiftedJob, groups: Groups) -> List<Text> {
   claim every line in result { is_comment(line) }
 
+  // A job has a comment just when its group's lines stand for its own.
+  claim (result.size > 0) == (groups.group_of(shifted) is some(it) and it.join.lines is not none)
+
   group = groups.group_of(shifted) else return []
   if group.join.lines is none { return [] }
   if not group.is_led_by(shifted) { return ["# JOINED: with {place_text(group.jobs[0])}"] }

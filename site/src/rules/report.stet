@@ -6,7 +6,7 @@ import ./fleet { Fleet, Server }
 import ./groups { Groups }
 import ./memo { Memo }
 import ./schedule { Schedule }
-import ./settings { Settings, no_settings }
+import ./settings { Setting, Settings, no_settings, setting_on }
 
 pub type Report {
   pub readonly target: Offset,
@@ -55,10 +55,29 @@ pub fn report_on(fleet: Fleet, year: Year, memo: Memo = Memo.of([])) -> Report {
   claim result.sections.size == fleet.servers.size
   claim every i, section in result.sections { section.is_for(fleet.servers[i], fleet.target, year) }
 
+  // Each job has the settings that the lines above it in the merged crontab leave in force.
+  claim every i, section in result.sections {
+    have_settings(section.rows, set_by(result.sections[..i]))
+  }
+
+  claim if fleet.is_joining {
+    result.groups.are_for(result.jobs(), fleet.run_once, year)
+  } else {
+    result.groups.by_kind.is_empty()
+  }
+
   var sections = List<Section>(), settings = no_settings
-  for server in fleet.servers {
+  for done, server in fleet.servers {
+    invariant sections.size == done and settings.are_left_by(set_by(sections))
+    invariant every i, section in sections { section.is_for(fleet.servers[i], fleet.target, year) }
+    invariant every i, section in sections { have_settings(section.rows, set_by(sections[..i])) }
+
     var rows = List<Row>()
-    for line in read_crontab(server.crontab) {
+    for at, line in read_crontab(server.crontab) {
+      invariant rows.size == at and settings.are_left_by(set_by(sections) + set_in(rows))
+      invariant every i, row in rows { row.is_for(i, server, fleet.target, year) }
+      invariant have_settings(rows, set_by(sections))
+
       rows.push(row_for(line, settings, server, fleet.target, year, memo))
       settings = settings.after(line)
     }
@@ -120,26 +139,42 @@ pub spec fn Section.is_for(self, server: Server, target: Offset, year: Year) -> 
   @id == server.id
     and @offset == server.offset
     and @rows.size == pasted.size
-    and every i, row in @rows {
-      match row {
-        // A line that has a time in it is never copied to the new clock as it is.
-        :kept(line) =>
-          line.text == pasted[i] and has_no_time(pasted[i]) and not sets_zone(pasted[i])
-        :skipped(line) => line.source == pasted[i] and line.line_number == i + 1
-        :shifted(it) => it.source == pasted[i]
-          and it.line_number == i + 1
-          and it.server_id == server.id
-          and it.job.is_read_from(pasted[i])
-          and not is_below_zone(pasted, i)
-          and it.conversion.request == Request {
-            original: it.job.schedule,
-            from: server.offset,
-            to: target,
-            year,
-            is_fitted: server.fitted.has(it.source),
-          }
+    and every i, row in @rows { row.is_for(i, server, target, year) }
+}
+
+spec fn Row.is_for(self, i: Int, server: Server, target: Offset, year: Year) -> Bool {
+  pasted = server.crontab.lines()
+  0 <= i < pasted.size and match self {
+    // A line that has a time in it is never copied to the new clock as it is.
+    :kept(line) => line.text == pasted[i] and has_no_time(pasted[i]) and not sets_zone(pasted[i])
+    :skipped(line) => line.source == pasted[i] and line.line_number == i + 1
+    :shifted(it) => it.source == pasted[i]
+      and it.line_number == i + 1
+      and it.server_id == server.id
+      and it.job.is_read_from(pasted[i])
+      and not is_below_zone(pasted, i)
+      and it.conversion.request == Request {
+        original: it.job.schedule,
+        from: server.offset,
+        to: target,
+        year,
+        is_fitted: server.fitted.has(it.source),
       }
-    }
+  }
+}
+
+spec fn set_in(rows: [Row]) -> [Setting] {
+  rows.filter_map(row => if row is :kept(line) { setting_on(line) } else { none })
+}
+
+spec fn set_by(sections: [Section]) -> [Setting] {
+  sections.flat_map(section => set_in(section.rows))
+}
+
+spec fn have_settings(rows: [Row], above: [Setting]) -> Bool {
+  every i, row in rows {
+    if row is :shifted(job) { job.settings.are_left_by(above + set_in(rows[..i])) }
+  }
 }
 
 pub fn Row.line_number(self) -> Int {

@@ -37,3 +37,10 @@ pub fn unlike_names(places: [Settings]) -> List<Text> {
 
   Set.of(counts.filter((_, count) => count < places.size).map((it, _) => it.name)).keys().sorted()
 }
+
+// Whether each name has the last value that it was given, and no other name is set.
+pub spec fn Settings.are_left_by(self, written: [Setting]) -> Bool {
+  every it: Setting {
+    @all.has(it) == (written.filter(other => other.name == it.name).last() == some(it))
+  }
+}

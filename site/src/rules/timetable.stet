@@ -1,6 +1,8 @@
 // When a command that has several lines is started, and when it's started twice at once.
 import ./calendars { years_to_every_calendar }
-import ./clock { CronDay, Year, cron_day, first_day_of, minutes_per_day, minutes_per_hour }
+import ./clock {
+  CronDay, Day, Year, cron_day, day_of, first_day_of, minute_of, minutes_per_day, minutes_per_hour,
+}
 import ./day_set { DaySet, is_real, no_days }
 import ./schedule { Schedule }
 
@@ -41,7 +43,7 @@ pub fn Timetable.of(lines: [Schedule]) -> Timetable {
 
 fn slot_at(lines: [Schedule], days: [DaySet], minute: Int) -> Slot? {
   proved require days.size == lines.size
-    and every i, line in lines { days[i] == DaySet.of(line.days) }
+    and every i, line in lines { days[i].is_same_as(line.days) }
   claim (result else idle).is_for(lines, minute)
 
   // Dividing for each line, as has_minute would, took most of the time.
@@ -66,31 +68,93 @@ pub fn Timetable.starts_once_for(self, other: Timetable) -> Bool {
     }
   }
 
-  every minute, slot in @slots {
+  is_alike = every minute, slot in @slots {
     (slot else idle) == Slot { once: (other.slots[minute] else idle).once, twice: no_days }
   }
+
+  prove if is_alike {
+    every time: Int {
+      starts_at(@lines, time) == min(starts_at(other.lines, time), 1)
+    }
+  } by {
+    prove every time: Int {
+      starts_at(@lines, time) == min(starts_at(other.lines, time), 1)
+    } by {
+      slot_tells(self, time)
+      slot_tells(other, time)
+    }
+  }
+
+  is_alike
+}
+
+// A time's slot says whether no line fires then, or one, or several.
+proof fn slot_tells(timetable: Timetable, time: Int) {
+  spec slot = timetable.slots[minute_of(time)] else idle
+  claim slot.once.has(cron_day(day_of(time))) == (starts_at(timetable.lines, time) >= 1)
+  claim slot.twice.has(cron_day(day_of(time))) == (starts_at(timetable.lines, time) >= 2)
+
+  prove is_real(cron_day(day_of(time)))
+  prove starts_at(timetable.lines, time)
+    == starts_on(timetable.lines, cron_day(day_of(time)), minute_of(time))
 }
 
 // The first minute, from the start of `year` on, in which two of the lines fire.
 pub fn Timetable.first_together(self, year: Year) -> Int? {
   claim tells_first_together(result, @lines, year)
 
-  var doubled = no_days
-  for slot in @slots {
-    if slot is some(it) { doubled = doubled.union(it.twice) }
-  }
-
+  doubled = @doubled_days()
   if doubled.is_empty() { return none }
 
-  for day in first_day_of(year)..first_day_of(year + years_to_every_calendar + 1) {
-    today = cron_day(day)
-    if not doubled.has(today) { continue }
-    if @slots.find_where(slot => slot is some(it) and it.twice.has(today)) is some(minute) {
-      return day * minutes_per_day + minute
+  first = first_day_of(year)
+  for day in first..first_day_of(year + years_to_every_calendar + 1) {
+    invariant every time in first * minutes_per_day..day * minutes_per_day {
+      starts_at(@lines, time) <= 1
     }
+
+    if not doubled.has(cron_day(day)) { continue }
+    if @first_together_on(day) is some(time) { return time }
   }
 
   panic("a day that's in no calendar")
+}
+
+fn Timetable.doubled_days(self) -> DaySet {
+  claim every time: Int {
+    result.has(cron_day(day_of(time))) or starts_at(@lines, time) <= 1
+  } by {
+    slot_tells(self, time)
+  }
+
+  var doubled = no_days
+  for minute, slot in @slots {
+    invariant every earlier in 0..minute {
+      every day: CronDay {
+        if (@slots[earlier] else idle).twice.has(day) { doubled.has(day) }
+      }
+    }
+
+    if slot is some(it) { doubled = doubled.union(it.twice) }
+  }
+
+  doubled
+}
+
+fn Timetable.first_together_on(self, day: Day) -> Int? {
+  spec start = day * minutes_per_day
+  claim if result is some(time) { time >= start and starts_at(@lines, time) >= 2 }
+  claim every time in start..(result else start + minutes_per_day) { starts_at(@lines, time) <= 1 }
+
+  today = cron_day(day)
+  for minute, slot in @slots {
+    invariant every time in start..start + minute { starts_at(@lines, time) <= 1 }
+
+    time = day * minutes_per_day + minute
+    proof slot_tells(self, time)
+    if slot is some(it) and it.twice.has(today) { return time }
+  }
+
+  none
 }
 
 // `found` may only be none if two of the lines never fire in one minute, in any year.
