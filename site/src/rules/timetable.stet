@@ -52,6 +52,7 @@ fn slot_at(lines: [Schedule], days: [DaySet], minute: Int) -> Slot? {
 
   var slot = idle
   for i, line in lines {
+    // The slot is right for the lines so far.
     invariant slot.is_for(lines[..i], minute)
 
     if line.hours.has(hour) and line.minutes.has(past) { slot.once.add(days[i], edit slot.twice) }
@@ -80,6 +81,7 @@ pub fn Timetable.starts_once_for(self, other: Timetable) -> Bool {
     prove every time: Int {
       starts_at(@lines, time) == min(starts_at(other.lines, time), 1)
     } by {
+      // Each side's count is read off its own slot.
       slot_tells(self, time)
       slot_tells(other, time)
     }
@@ -93,10 +95,6 @@ proof fn slot_tells(timetable: Timetable, time: Int) {
   spec slot = timetable.slots[minute_of(time)] else idle
   claim slot.once.has(cron_day(day_of(time))) == (starts_at(timetable.lines, time) >= 1)
   claim slot.twice.has(cron_day(day_of(time))) == (starts_at(timetable.lines, time) >= 2)
-
-  prove is_real(cron_day(day_of(time)))
-  prove starts_at(timetable.lines, time)
-    == starts_on(timetable.lines, cron_day(day_of(time)), minute_of(time))
 }
 
 // The first minute, from the start of `year` on, in which two of the lines fire.
