@@ -5,7 +5,7 @@ import ./joinable { Timing, crowded_fleet, joining }
 import ./pasted { Pastes, fleet_of }
 import ./reference { library_runs }
 import ./report { report_on }
-import ./samples { Sample }
+import ./samples { FreeSample, Sample }
 
 test "each server's lines are rewritten in place, and nothing is dropped silently" {
   tokyo = Server {
@@ -222,4 +222,25 @@ test "joining leaves each pasted line accounted for in its place, and the count 
   for i, line in file.lines() {
     if line.starts_with("# JOINED: ") { expect file.lines()[i - 1].starts_with("# Was ") }
   }
+}
+
+test "any schedules that the page accepts can be run once, from any clocks, fitted or not" (
+  jobs: [(FreeSample, Offset, Bool); 4],
+) {
+  set_time_limit(120s)
+  var servers = List<Server>()
+  for id, (sample, offset, is_fitted) in jobs {
+    crontab = "{sample.text()} x"
+    servers.push(Server {
+      id,
+      name: "",
+      offset,
+      crontab,
+      fitted: if is_fitted { [crontab] } else { [] },
+    })
+  }
+
+  apart = merged_crontab(report_on(Fleet { servers }, 2028))
+  joined = merged_crontab(report_on(Fleet { servers, is_joining: true, run_once: ["x"] }, 2028))
+  expect Set.of(starts_from(joined, 2028)) == Set.of(starts_from(apart, 2028))
 }
