@@ -64,7 +64,11 @@ apply to a group that never does, or while joining is off.
 In the file, a joined job keeps its cautions and its `# Was` line, followed by a `# JOINED: ` comment. The group's
 lines come under its first job, below a `# RUN ONCE: ` comment if that applies. The count of new lines, the calendar and
 the year's total follow the file, and a day lists a shared start as one row. Previewing one job shows all its own runs.
-The caution about a shared command goes only when every job that it concerns is in one group that runs once.
+The caution about a shared command goes only when every job that it concerns is in one group that runs once. That
+counts `@reboot` jobs, and a copy of the command with spaces after it.
+
+A joined job's card shows the group's lines and names its other jobs. It starts with ten of each, and if there are
+more, **Show the whole group** has the rest.
 
 ## The rules, and how they're checked
 
@@ -89,8 +93,16 @@ These are proved, for any pasted text, pair of offsets and previewed year from 2
   Each of its other lines, cautions included, is blank or a comment, and no new line is a comment.
 - **Each job in it has the warning that its verdict calls for:** `NOT EXACT`, `REVISIT BEFORE` with
   the year, or none. A job that needs no lines has that too, and is kept in a `NO RUNS` comment.
-- **A remembered verdict is never used** for another schedule, offset or year. The totals count each
-  listed job under its own verdict, and a fit applies only to lines with that text on that server.
+- **A remembered verdict or join is never used** for another schedule, offset, year or choice of Run once. The totals
+  count each listed job under its own verdict, and a fit applies only to lines with that text on that server.
+- **Joining never changes how often a command starts with given settings,** in any minute of any year, except that
+  with Run once a group starts exactly once whenever any of its jobs would. This is checked on every join: the page
+  tries its suggested lines against every kind of day, and would stop if none passed, or if a group's first job
+  shared its id with another. What's proved is that the check is enough, and that those lines are written once.
+- **A group's jobs are plain Exact, and have the same command and settings.** A job's settings are the last value
+  that each name was given above it in the merged file. While joining is off, each job has just its own lines.
+- **The minute at which a group first starts together is the first** from the previewed year on, and if none is found
+  it never does. Such a group is joined just when Run once is on, and any other only if that saves a line.
 - **Adding servers, or putting them back, never gives two the same id,** which is what Remove and a fit
   go by. Each comes back as it was typed, and none that's there is lost unless it's blank.
 
@@ -106,9 +118,14 @@ word of cron means, and they'd still hold if every line were refused. So these a
   cover how few lines it finds, when they last, the steps that it makes up, that it never doubles a run,
   and that a fit is exact. It may not find the fewest lines possible.
   If it wrote a line that couldn't be read back, a check at run time would stop it.
+- The joiner, which also only makes suggestions. Tests cover that one always passes the check, and that no two lines
+  are left that differ in one field and could be one. It may not find the fewest lines possible.
+- Reading a setting's name and value, whether a job has runs or needs both a date and a weekday, and the reason that
+  it's in no group. Whole files, joined and not, are run through Stet's cron library and compared.
+- What the `# JOINED: ` and `# RUN ONCE: ` comments say, and the counts of dropped starts and of new lines.
 - Which cautions there are, and that the tab, the cards and the file agree on them. All three are
   compared with a plain model.
-- The counts in a warning, and the calendar's runs for each day.
+- The counts in a warning, the calendar's runs and shade for each day, and which cards need attention.
 - Gathering the report's jobs for the cards and totals, saving, the year that the page opens on,
   what Undo remembers, and all that the page draws.
 
@@ -124,7 +141,8 @@ word of cron means, and they'd still hold if every line were refused. So these a
   `5/20` as `5-59/20`, and `mon/2` as `1-7/2`, which includes Sunday. The rest of the field keeps its spelling.
 - Offsets are fixed, and chosen from those that the world uses. Daylight saving isn't followed.
 - The previewed year runs from January to December on the new clock.
-- Comments, settings and `@reboot` jobs are copied. So is a `# CHECK: ` comment that was pasted.
+- Comments, settings and `@reboot` jobs are copied. So is a `# CHECK: ` comment that was pasted,
+  or any other that the page once wrote.
 - `L`, `W`, `#`, `?`, backward ranges and jobs below a `CRON_TZ` aren't converted, and nor is a line
   whose sixth word begins with `*` or `?`. Each is explained, and is left in the merged file as a comment.
 
@@ -136,13 +154,18 @@ word of cron means, and they'd still hold if every line were refused. So these a
   them. Some, such as `0 1 * 6 1` from UTC+09:00, have lasting lines that the planner doesn't look for.
 - A removal can be undone for ten seconds.
 - Saved data that's damaged is set aside without a notice.
+- Run once goes by the command's text, so it doesn't follow a command that's edited.
+- Cron can't say "Mondays, except the 4th", so Run once can take many lines for jobs that mix dates and weekdays.
 
 ## The code
 
 site/src/rules has no state or views. A line goes through crontab.stet, planner.stet and audit.stet,
-and conversion.stet gives the verdict. calendars.stet and words.stet are mostly lemmas for the proofs.
+and conversion.stet gives the verdict. groups.stet gathers the jobs that may be joined, joiner.stet suggests
+their lines, and join.stet checks those by timetable.stet. calendars.stet and words.stet are mostly lemmas for the proofs.
 site/src/workspace.stet has the state, and site/src/views draws it.
-With 200 jobs, a new clock or year took about a second and a half here, and a key a tenth of a second.
+With 200 jobs, a new clock or year took about a second and a half here, and a key under a tenth of a second.
+With joining on and all 200 in groups, a key took one or two tenths. Editing a schedule took seven tenths in the
+worst group that was tried, where 200 tangled jobs became over a thousand lines.
 
 It uses Stet's look, code_view, data_table, tabs, toasts, tooltips and icons. Tab is kept from code_view's
 field, which would type an indent into a command. These were left out:
