@@ -61,7 +61,7 @@ a **group** if all of this holds. Any other timed job that shares its command sa
 Run once is saved for the command, so it covers each of that command's groups that starts together. It doesn't
 apply to a group that never does, or while joining is off.
 
-In the file, a joined job keeps its cautions and its `# Was` line, followed by a `# JOINED: ` comment. The group's
+In the file, a joined job keeps its cautions and any `# Was` line, followed by a `# JOINED: ` comment. The group's
 lines come under its first job, below a `# RUN ONCE: ` comment if that applies. The count of new lines, the calendar and
 the year's total follow the file, and a day lists a shared start as one row. Previewing one job shows all its own runs.
 The caution about a shared command goes only when every job that it concerns is in one group that runs once. That
@@ -69,6 +69,18 @@ counts `@reboot` jobs, and a copy of the command with spaces after it.
 
 A joined job's card shows the group's lines and names its other jobs. It starts with ten of each, and if there are
 more, **Show the whole group** has the rest.
+
+## Describing lines
+
+**Describe each line in words**, on the New crontab tab, is off at first, and is saved. It changes only the file's
+comments, as they're shown, copied and downloaded. While it's on:
+
+- Each new line has a comment directly above it with its card's words for it, such as `# At 18:00, on Sun`. A joined
+  group's lines are described once, where they're written, below any `# RUN ONCE: `. An `@reboot` job isn't described.
+- The page writes no `# Was` line. One that was pasted is copied, like any other comment.
+- A job that isn't plain Exact still has its warning, which would otherwise be on its `# Was` line. That's now a comment
+  of its own, such as `# NOT EXACT: loses 1 run in 2027`, below the job's cautions and above its first description.
+- Every other comment stays, including `# NO RUNS` and `# NOT CONVERTED`, which quote the pasted line.
 
 ## The rules, and how they're checked
 
