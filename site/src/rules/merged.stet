@@ -2,20 +2,24 @@
 import ./cautions { Caution, Cautions, cautions }
 import ./clock { offset_text }
 import ./conversion { Conversion }
+import ./describe { describe }
 import ./groups { Groups }
 import ./report { Report, Row, Section, ShiftedJob }
 import ./wording { change_summary, dropped_text, place_text, with_and }
 import ./words { joined_lines_read_back }
 
-pub fn merged_crontab(report: Report) -> Text {
+// With `is_describing`, each new line is put into words, in place of saying what its job was.
+pub fn merged_crontab(report: Report, is_describing: Bool = false) -> Text {
   // After a heading come each server's lines, in order, and the last one ends.
   spec written = result.parts('\n')
   claim is_comment(written[0])
   claim written[1..]
-    == report.sections.flat_map(section => section_lines(section, cautions(report), report.groups))
-      + [""]
+    == report.sections.flat_map(
+      section => section_lines(section, cautions(report), report.groups, is_describing)
+    ) + [""]
 
-  // Cron acts on nothing else, whatever a server is called or a refused line says.
+  // Cron acts on nothing else, whatever a server is called or a refused line says, and on the same
+  // lines in the same order whether or not they're described.
   claim acted_on(written) == report.sections.flat_map(
     section => section.rows.flat_map(row => active_lines(row, report.groups))
   )
@@ -23,13 +27,14 @@ pub fn merged_crontab(report: Report) -> Text {
   heading =
     "# For a server whose clock is {offset_text(report.target)}. Checked against {report.year}."
   (noted, groups) = (cautions(report), report.groups)
-  lines = [heading] + report.sections.flat_map(section => section_lines(section, noted, groups))
+  lines = [heading]
+    + report.sections.flat_map(section => section_lines(section, noted, groups, is_describing))
 
   proof joined_lines_read_back(lines)
   proof parts_join(lines.join("\n"), '\n', "")
   proof acted_on_each(
     report.sections,
-    section => section_lines(section, noted, groups),
+    section => section_lines(section, noted, groups, is_describing),
     section => section.rows.flat_map(row => active_lines(row, groups)),
   )
 
@@ -37,19 +42,27 @@ pub fn merged_crontab(report: Report) -> Text {
   lines.join("\n") + "\n"
 }
 
-fn section_lines(section: Section, noted: Cautions, groups: Groups) -> List<Text> {
+fn section_lines(
+  section: Section,
+  noted: Cautions,
+  groups: Groups,
+  is_describing: Bool,
+) -> List<Text> {
   claim result.size >= 2 and result[0] == "" and is_comment(result[1])
   claim result[2..]
-    == heading_checks(section, noted)
-      + section.rows.flat_map(row => row_checks(section, row, noted) + row_lines(row, groups))
+    == heading_checks(section, noted) + section.rows.flat_map(
+      row => row_checks(section, row, noted) + row_lines(row, groups, is_describing)
+    )
   claim every line in result { not line.has('\n') }
   claim acted_on(result) == section.rows.flat_map(row => active_lines(row, groups))
 
   heading = "# ===== From {section.title}, which was on {offset_text(section.offset)} ====="
-  lines = section.rows.flat_map(row => row_checks(section, row, noted) + row_lines(row, groups))
+  lines = section.rows.flat_map(
+    row => row_checks(section, row, noted) + row_lines(row, groups, is_describing)
+  )
   proof acted_on_each(
     section.rows,
-    row => row_checks(section, row, noted) + row_lines(row, groups),
+    row => row_checks(section, row, noted) + row_lines(row, groups, is_describing),
     row => active_lines(row, groups),
   )
   ["", heading] + heading_checks(section, noted) + lines
@@ -69,13 +82,15 @@ fn check_lines(noted: [Caution]) -> List<Text> {
   noted.map(caution => "# CHECK: {caution.text}")
 }
 
-fn row_lines(row: Row, groups: Groups) -> List<Text> {
+fn row_lines(row: Row, groups: Groups, is_describing: Bool) -> List<Text> {
   // Nothing that was pasted is dropped, even if it can't be converted.
   claim match row {
     :kept(line) => result == [line.text]
     :skipped(line) => result == ["# NOT CONVERTED: " + line.source]
-    :shifted(job) =>
-      result == comments_on(job) + join_comments(job, groups) + job_lines(job, groups)
+    :shifted(job) => result
+      == comments_on(job, is_describing)
+        + join_comments(job, groups)
+        + if is_describing { described_lines(job, groups) } else { job_lines(job, groups) }
   }
 
   claim every line in result { not line.has('\n') }
@@ -85,12 +100,13 @@ fn row_lines(row: Row, groups: Groups) -> List<Text> {
     :kept(line) => [line.text]
     :skipped(line) => ["# NOT CONVERTED: {line.source}"]
     :shifted(job) => {
-      (comments, lines) = (comments_on(job) + join_comments(job, groups), job_lines(job, groups))
+      comments = comments_on(job, is_describing) + join_comments(job, groups)
+      lines = if is_describing { described_lines(job, groups) } else { job_lines(job, groups) }
 
       // These steps keep the proof quick.
       prove acted_on(comments).size == 0
-      prove acted_on(lines) == lines
-      prove lines == active_lines(row, groups)
+      prove acted_on(lines) == job_lines(job, groups)
+      prove job_lines(job, groups) == active_lines(row, groups)
       comments + lines
     }
   }
@@ -104,15 +120,24 @@ pub fn job_lines(shifted: ShiftedJob, groups: Groups) -> List<Text> {
   groups.lines_at(shifted).map(line => shifted.job.line_with(line))
 }
 
-fn comments_on(shifted: ShiftedJob) -> List<Text> {
-  claim result.size > 0 and every line in result { is_comment(line) }
+fn described_lines(shifted: ShiftedJob, groups: Groups) -> List<Text> {
+  groups.lines_at(shifted).flat_map(line => ["# {describe(line)}", shifted.job.line_with(line)])
+}
 
-  // A job that has any lines, or that isn't always exact, is introduced along with its warning.
+fn comments_on(shifted: ShiftedJob, is_describing: Bool) -> List<Text> {
+  claim every line in result { is_comment(line) }
+
+  // A job that isn't always exact is introduced by its warning, even if its lines are described.
+  // Any other is only introduced if it has lines, and they aren't described.
   spec has_lines = shifted.conversion.rewrite.lines.size > 0
-  spec is_introduced = has_lines or shifted.conversion.verdict() != :exact
+  spec is_introduced = shifted.conversion.verdict() != :exact or (has_lines and not is_describing)
   claim result.size == Int(is_introduced) + Int(not has_lines)
   claim if is_introduced {
-    result[0] == "# Was " + shifted.job.timing + warning(shifted.conversion)
+    result[0] == match warning(shifted.conversion) {
+      none => "# Was " + shifted.job.timing
+      some(words) if is_describing => "# " + words
+      some(words) => "# Was " + shifted.job.timing + "  " + words
+    }
   }
 
   claim if not has_lines {
@@ -120,12 +145,20 @@ fn comments_on(shifted: ShiftedJob) -> List<Text> {
   }
 
   conversion = shifted.conversion
-  was = "# Was {shifted.job.timing}{warning(conversion)}"
-  if not conversion.rewrite.lines.is_empty() { return [was] }
+  was = "# Was {shifted.job.timing}"
+  var comments = List<Text>()
+  if warning(conversion) is some(words) {
+    comments.push(if is_describing { "# {words}" } else { "{was}  {words}" })
+  } else if not is_describing and not conversion.rewrite.lines.is_empty() {
+    comments.push(was)
+  }
 
   // A job that needs no lines would otherwise vanish, along with its command.
-  no_runs = "# NO RUNS IN {conversion.year()}: {shifted.source}"
-  if conversion.verdict() == :exact { [no_runs] } else { [was, no_runs] }
+  if conversion.rewrite.lines.is_empty() {
+    comments.push("# NO RUNS IN {conversion.year()}: {shifted.source}")
+  }
+
+  comments
 }
 
 fn join_comments(shifted: ShiftedJob, groups: Groups) -> List<Text> {
@@ -142,21 +175,21 @@ fn join_comments(shifted: ShiftedJob, groups: Groups) -> List<Text> {
   if group.join.runs_once() { [joined, "# RUN ONCE: {dropped_text(group.join)}"] } else { [joined] }
 }
 
-fn warning(conversion: Conversion) -> Text {
+fn warning(conversion: Conversion) -> Text? {
   claim match conversion.verdict() {
-    :exact => result == ""
+    :exact => result is none
     :exact_this_year => conversion.drift is some(drift)
-      and result == "  REVISIT BEFORE {drift.year}, when it " + change_summary(drift.differences)
+      and result == "REVISIT BEFORE {drift.year}, when it " + change_summary(drift.differences)
     :inexact =>
-      result == "  NOT EXACT: {change_summary(conversion.differences)} in {conversion.year()}"
+      result == "NOT EXACT: {change_summary(conversion.differences)} in {conversion.year()}"
   }
 
   if conversion.verdict() == :inexact {
-    return "  NOT EXACT: {change_summary(conversion.differences)} in {conversion.year()}"
+    return "NOT EXACT: {change_summary(conversion.differences)} in {conversion.year()}"
   }
 
-  drift = conversion.drift else return ""
-  "  REVISIT BEFORE {drift.year}, when it {change_summary(drift.differences)}"
+  drift = try conversion.drift
+  "REVISIT BEFORE {drift.year}, when it {change_summary(drift.differences)}"
 }
 
 spec fn is_comment(line: [u8]) -> Bool { line.size > 0 and line[0] == '#' and not line.has('\n') }

@@ -181,7 +181,7 @@ test "joining changes no start, command or setting, except that Run once drops t
   // The starts of the jobs that may be dropped for Run once are read from a file of their own.
   var droppable = List<Text>(), others = List<Text>()
   for row in apart.sections.flat_map(section => section.rows) {
-    lines = row_lines(row, apart.groups)
+    lines = row_lines(row, apart.groups, false)
     :shifted(it) = row else {
       droppable.extend(lines)
       others.extend(lines)
@@ -243,4 +243,65 @@ test "any schedules that the page accepts can be run once, from any clocks, fitt
   apart = merged_crontab(report_on(Fleet { servers }, 2028))
   joined = merged_crontab(report_on(Fleet { servers, is_joining: true, run_once: ["x"] }, 2028))
   expect Set.of(starts_from(joined, 2028)) == Set.of(starts_from(apart, 2028))
+}
+
+test "a described job keeps its warning, below its cautions and above its first description" {
+  crontab = "@monthly bill\n0 1 * 3 1 audit $(date)\n0 1 30 2 * never\n61 * * * * typo"
+  report = report_on(Fleet { servers: joining([(:tokyo, crontab)]).servers }, 2027)
+  expect merged_crontab(report, is_describing: true) == """
+    # For a server whose clock is UTC. Checked against 2027.
+
+    # ===== From Tokyo, which was on UTC+09:00 =====
+    # REVISIT BEFORE 2028, when it gains 1 run and loses 1
+    # At 15:00, on the 31st
+    0 15 31 * * bill
+    # At 15:00, on the 30th in Apr, Jun, Sep and Nov
+    0 15 30 4,6,9,11 * bill
+    # At 15:00, on the 28th in Feb
+    0 15 28 2 * bill
+    # CHECK: Line 2 of Tokyo calls date, which will now answer by the new clock.
+    # NOT EXACT: loses 1 run in 2027
+    # At 16:00, on Sun in Mar
+    0 16 * 3 0 audit $(date)
+    # NO RUNS IN 2027: 0 1 30 2 * never
+    # NOT CONVERTED: 61 * * * * typo
+
+    """
+}
+
+test "so does one that has no line to describe this year" {
+  report = report_on(joining([(:tokyo, "0 1 29 2 */7 rare")]), 2033)
+  expect merged_crontab(report, is_describing: true).lines()[3..]
+    == ["# REVISIT BEFORE 2060, when it loses 1 run", "# NO RUNS IN 2033: 0 1 29 2 */7 rare"]
+}
+
+// Works out the described file from the text of the plain one, in which no `# Was` was pasted.
+fn described_from(plain: Str) -> Text {
+  var file = ""
+  for line in read_crontab(plain) {
+    if line.entry is :job(job) { file.add("# {describe(job.schedule)}\n") }
+    if not line.text.starts_with("# Was ") {
+      file.add("{line.text}\n")
+    } else if line.text.cut_text("  ") is (_, some(words)) {
+      file.add("# {words}\n")
+    }
+  }
+
+  file
+}
+
+test "describing adds each line's words, drops what each job was, and changes nothing else" (
+  pastes: Pastes,
+  target: Offset,
+  year: Year,
+) {
+  set_time_limit(120s)
+  report = report_on(fleet_of(pastes, target), year)
+  expect merged_crontab(report, is_describing: true) == described_from(merged_crontab(report))
+}
+
+test "the same holds when lines are joined, or run once" (seed: u32) {
+  set_time_limit(120s)
+  report = report_on(crowded_fleet(seed), 2027)
+  expect merged_crontab(report, is_describing: true) == described_from(merged_crontab(report))
 }
