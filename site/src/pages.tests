@@ -55,6 +55,13 @@ pub fn open_joining(crontabs: [(City, Str)]) -> BrowserTab {
   tab
 }
 
+pub const describe_switch = "Describe each line in words"
+
+pub fn flip_describing(tab: BrowserTab) {
+  tab.click("New crontab")
+  tab.click(describe_switch)
+}
+
 // Flips the switch on the first card.
 pub fn flip_run_once(tab: BrowserTab) {
   tab.click("Jobs")

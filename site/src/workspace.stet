@@ -77,6 +77,8 @@ pub fn set_joining(is_on: Bool) { @fleet.is_joining = is_on }
 
 pub fn set_run_once(job: ShiftedJob, is_on: Bool) { @fleet.set_run_once(job.job.command, is_on) }
 
+pub fn set_describing(is_on: Bool) { @fleet.is_describing = is_on }
+
 pub view ServerCards() {
   for i, section in @report.sections {
     <ServerCard

@@ -49,6 +49,7 @@ type Choice =
   | clear
   | joining
   | run_once
+  | describing
 
 fn choose(tab: BrowserTab, choice: Choice) {
   match choice {
@@ -61,6 +62,7 @@ fn choose(tab: BrowserTab, choice: Choice) {
     :add => tab.click("Add a server")
     :remove => tab.click("Remove tokyo-shop")
     :clear => tab.click("Clear all")
+    :describing => pages.flip_describing(tab)
     :joining | :run_once => {
       tab.type("Crontab of tokyo-shop", "0 1 * * * a\n0 2 * * * a\n@daily b\n@hourly b")
       tab.click(pages.join_switch)
@@ -106,6 +108,15 @@ test "what was saved with no year opens on the current one" {
   )
   expect shown_year(tab) == 2027 and not tab.is_checked(pages.join_switch)
   expect downloaded_jobs(tab) == ["0 17 * 3 0 b", "0 17 28 2 * b"]
+}
+
+test "what was saved before lines could be described opens with that off" {
+  set_time_limit(120s)
+  tab = open_with_saved(
+    `{"servers":[{"id":1,"name":"a","offset":0,"crontab":"0 1 * * * b","fitted":[]}],"target":0,"is_joining":true,"run_once":["b"]}`
+  )
+  expect downloaded(tab).lines()[3..] == ["# Was 0 1 * * *", "0 1 * * * b"]
+  expect tab.is_checked(pages.join_switch) and not tab.is_checked(pages.describe_switch)
 }
 
 test "the page still works when nothing can be saved, or what's saved is damaged" {

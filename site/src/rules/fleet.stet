@@ -18,6 +18,8 @@ pub data Fleet {
   is_joining: Bool = false,
   // The commands for which Run once is on.
   run_once: List<Text> = [],
+  // Whether the merged crontab says in words when each line runs.
+  is_describing: Bool = false,
 }
 
 pub Server is Json
@@ -51,6 +53,7 @@ pub fn Fleet.set_fitted(edit self, server_id: Int, line: Str, is_fitted: Bool) {
   // The switch changes that line of that server, and nothing else.
   claim @target == old @target and @chosen_year == old @chosen_year
   claim @is_joining == old @is_joining and @run_once == old @run_once
+  claim @is_describing == old @is_describing
   claim @servers.size == old @servers.size
   claim every i, before in old @servers {
     @servers[i] == Server { ..before, fitted: @servers[i].fitted } and every text: Text {

@@ -17,3 +17,8 @@ ul {
   margin: 0.25rem 0 0;
   padding-left: 1.1rem;
 }
+
+label {
+  width: fit-content;
+  margin-bottom: 0.85rem;
+}

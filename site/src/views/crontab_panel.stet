@@ -5,9 +5,10 @@ import extra/viewer_parts
 import ../rules/cautions { cautions }
 import ../rules/merged { merged_crontab }
 import ../rules/report { Report }
+import ../workspace
 
 pub view CrontabPanel(report: Report) {
-  live text = merged_crontab(report)
+  live text = merged_crontab(report, is_describing: workspace.fleet.is_describing)
   live notes = cautions(report).all
 
   if not @notes.is_empty() {
@@ -18,6 +19,15 @@ pub view CrontabPanel(report: Report) {
       </ul>
     </aside>
   }
+  <label>
+    <input
+      type="checkbox"
+      role="switch"
+      checked={workspace.fleet.is_describing}
+      on.change={workspace.set_describing(checked)}
+    />
+    "Describe each line in words"
+  </label>
   <code_view.Code text={@text} title="merged.crontab" language="bash" wrap>
     view buttons() {
       <viewer_parts.Button on.click={Files.download(File([@text], "merged.crontab"))}>

@@ -1,9 +1,12 @@
 import json
-import test_tabs { css }
+import test_tabs { BrowserTab, css }
 import ../pages {
-  cautions_on_cards, cautions_on_tab, downloaded, downloaded_jobs, open_with_both, open_with_saved,
+  cautions_on_cards, cautions_on_tab, describe_switch, downloaded, downloaded_jobs, flip_describing,
+  flip_run_once, open_example, open_joining, open_with_both, open_with_saved,
 }
 import ../rules/cautioned { checks_in, expected_for, full_hosts, marked_fleet }
+import ../rules/fleet { Fleet }
+import ../rules/joinable { City, joining }
 
 with test_tabs
 
@@ -100,4 +103,139 @@ test "the tab, the cards and the file agree on any fleet's cautions" {
   expect cautions_on_cards(tab) == expected.cards
   expect cautions_on_tab(tab).sorted() == expected.tab
   expect checks_in(downloaded(tab)) == expected.file
+}
+
+fn open_describing(crontabs: [(City, Str)]) -> BrowserTab {
+  tab = open_with_saved(json.encode(Fleet { servers: joining(crontabs).servers }))
+  flip_describing(tab)
+  tab
+}
+
+// All that's below the first server's heading.
+fn below_heading(tab: BrowserTab) -> List<Text> {
+  downloaded(tab).lines()[3..].map(line => Text(line))
+}
+
+test "a line is described in place of what it was, after a reload too, until that's switched off" {
+  set_time_limit(120s)
+  tab = open_describing([(:tokyo, "0 3 * * 1 backup")])
+  expect below_heading(tab) == ["# At 18:00, on Sun", "0 18 * * 0 backup"]
+  tab.reload()
+  expect below_heading(tab) == ["# At 18:00, on Sun", "0 18 * * 0 backup"]
+  expect tab.is_checked(describe_switch)
+
+  flip_describing(tab)
+  expect below_heading(tab) == ["# Was 0 3 * * 1", "0 18 * * 0 backup"]
+}
+
+test "a description follows the new clock" {
+  set_time_limit(120s)
+  tab = open_describing([(:tokyo, "0 3 * * 1 backup")])
+  tab.type("New clock", "UTC-05:00 · New York in winter")
+  expect below_heading(tab) == ["# At 13:00, on Sun", "0 13 * * 0 backup"]
+}
+
+test "each of a job's lines has its own description" {
+  set_time_limit(120s)
+  expect below_heading(open_describing([(:mumbai, "*/15 9-17 * * 1-5 sync")])) == [
+    "# At :30 and :45 from 03:30 to 11:45, on Mon–Fri",
+    "30,45 3-11 * * 1-5 sync",
+    "# At :00 and :15 from 04:00 to 12:15, on Mon–Fri",
+    "0,15 4-12 * * 1-5 sync",
+  ]
+}
+
+test "a pasted comment, a setting, a job at boot and a caution stay as they are" {
+  set_time_limit(120s)
+  crontab = "# Was weekly until May\nMAILTO=ops\n@reboot warm\n@daily stamp $(date)"
+  expect below_heading(open_describing([(:tokyo, crontab)])) == [
+    "# Was weekly until May",
+    "MAILTO=ops",
+    "@reboot warm",
+    "# CHECK: Line 4 of Tokyo calls date, which will now answer by the new clock.",
+    "# At 15:00, every day",
+    "0 15 * * * stamp $(date)",
+  ]
+}
+
+test "a joined line is described once, where it's written" {
+  set_time_limit(120s)
+  tab = open_joining([(:tokyo, "0 12 * * * sync"), (:new_york, "0 12 * * * sync")])
+  flip_describing(tab)
+  shared = "# CHECK: “sync” comes from Tokyo and New York, so one machine will now run each copy."
+  expect below_heading(tab) == [
+    shared,
+    "# JOINED: with line 1 of New York",
+    "# At 03:00 and 17:00, every day",
+    "0 3,17 * * * sync",
+    "",
+    "# ===== From New York, which was on UTC-05:00 =====",
+    shared,
+    "# JOINED: with line 1 of Tokyo",
+  ]
+}
+
+test "Run once is noted above a group's first description" {
+  set_time_limit(120s)
+  tab = open_joining([(:london, "0 0,12 13 * * x\n0 0 * * 5 x")])
+  flip_run_once(tab)
+  flip_describing(tab)
+  expect below_heading(tab) == [
+    "# JOINED: with line 2 of London",
+    "# RUN ONCE: 1 start dropped in 2027",
+    "# At 00:00, on the 13th and also on Fri",
+    "0 0 13 * 5 x",
+    "# At 12:00, on the 13th",
+    "0 12 13 * * x",
+    "# JOINED: with line 1 of London",
+  ]
+}
+
+test "the file has each card's words, even for the lines that a long group's card folds away" {
+  set_time_limit(120s)
+
+  // Every other job has its own command. The last saves the rest a line, so that they're joined.
+  jobs = List.filled_by(12, i => "{i} {i} * * * x\n{i} {i} * * 1 y{i}") + ["30 0 * * * x"]
+  tab = open_joining([(:london, jobs.join("\n"))])
+  tab.click(css(".job:nth-child(1) .joining button"))
+  cards = [".job:nth-child(1)", ".job:nth-child(even)"]
+  (lines, words) = (
+    cards.flat_map(card => tab.texts(css("{card} .after code"))),
+    cards.flat_map(card => tab.texts(css("{card} .after small"))),
+  )
+  expect lines.size == 24
+
+  tab.reload()
+  expect tab.count(css(".job:nth-child(1) .after code")) == 10
+  flip_describing(tab)
+  written = below_heading(tab).filter(line => not line.starts_with("# JOINED: "))
+  expect written.size == 48
+  for i, line in lines {
+    expect written[2 * i] == "# {words[i]}" and written[2 * i + 1].starts_with("{line} ")
+  }
+}
+
+fn other_tabs(tab: BrowserTab) -> List<Text> {
+  ["Jobs", "Year of runs"].map(title => {
+    tab.click(title)
+    tab.screen()
+  })
+}
+
+test "the switch is off at first, and changes what's shown and copied, but no other tab" {
+  set_time_limit(120s)
+  tab = open_example()
+  (others, plain, jobs) = (other_tabs(tab), downloaded(tab), downloaded_jobs(tab))
+  expect not tab.is_checked(describe_switch) and tab.screen().contains("# Was ")
+
+  flip_describing(tab)
+  described = downloaded(tab)
+  expect not tab.screen().contains("# Was ")
+  for line in described.lines() { expect tab.screen().contains(line) }
+  tab.click("Copy code")
+  expect tab.copied() == described
+  expect downloaded_jobs(tab) == jobs and other_tabs(tab) == others
+
+  flip_describing(tab)
+  expect downloaded(tab) == plain
 }
