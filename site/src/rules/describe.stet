@@ -9,6 +9,9 @@ import ./wording { month_name, weekday_name, with_and }
 const most_times_listed = 4
 
 pub fn describe(schedule: Schedule) -> Text {
+  // It's written in the merged crontab as a comment, and cron would act on a second line.
+  claim not result.has('\n')
+
   "{describe_times(schedule)}, {describe_days(simplified(schedule.days))}"
 }
 
@@ -19,6 +22,8 @@ pub fn with_reading(schedule: Schedule) -> Described {
 }
 
 fn describe_times(schedule: Schedule) -> Text {
+  claim not result.has('\n')
+
   times = schedule.minutes_of_day()
   if times.size <= most_times_listed { return "At {with_and(times.map(time_text))}" }
 
@@ -46,6 +51,8 @@ fn describe_minutes(minutes: Values) -> Text {
 }
 
 fn describe_days(days: Days) -> Text {
+  claim not result.has('\n')
+
   dates = "on the {listed(days.dates, ordinal)}"
   weekdays = listed(days.weekdays, weekday => weekday_name(weekday))
   which = match rule_of(days) {
@@ -61,6 +68,12 @@ fn describe_days(days: Days) -> Text {
 
 // Names each value, or just the ends of three or more in a row.
 fn listed(values: Values, name: fn(Int) -> Text) -> Text {
+  claim if (every number: Int {
+    if name(number) returns text { not text.has('\n') }
+  }) {
+    not result.has('\n')
+  }
+
   var parts = List<Text>()
   for (first, last) in values.stretches() {
     if last - first >= 2 {

@@ -5,6 +5,7 @@ import ./conversion { Conversion }
 import ./describe { describe }
 import ./groups { Groups }
 import ./report { Report, Row, Section, ShiftedJob }
+import ./schedule { Schedule }
 import ./wording { change_summary, dropped_text, place_text, with_and }
 import ./words { joined_lines_read_back }
 
@@ -90,7 +91,11 @@ fn row_lines(row: Row, groups: Groups, is_describing: Bool) -> List<Text> {
     :shifted(job) => result
       == comments_on(job, is_describing)
         + join_comments(job, groups)
-        + if is_describing { described_lines(job, groups) } else { job_lines(job, groups) }
+        + if is_describing {
+          described_lines(job, groups.lines_at(job))
+        } else {
+          job_lines(job, groups)
+        }
   }
 
   claim every line in result { not line.has('\n') }
@@ -101,12 +106,16 @@ fn row_lines(row: Row, groups: Groups, is_describing: Bool) -> List<Text> {
     :skipped(line) => ["# NOT CONVERTED: {line.source}"]
     :shifted(job) => {
       comments = comments_on(job, is_describing) + join_comments(job, groups)
-      lines = if is_describing { described_lines(job, groups) } else { job_lines(job, groups) }
+      lines = if is_describing {
+        described_lines(job, groups.lines_at(job))
+      } else {
+        job_lines(job, groups)
+      }
 
       // These steps keep the proof quick.
       prove acted_on(comments).size == 0
-      prove acted_on(lines) == job_lines(job, groups)
-      prove job_lines(job, groups) == active_lines(row, groups)
+      prove if not is_describing { acted_on(lines) == lines }
+      prove acted_on(lines) == active_lines(row, groups)
       comments + lines
     }
   }
@@ -120,8 +129,19 @@ pub fn job_lines(shifted: ShiftedJob, groups: Groups) -> List<Text> {
   groups.lines_at(shifted).map(line => shifted.job.line_with(line))
 }
 
-fn described_lines(shifted: ShiftedJob, groups: Groups) -> List<Text> {
-  groups.lines_at(shifted).flat_map(line => ["# {describe(line)}", shifted.job.line_with(line)])
+fn described_lines(shifted: ShiftedJob, lines: [Schedule]) -> List<Text> {
+  // Each line comes directly below its own description.
+  spec plain = lines.map(line => line.text() + " " + shifted.job.command)
+  claim result.size == 2 * lines.size
+  claim every i, line in lines {
+    result[2 * i] == "# " + describe(line) and result[2 * i + 1] == plain[i]
+  }
+
+  // No description can spill out of its comment, so cron acts on just what it would without them.
+  claim every line in result { not line.has('\n') }
+  claim acted_on(result) == plain
+
+  lines.flat_map(line => ["# {describe(line)}", shifted.job.line_with(line)])
 }
 
 fn comments_on(shifted: ShiftedJob, is_describing: Bool) -> List<Text> {
