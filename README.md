@@ -104,7 +104,10 @@ These are proved, for any pasted text, pair of offsets and previewed year from 2
 - **The merged crontab has nothing else for cron to act on,** whatever a server or a command is called.
   Each of its other lines, cautions included, is blank or a comment, and no new line is a comment.
 - **Each job in it has the warning that its verdict calls for:** `NOT EXACT`, `REVISIT BEFORE` with
-  the year, or none. A job that needs no lines has that too, and is kept in a `NO RUNS` comment.
+  the year, or none, whether or not lines are described. A job that needs no lines has that too, and is kept in a
+  `NO RUNS` comment.
+- **Cron acts on the same lines, in the same order, whether or not they're described.** When they are, each new line
+  is directly below a one-line comment that's worked out from that line's own schedule. Its words are only tested.
 - **A remembered verdict or join is never used** for another schedule, offset, year or choice of Run once. The totals
   count each listed job under its own verdict, and a fit applies only to lines with that text on that server.
 - **Joining never changes how often a command starts with given settings,** in any minute of any year, except that
@@ -135,6 +138,8 @@ word of cron means, and they'd still hold if every line were refused. So these a
 - Reading a setting's name and value, whether a job has runs or needs both a date and a weekday, and the reason that
   it's in no group. Whole files, joined and not, are run through Stet's cron library and compared.
 - What the `# JOINED: ` and `# RUN ONCE: ` comments say, and the counts of dropped starts and of new lines.
+- What a description says, and that it's what the card says. Whole files, described and not, are compared to see that
+  only the descriptions and the `# Was` lines differ.
 - Which cautions there are, and that the tab, the cards and the file agree on them. All three are
   compared with a plain model.
 - The counts in a warning, the calendar's runs and shade for each day, and which cards need attention.
@@ -167,6 +172,7 @@ word of cron means, and they'd still hold if every line were refused. So these a
 - A removal can be undone for ten seconds.
 - Saved data that's damaged is set aside without a notice.
 - Run once goes by the command's text, so it doesn't follow a command that's edited.
+- A description can leave out which minutes a step falls on: `5-59/15 * * * *` is "Every 15 minutes around the clock".
 - Cron can't say "Mondays, except the 4th", so Run once can take many lines for jobs that mix dates and weekdays.
 
 ## The code
@@ -177,7 +183,7 @@ their lines, and join.stet checks those by timetable.stet. calendars.stet and wo
 site/src/workspace.stet has the state, and site/src/views draws it.
 With 200 jobs, a new clock or year took about a second and a half here, and a key under a tenth of a second.
 With joining on and all 200 in groups, a key took one or two tenths. Editing a schedule took seven tenths in the
-worst group that was tried, where 200 tangled jobs became over a thousand lines.
+worst group that was tried, where 200 tangled jobs became over a thousand lines. Describing 1,600 lines added a few hundredths to a key.
 
 It uses Stet's look, code_view, data_table, tabs, toasts, tooltips and icons. Tab is kept from code_view's
 field, which would type an indent into a command. These were left out:
