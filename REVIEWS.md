@@ -1,0 +1,58 @@
+# Reviews
+
+## 9 January 2027, of c88b6f0
+
+One small bug was found, in Undo. No wrong verdict, altered command, lost job or panic was found.
+
+### What was tried
+
+All of it was on the built page, in Chromium. No real cron was run.
+
+- About 1,400 generated fleets (21,000 jobs) were compared with a cron written for this review. They had offsets from
+  -12:00 to +14:00, years up to 2099, month ends, leap days and fits. The verdicts, first wrong years, counts of gained
+  and lost runs, joined files, dropped starts and year's totals all agreed.
+- 22,000 descriptions were read back from their English. They matched their lines, but for questions 2 and 3 below.
+- Odd text: CRLF, tabs, byte order marks, no-break spaces, emoji, HTML, huge steps, six fields, and the page's own file.
+- Removing and clearing twice, Undo in either order, a frozen tab, Back, full and damaged storage, Copy and Download.
+- Size: 50 servers of 20 jobs opened in 6 s. 2,000 jobs took 13 s to open, 10 s for a new year and under 1 s for a key.
+
+### Bugs
+
+1. **Undoing two removals can swap the servers, which changes the settings that their jobs run with.**
+   - Input: Tokyo (UTC+09:00) has `0 3 * * * backup`. Below it, London (UTC) has `MAILTO=""` and `0 4 * * * sync`.
+     Remove Tokyo, and then London. Press Undo on "Removed Tokyo", and then on "Removed London".
+   - Right answer: Tokyo and then London, with the same file as before. README.md says that a removal is reversed from
+     its toast, and the order decides which settings a job inherits.
+   - What it did: London and then Tokyo, after a reload too. `backup` is now below `MAILTO=""`, so its mail is
+     thrown away. There's a new caution about MAILTO, but nothing says that the order changed, and the page has no
+     way to move a server. Pressing the two Undos in the other order gives the right answer.
+
+### For the owner to decide
+
+These are gaps that README.md or a claim allows. Each was tried, and could hurt a user. The new clock is UTC, and
+Tokyo is on UTC+09:00.
+
+1. **Should the file warn of the years between today and the previewed one?** Give Tokyo `0 1 1 * * invoice`, step to
+   2028 and fit it. The file's only warning is `REVISIT BEFORE 2029`, but installed today it misses 28 February 2027.
+   Unfitted and previewed in 2029, it says `REVISIT BEFORE 2032`, though it's wrong in 2028. The year is saved, so a look
+   ahead lasts until the next visit. The file's first line does name the year that was checked.
+2. **Should a description say that its months limit the date too?** Tokyo's `0 1 1 * mon x` has the line
+   `0 16 28 2 0 x`, which is "At 16:00, on the 28th and also on Sun in Feb". That reads as the 28th of every month, and
+   with descriptions on it's the only account in words that the file has.
+3. **Should a description give a step's first minute?** From UTC+05:45, `*/10 * * * *` becomes `5-55/10 * * * *`. Both
+   are "Every 10 minutes around the clock, every day", though the new line never runs on the hour.
+4. **Should the page's own comments be dropped when its file is pasted back?** Describe Tokyo's `0 3 * * 1 backup`, paste
+   the file into a server on UTC, and choose UTC-05:00. `0 13 * * 0 backup` now has both `# At 18:00, on Sun` and
+   `# At 13:00, on Sun` above it. With descriptions off it has only the wrong one, and its `# Was` line.
+5. **Should a joined job's comment be set apart from the next job?** With joining and descriptions on, give Tokyo
+   `0 12 * * * sync`, and New York that and `0 1 * * * other`. New York's `# JOINED: with line 1 of Tokyo` is directly above
+   the description of `other`, and seems to be about it.
+6. **Should Clear all turn Run once off?** Turn it on for `x`, clear all, and paste `0 5 * * * x` twice. The new jobs run
+   once without that being asked for them, and drop 365 starts. The cards and the file do say so.
+7. **Should a job whose day changes be cautioned, even if its command doesn't name `date`?** Tokyo's
+   `0 1 * * * /opt/run-if-monday.sh` moves to 16:00 on the day before with no caution, so a script that looks at the
+   weekday acts a day late.
+8. **Should the planner look for more lasting lines?** Tokyo's `0 1 * 6 1` loses a run in 2026 and gains one in 2030,
+   and is flagged. `0 16 31 5 */7` and `0 16 1-29 6 */7` would be right in every year.
+9. **Should damaged saved data get a notice?** If it's cut short, the page opens on the example and says nothing. The
+   text is kept in the browser's storage, but the page offers no way to get it back.
