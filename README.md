@@ -86,43 +86,62 @@ comments, as they're shown, copied and downloaded. While it's on:
 
 These are proved, for any pasted text, pair of offsets and previewed year from 2000 to 2099.
 
-- **A job is marked exact, in either way, just when** one new line fires at each instant of the
-  previewed year that the original does, and none fires at any other. So no run is doubled.
-- **It's marked plain "Exact" just when** that holds in every year from 1 to 9998. If it's exact only
-  in the previewed year, the year that's named is the first later one to go wrong.
+### Verdicts
+
+A verdict is about a job's own new lines, before any joining.
+
+- **A job is marked "Exact" or "Exact in 2027" just when** its new lines fire at the same instants as the original
+  throughout the previewed year, with no run doubled.
+- **It's marked plain "Exact" just when** that holds in every year from 1 to 9998. Otherwise an exact job names the
+  first year *after the previewed one* to go wrong. It may be wrong in earlier years too, and those aren't named.
 - **A list of gained and lost runs is complete and true,** for the previewed year or that later one.
-  It has each minute of the year at which the two differ, once and in order, and nothing else.
+  It has each minute of the year at which the old and new lines differ, once and in order, and nothing else.
 - **The schedule that's checked is the one on the pasted line,** or the one that its shorthand stands
-  for, on its own server's clock. Each field is read from its own word, in new lines too.
+  for, on its own server's clock. Each new line is checked as it's written.
+- **A verdict or join is never out of date.** One that's remembered isn't used for another schedule, offset, year or
+  choice of Run once.
+- **A fit applies only to lines with that text on that server,** and the totals count each job under its own verdict.
+
+### The merged crontab
+
+- **The command isn't altered.** Each new line is a checked schedule, a space, and the rest of the pasted line,
+  byte for byte, from the word after its schedule.
 - **No new line has a step on a single value.** Each step follows a star or a range.
-- **The command isn't altered.** It's the rest of the line, byte for byte, from the word after the
-  schedule, and each new line is a checked schedule, a space and that command.
-- **Every pasted line is in the report and the merged crontab, once and in order.** It's rewritten,
-  copied, or left as a `NOT CONVERTED` comment. A line is only copied if it's blank, or begins with `#`,
-  a letter, `_`, a quote or `@reboot`, so no timed job is. A `CRON_TZ=` line is never copied, even with
-  its name in quotes, and no job below it is rewritten.
-- **The merged crontab has nothing else for cron to act on,** whatever a server or a command is called.
-  Each of its other lines, cautions included, is blank or a comment, and no new line is a comment.
-- **Each job in it has the warning that its verdict calls for:** `NOT EXACT`, `REVISIT BEFORE` with
-  the year, or none, whether or not lines are described. A job that needs no lines has that too, and is kept in a
-  `NO RUNS` comment.
+- **Every pasted line is accounted for, once and in order.** It's rewritten, copied, or replaced by a `JOINED`,
+  `NO RUNS` or `NOT CONVERTED` comment.
+- **No timed job is copied as it is.** Nor is a `CRON_TZ=` line, even with its name in quotes, and no job below one
+  is rewritten.
+- **The file has nothing else for cron to act on,** whatever a server or a command is called. Everything that the page
+  adds, apart from the new lines, is blank or a comment, and no new line is a comment.
+- **Each job has the warning that its verdict calls for:** `NOT EXACT`, `REVISIT BEFORE` with the year, or none.
+  That holds when lines are described, and for a job that needs no lines.
 - **Cron acts on the same lines, in the same order, whether or not they're described.** When they are, each new line
   is directly below a one-line comment that's worked out from that line's own schedule. Its words are only tested.
-- **A remembered verdict or join is never used** for another schedule, offset, year or choice of Run once. The totals
-  count each listed job under its own verdict, and a fit applies only to lines with that text on that server.
+
+### Joining
+
+These rules start from the page's list of jobs, and the settings that it found. That it finds every job for that list,
+and every setting, is only tested. If it missed one, a join could lose runs or change a job's settings.
+
 - **Joining never changes how often a command starts with given settings,** in any minute of any year, except that
-  with Run once a group starts exactly once whenever any of its jobs would. This is checked on every join: the page
-  tries its suggested lines against every kind of day, and would stop if none passed, or if a group's first job
-  shared its id with another. What's proved is that the check is enough, and that those lines are written once.
+  with Run once a group starts exactly once whenever any of its jobs would. This is checked on every join, and the page
+  would stop rather than write lines that fail. What's proved is that the check is enough, and that the lines are written once.
 - **A group's jobs are plain Exact, and have the same command and settings.** A job's settings are the last value
   that each name was given above it in the merged file. While joining is off, each job has just its own lines.
-- **The minute at which a group first starts together is the first** from the previewed year on, and if none is found
-  it never does. Such a group is joined just when Run once is on, and any other only if that saves a line.
-- **Adding servers, or putting them back, never gives two the same id,** which is what Remove and a fit
-  go by. Each comes back as it was typed, and none that's there is lost unless it's blank.
+- **The minute that's given for a group's first shared start is the first** from the previewed year on. If none is
+  given, its jobs never start together.
+- **Jobs that start together are joined just when Run once is on.** Others are joined only if that saves a line.
 
-The proofs are about calls that return, and they stop before the views. They take for granted what a
-word of cron means, and they'd still hold if every line were refused. So these are only tested.
+### Servers
+
+- **Adding servers, or putting them back with Undo, loses no other** that has a name or any text. Each comes back as it was
+  typed, with an id of its own, so Remove and a fit can't act on the wrong one. Its place in the list isn't proved,
+  and can be wrong (see REVIEWS.md).
+
+### What's only tested
+
+The proofs don't show that the page always finishes its work, or that it draws what it worked out. They take for granted
+what a word of cron means, and they'd still hold if every line were refused. So these are only tested.
 
 - What each shorthand, name, range and step means, and when a line fires. They're compared with plain
   counting and with Stet's own cron library, as are whole years of gained and lost runs, now and later.
@@ -135,16 +154,16 @@ word of cron means, and they'd still hold if every line were refused. So these a
   If it wrote a line that couldn't be read back, a check at run time would stop it.
 - The joiner, which also only makes suggestions. Tests cover that one always passes the check, and that no two lines
   are left that differ in one field and could be one. It may not find the fewest lines possible.
-- Reading a setting's name and value, whether a job has runs or needs both a date and a weekday, and the reason that
-  it's in no group. Whole files, joined and not, are run through Stet's cron library and compared.
+- Which lines are settings, and their names and values. Whether a job has runs or needs both a date and a weekday, and
+  the reason that it's in no group. Whole files, joined and not, are run through Stet's cron library and compared.
 - What the `# JOINED: ` and `# RUN ONCE: ` comments say, and the counts of dropped starts and of new lines.
 - What a description says, and that it's what the card says. Whole files, described and not, are compared to see that
   only the descriptions and the `# Was` lines differ.
 - Which cautions there are, and that the tab, the cards and the file agree on them. All three are
   compared with a plain model.
 - The counts in a warning, the calendar's runs and shade for each day, and which cards need attention.
-- Gathering the report's jobs for the cards and totals, saving, the year that the page opens on,
-  what Undo remembers, and all that the page draws.
+- That every job is in the list that the cards, the totals and joining use.
+- Saving, the year that the page opens on, what Undo remembers, and all that the page draws.
 
 ## What it takes cron to be
 
