@@ -56,3 +56,41 @@ Tokyo is on UTC+09:00.
    and is flagged. `0 16 31 5 */7` and `0 16 1-29 6 */7` would be right in every year.
 9. **Should damaged saved data get a notice?** If it's cut short, the page opens on the example and says nothing. The
    text is kept in the browser's storage, but the page offers no way to get it back.
+
+## 9 January 2027, a second look, of ccd94c8
+
+No new bug was found. The code hasn't changed since the review above, so its bug and its questions are still open.
+
+### What was tried
+
+This one looked at the page while it's being edited, and at what it draws. All of it was on the built page, in Chromium.
+No real cron was run.
+
+- About 2,800 random edits in three long sessions: pastes, clocks, years, removals, Undo, fits and the saved switches.
+  After every six, the page was compared with itself after a reload. Nothing was stale or lost.
+- With joining off, 6,000 rows of the gained, lost and daily tables, with their times on both clocks, and 75,000 calendar
+  days agreed with a cron written for this review. A table that shrinks while it's on a later page still shows its rows.
+- Typing, Ctrl+Z, Japanese input, double clicks on Remove and Clear all, a slow load and a screen 360 pixels wide.
+- Typing in one tab while another removes a server, and while two others, one of them slowed, follow 200 joined jobs.
+- Lines from other crons and the shell: `TZ=`, a user column, `~`, a leading `-`, `%`, `export` and a continued line.
+- 554 plain Exact jobs were pasted twice and run once, to see if the joiner beats the planner. It did for two, such as
+  `*/15 * 1-31 1,12 1-6` from UTC+05:45, with six lines for eight. README.md allows that.
+- Size: 20 jobs that each gain or lose 53,000 runs, 200 that run every minute, 200 settings on 20 servers, 5,000 comments
+  and a command of 39,000 characters. Each opened in under 5 s, and took under half a second for a key.
+
+### For the owner to decide
+
+These go on from the nine above, with the same clocks. Each was seen, and could hurt a user.
+
+10. **Should a line that isn't converted count as needing attention?** Give Tokyo `0 3 * * sat-sun backup` and
+    `0 4 * * * sync`. `backup` will never run from the new file, yet the filter says "No job needs attention", and New
+    crontab has no "Before you install this". The totals, the server's card and a comment in the file do say so.
+11. **Should the caution about `date` allow for `TZ=`?** Give Tokyo `TZ=Asia/Tokyo` and
+    `0 1 8-14 * * [ $(date +\%u) = 1 ] && bill`. The caution says that `date` "will now answer by the new clock". It
+    won't, since `TZ` is copied above the job. Someone who heeds it, and changes the 1 to a 7, moves billing to Sunday.
+12. **Should a line with an extra column get a caution?** Tokyo's `0 3 * * * root /opt/backup`, from a system crontab,
+    and London's `0 4 * * * /opt/sync` are merged with no caution, though no one kind of crontab can run both. And
+    `0 0 12 * * MON report`, which is Monday noon where seconds come first, is Exact as a monthly job, `MON report`.
+13. **Should a dropped fit stay dropped?** Fit Tokyo's `0 1 * 3 1 x`, delete the line, reload, and paste it again. It's
+    fitted at once, with a line for 28 February that's wrong in 2028. README.md says that editing a line drops its fit,
+    but also that a fit goes by the line's text. The file does say `REVISIT BEFORE 2028`.
