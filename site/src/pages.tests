@@ -46,11 +46,15 @@ pub fn open_with_both(tokyo: Str, new_york: Str) -> BrowserTab {
   open_with_saved(json.encode(Fleet { servers }))
 }
 
+pub fn open_cities(crontabs: [(City, Str)]) -> BrowserTab {
+  open_with_saved(json.encode(Fleet { servers: joining(crontabs).servers }))
+}
+
 pub const join_switch = "Join lines with the same command"
 
 // Opens the page with these servers, and turns joining on.
 pub fn open_joining(crontabs: [(City, Str)]) -> BrowserTab {
-  tab = open_with_saved(json.encode(Fleet { servers: joining(crontabs).servers }))
+  tab = open_cities(crontabs)
   tab.click(join_switch)
   tab
 }

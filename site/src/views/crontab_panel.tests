@@ -2,11 +2,10 @@ import json
 import test_tabs { BrowserTab, css }
 import ../pages {
   cautions_on_cards, cautions_on_tab, describe_switch, downloaded, downloaded_jobs, flip_describing,
-  flip_run_once, open_example, open_joining, open_with_both, open_with_saved,
+  flip_run_once, open_cities, open_example, open_joining, open_with_both, open_with_saved, set_year,
 }
 import ../rules/cautioned { checks_in, expected_for, full_hosts, marked_fleet }
-import ../rules/fleet { Fleet }
-import ../rules/joinable { City, joining }
+import ../rules/joinable { City }
 
 with test_tabs
 
@@ -96,6 +95,43 @@ test "so is one in a list that doesn't move, but a step on a star is left alone"
   expect cautions_on_cards(tab).map(card => card.size) == [1, 0]
 }
 
+test "a job that's fitted to a later year is cautioned for the run that it loses before then" {
+  set_time_limit(120s)
+  caution = "Line 1 of Tokyo goes wrong before 2028: it loses 1 run in 2027."
+  tab = open_cities([(:tokyo, "0 1 1 * * invoice")])
+  set_year(tab, 2028)
+  tab.click("Fit to 2028's dates")
+  expect tab.texts(css(".verdict")) == ["Exact in 2028"]
+  expect cautions_on_cards(tab) == [[caution]] and cautions_on_tab(tab) == [caution]
+  expect below_heading(tab) == [
+    "# CHECK: {caution}",
+    "# Was 0 1 1 * *  REVISIT BEFORE 2029, when it loses 1 run",
+    "0 16 31 * * invoice",
+    "0 16 30 4,6,9,11 * invoice",
+    "0 16 29 2 * invoice",
+  ]
+
+  flip_describing(tab)
+  expect below_heading(tab)[..2]
+    == ["# CHECK: {caution}", "# REVISIT BEFORE 2029, when it loses 1 run"]
+}
+
+test "the caution names the first wrong year from the current one, if that's before the previewed" {
+  set_time_limit(120s)
+  tab = open_cities([(:tokyo, "0 1 1 * * invoice\n0 3 * * 1 backup")])
+  for year in [2026, 2027, 2028] {
+    set_year(tab, year)
+    expect cautions_on_cards(tab) == [[], []]
+  }
+
+  for (year, verdict) in [(2029, "Exact in 2029"), (2032, "Not exact")] {
+    set_year(tab, year)
+    caution = "Line 1 of Tokyo goes wrong before {year}: it gains 1 run and loses 1 in 2028."
+    expect cautions_on_cards(tab) == [[caution], []]
+    expect tab.texts(css(".verdict")) == [verdict, "Exact"]
+  }
+}
+
 test "the tab, the cards and the file agree on any fleet's cautions" {
   set_time_limit(120s)
   hosts = full_hosts(u8(each(0..12)))
@@ -106,7 +142,7 @@ test "the tab, the cards and the file agree on any fleet's cautions" {
 }
 
 fn open_describing(crontabs: [(City, Str)]) -> BrowserTab {
-  tab = open_with_saved(json.encode(Fleet { servers: joining(crontabs).servers }))
+  tab = open_cities(crontabs)
   flip_describing(tab)
   tab
 }
