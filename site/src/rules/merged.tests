@@ -109,6 +109,39 @@ test "each job's warning gives the year and the counts that another cron finds" 
   expect written.filter(line => line.contains("  ")).map(line => Text(line)) == expected
 }
 
+// The earliest year in the comments below the first heading.
+fn earliest_year_named(file: Str) -> Int? {
+  comments = file.lines()[3..].filter(line => line.starts_with("# ")).join(" ")
+  numbers = comments.split_in(ascii_set(" ,.:")).filter_map(word => word.to_int())
+  numbers.filter(number => number >= 2000).min()
+}
+
+type YearsAhead = Int where -2 <= it <= 12
+
+test "from the current year on, no job goes wrong before the earliest year that its file names" (
+  sample: Sample,
+  offset: Offset,
+  target: Offset,
+  current: Year,
+  ahead: YearsAhead,
+  is_fitted: Bool,
+  is_describing: Bool,
+) {
+  set_time_limit(120s)
+  previewed = Year.of(current + ahead) else current
+
+  // Two runs a day are enough to cross midnight either way, and keep 45 years quick to list.
+  timing = "30 0,23 {sample.dates.word} {sample.months.word} {sample.weekdays.word}"
+  crontab = "{timing} x"
+  fitted: List<Text> = if is_fitted { [crontab] } else { [] }
+  fleet = Fleet { servers: [Server { id: 1, name: "", offset, crontab, fitted }], target }
+  file = merged_crontab(report_on(fleet, previewed), is_describing: is_describing)
+  for year in current..(earliest_year_named(file) else current + 45) {
+    expect starts_from(file, year).map(start => start.2).sorted()
+      == library_runs(timing, offset, target, year)
+  }
+}
+
 test "a joined job keeps its place, and the group's lines come under the first" {
   fleet = joining(
     [
