@@ -27,9 +27,9 @@ for the previewed year, by naming dates that will be wrong in others.
 A year that you choose is saved with the rest, and other open tabs follow it. If none was chosen, or the
 page is opened after that year has ended in UTC, it previews the current year.
 
-A verdict is only about instants, so what else may change is a **caution**. Each is listed on the
-New crontab tab, shown on the card of each job that it concerns, and written in the file after `# CHECK: `.
-An `@reboot` job has no card, so its cautions are only on the tab and in the file.
+A verdict is only about instants, and names no year before the previewed one. What else may go wrong is a
+**caution**. Each is listed on the New crontab tab, shown on the card of each job that it concerns, and written in the
+file after `# CHECK: `. An `@reboot` job has no card, so its cautions are only on the tab and in the file.
 
 | Caution | The jobs that it concerns | In the file |
 |-|-|-|
@@ -37,6 +37,7 @@ An `@reboot` job has no card, so its cautions are only on the tab and in the fil
 | A command is on two or more servers | Each that has the command | Above each job |
 | A command calls `date`, and its clock changes | That job | Above it |
 | A schedule has a step on a single value, such as `5/20` | That job | Above it |
+| A job's lines go wrong before the previewed year, in the current one (in UTC) or a later one. The first is named, and counted whole | That job | Above it |
 
 **Show only jobs that need attention** hides each card that's plain Exact, has no caution and doesn't offer
 Run once. It changes nothing else, and isn't saved. The calendar is shaded from the quietest day that has
@@ -93,7 +94,10 @@ A verdict is about a job's own new lines, before any joining.
 - **A job is marked "Exact" or "Exact in 2027" just when** its new lines fire at the same instants as the original
   throughout the previewed year, with no run doubled.
 - **It's marked plain "Exact" just when** that holds in every year from 1 to 9998. Otherwise an exact job names the
-  first year *after the previewed one* to go wrong. It may be wrong in earlier years too, and those aren't named.
+  first year *after the previewed one* to go wrong.
+- **A job that goes wrong before the previewed year, from the current one on, has a caution** that names the first such
+  year. So from the current year on, no job goes wrong before the earliest year that its warning and its caution name.
+  The rest of the caution's words, and that the page knows which year it is, are only tested.
 - **A list of gained and lost runs is complete and true,** for the previewed year or that later one.
   It has each minute of the year at which the old and new lines differ, once and in order, and nothing else.
 - **The schedule that's checked is the one on the pasted line,** or the one that its shorthand stands
@@ -163,7 +167,7 @@ what a word of cron means, and they'd still hold if every line were refused. So 
   compared with a plain model.
 - The counts in a warning, the calendar's runs and shade for each day, and which cards need attention.
 - That every job is in the list that the cards, the totals and joining use.
-- Saving, the year that the page opens on, what Undo remembers, and all that the page draws.
+- Saving, the year that the page opens on, that it follows the current year, what Undo remembers, and all that the page draws.
 
 ## What it takes cron to be
 

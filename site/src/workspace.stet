@@ -12,14 +12,15 @@ import ./views/server_card { ServerCard }
 live saved = storage.slot("fleet", example, on.outside_change: reload())
 
 pub var fleet: Fleet = @saved.value
-pub var year: Year = @fleet.opening_year(current_year())
+var current_year: Year = year_now()
+pub var year: Year = @fleet.opening_year(@current_year)
 
 var memo = Memo.of([])
 
-pub live report = report_on(@fleet, @year, @memo)
+pub live report = report_on(@fleet, @year, @current_year, @memo)
 
 task remember {
-  restart on @fleet, @year
+  restart on @fleet, @year, @current_year
 
   @memo = Memo.of(@report.jobs().map(job => job.conversion), joins: @report.groups.joins())
 }
@@ -30,7 +31,16 @@ task save {
   if @fleet != @saved.value { @saved.set(@fleet) }
 }
 
-fn current_year() -> Year { time.date(Clock.now()).year.clamp(2000, 2099) }
+// The page may be left open over New Year. It looks on each hour, and doesn't wait out the year,
+// since a timer stops while the computer sleeps.
+task follow_calendar {
+  loop {
+    await sleep(Duration.from_ms(1h.ms() - Clock.now().ms().floor_mod(1h.ms())))
+    @current_year = year_now()
+  }
+}
+
+fn year_now() -> Year { time.date(Clock.now()).year.clamp(2000, 2099) }
 
 // Takes what another tab has saved. Its year is only followed if it's newly chosen, since an older
 // choice may have lapsed.

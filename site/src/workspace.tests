@@ -90,6 +90,22 @@ test "the page opens on the chosen year, or on the current one if that's later o
   expect shown_year(open_tab("/")) == if now > chosen { now } else { chosen }
 }
 
+test "a page that's left open over New Year stops cautioning about the year that has ended" {
+  set_time_limit(120s)
+
+  // This waits from 09:00 on 1 March until 23:30 on 31 December. A tab is opened first, since the
+  // page's clock gets ahead of the test's if a wait comes before any.
+  open_tab("/").close()
+  wait(24h * 305 + 14h + 30m)
+  tab = open_with_tokyo("0 1 1 * * invoice")
+  pages.set_year(tab, 2028)
+  tab.click("Fit to 2028's dates")
+  wait(25m)
+  expect pages.cautions_on_tab(tab).size == 1
+  wait(6m)
+  expect pages.cautions_on_tab(tab) == []
+}
+
 test "a past year can be previewed, and stays while another tab is opened and edited" {
   set_time_limit(120s)
   tab = open_example(year: 2026)

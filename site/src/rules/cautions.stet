@@ -1,9 +1,10 @@
-// What else changes when several crontabs become one, though every run is on time.
-import ./report { Report, Section }
+// What to check before several crontabs become one, apart from each job's verdict.
+import ./report { Report, Section, ShiftedJob }
+import ./conversion { Drift }
 import ./crontab { SourceLine }
 import ./field { Field }
 import ./schedule { Schedule }
-import ./wording { with_and }
+import ./wording { change_summary, with_and }
 
 const word_breaks = ascii_set(" \t/;|&<>%\\()`'\"")
 
@@ -28,8 +29,30 @@ pub fn cautions(report: Report) -> Cautions {
     every caution in own { result.all.has(caution) }
   }
 
-  found =
-    leaked_settings(report) + shared_commands(report) + clock_readers(report) + lone_steps(report)
+  // A job that goes wrong before the previewed year always has a caution that names the year.
+  claim every section in report.sections {
+    every job in section.jobs() {
+      if job.conversion.early_drift is some(drift) {
+        result.gives(early_caution(section, job, drift, report.year))
+      }
+    }
+  }
+
+  found = leaked_settings(report)
+    + shared_commands(report)
+    + clock_readers(report)
+    + lone_steps(report)
+    + early_drifts(report)
+  Cautions.of(found)
+}
+
+fn Cautions.of(found: [Finding]) -> Cautions {
+  claim every _, own in result.by_job {
+    every caution in own { result.all.has(caution) }
+  }
+
+  claim every finding in found { result.gives(finding) }
+
   var all = List<Caution>(), by_job = Map<Origin, List<Caution>>()
   for finding in found {
     all.push(finding.caution)
@@ -37,6 +60,10 @@ pub fn cautions(report: Report) -> Cautions {
   }
 
   Cautions { all, by_job }
+}
+
+spec fn Cautions.gives(self, finding: Finding) -> Bool {
+  every job in finding.jobs { @by_job.get(job) is some(own) and own.has(finding.caution) }
 }
 
 pub fn Cautions.for_job(self, server_id: Int, line_number: Int) -> List<Caution> {
@@ -157,6 +184,30 @@ fn step_readings(schedule: Schedule) -> List<Text> {
   }
 
   readings
+}
+
+// A verdict names no year before the previewed one, but the file may be installed today.
+fn early_drifts(report: Report) -> List<Finding> {
+  claim every section in report.sections {
+    every job in section.jobs() {
+      if job.conversion.early_drift is some(drift) {
+        result.has(early_caution(section, job, drift, report.year))
+      }
+    }
+  }
+
+  report.sections.flat_map(section => section.jobs().filter_map(job => {
+    early_caution(section, job, try job.conversion.early_drift, report.year)
+  }))
+}
+
+fn early_caution(section: Section, job: ShiftedJob, drift: Drift, previewed: Int) -> Finding {
+  claim result.jobs == [Origin { server_id: section.id, line_number: job.line_number }]
+  claim result.caution.place == :above_jobs and result.caution.text.ends_with(" in {drift.year}.")
+
+  change = change_summary(drift.differences)
+  remark = "goes wrong before {previewed}: it {change} in {drift.year}."
+  about_line(section, job.line_number, remark)
 }
 
 fn about_line(section: Section, line_number: Int, remark: Str) -> Finding {

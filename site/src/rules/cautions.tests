@@ -7,7 +7,7 @@ import ./report { report_on }
 import ./samples { FreeSample }
 
 fn listed_for(fleet: Fleet) -> List<Text> {
-  cautions(report_on(fleet, 2027)).all.map(it => it.text)
+  cautions(report_on(fleet, 2027, 2027)).all.map(it => it.text)
 }
 
 fn cautions_for(first: Str, second: Str) -> List<Text> {
@@ -93,7 +93,7 @@ test "any fleet's cautions are listed, and placed in its file, as a plain model 
   hosts: Hosts,
 ) {
   set_time_limit(120s)
-  (report, expected) = (report_on(marked_fleet(hosts), 2027), expected_for(hosts))
+  (report, expected) = (report_on(marked_fleet(hosts), 2027, 2027), expected_for(hosts))
   expect cautions(report).all.map(it => it.text).sorted() == expected.tab
   expect checks_in(merged_crontab(report)) == expected.file
 }
@@ -113,7 +113,7 @@ test "a job has one caution just when it has a step on a single value, and no ne
     fitted: if is_fitted { [crontab] } else { [] },
   }
 
-  report = report_on(Fleet { servers: [server] }, 2027)
+  report = report_on(Fleet { servers: [server] }, 2027, 2027)
   expect cautions(report).all.size == Int(sample.has_lone_step())
   for line in report.jobs()[0].conversion.rewrite.lines {
     for item in line.words.join(",").split(',') {

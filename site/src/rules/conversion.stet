@@ -1,23 +1,34 @@
 // One schedule, moved to a new clock and checked.
 import ./audit { Difference, Rewrite, latest_time, lists_differences }
-import ./calendars { AnyYear, calendar_comes_soon, calendar_of, same_days, years_to_every_calendar }
+import ./calendars {
+  AnyYear, Calendar, calendar_comes_soon, calendar_of, same_days, years_to_every_calendar,
+}
 import ./clock { Offset, Year, day_of, first_day_of, minutes_per_day }
 import ./field { has_standard_steps }
 import ./planner
 import ./schedule { Schedule }
 
-// All that a conversion depends on.
-pub data Request { original: Schedule, from: Offset, to: Offset, year: Year, is_fitted: Bool }
+// All that a conversion depends on. `year` is the previewed one.
+pub data Request {
+  original: Schedule,
+  from: Offset,
+  to: Offset,
+  year: Year,
+  current_year: Year,
+  is_fitted: Bool,
+}
 
-// The first later year in which the lines go wrong, and how.
+// A year in which the lines go wrong, and how.
 pub data Drift { year: AnyYear, differences: List<Difference> }
 
 pub type Conversion {
   pub readonly request: Request,
   pub readonly rewrite: Rewrite,
   pub readonly differences: List<Difference>,
-  // This is only looked for if the previewed year is exact.
+  // The first after the previewed year. This is only looked for if the previewed year is exact.
   pub readonly drift: Drift?,
+  // The first from the current year on, if that's before the previewed one.
+  pub readonly early_drift: Drift?,
 }
   claim @rewrite.original == @request.original
     and @rewrite.from == @request.from
@@ -31,18 +42,21 @@ pub type Conversion {
   } else {
     @drift is none
   }
+  claim tells_first_wrong(@early_drift, @rewrite, @request.current_year, @year())
 
 pub type Verdict = exact | exact_this_year | inexact
 
 pub fn convert(request: Request) -> Conversion {
   claim result.request == request
 
-  Request { original, from, to, year, is_fitted } = request
+  Request { original, from, to, year, current_year, is_fitted } = request
   lines = planner.plan(original, Int(to) - from, year, is_fitted)
   rewrite = Rewrite { original, from, lines, to }
   differences = differences_in(rewrite, year)
   drift = if differences.is_empty() { first_drift(rewrite, year) } else { none }
-  Conversion { request, rewrite, differences, drift }
+  is_always_exact = differences.is_empty() and drift is none
+  early_drift = if is_always_exact { none } else { first_wrong(rewrite, current_year, year, Set()) }
+  Conversion { request, rewrite, differences, drift, early_drift }
 }
 
 pub fn Conversion.year(self) -> Year { @request.year }
@@ -65,6 +79,19 @@ pub fn Conversion.verdict(self) -> Verdict {
   if @drift is none { :exact } else { :exact_this_year }
 }
 
+// The earliest year that a job's warning and its caution name between them.
+spec fn Conversion.earliest_named(self) -> Int? {
+  if @early_drift is some(early) { return early.year }
+  if @differences.is_empty() { @drift?.year } else { @year() }
+}
+
+// Lines that are installed today can be trusted until then, whichever year was previewed.
+pub proof fn right_until_named(conversion: Conversion, year: AnyYear) {
+  require year >= conversion.request.current_year
+  require conversion.earliest_named() is not some(named) or year < named
+  claim is_exact_in(conversion.rewrite, year)
+}
+
 // At the instant when the new clock shows `time`, just one line fires if the original does, and
 // none does otherwise.
 spec fn fires_alike(rewrite: Rewrite, time: Int) -> Bool {
@@ -83,8 +110,17 @@ spec fn is_exact_in(rewrite: Rewrite, year: AnyYear) -> Bool {
 // It may only be none if no year ever goes wrong.
 spec fn tells_future(drift: Drift?, rewrite: Rewrite, previewed: Year) -> Bool {
   first = drift else return every year: AnyYear { is_exact_in(rewrite, year) }
-  first.year > previewed
-    and (every year in previewed..first.year { is_exact_in(rewrite, year) })
+  first.year > previewed and tells_first_wrong(drift, rewrite, previewed, first.year + 1)
+}
+
+// Whether `drift` has the first year to go wrong from `start` up to `end`, with all that differs in
+// it. It may only be none if none of them does.
+spec fn tells_first_wrong(drift: Drift?, rewrite: Rewrite, start: AnyYear, end: Int) -> Bool {
+  require end <= 9999
+
+  first = drift else return every year in start..end { is_exact_in(rewrite, year) }
+  start <= first.year < end
+    and (every year in start..first.year { is_exact_in(rewrite, year) })
     and not is_exact_in(rewrite, first.year)
     and lists_differences(
       first.differences,
@@ -108,15 +144,41 @@ fn differences_in(rewrite: Rewrite, year: AnyYear) -> List<Difference> {
   found
 }
 
-// Lines that are right for each of the 14 calendars are right for good, so each is checked once.
+// Lines that are right for each of the 14 calendars are right for good.
 fn first_drift(rewrite: Rewrite, previewed: Year) -> Drift? {
   proved require is_exact_in(rewrite, previewed)
   claim tells_future(result, rewrite, previewed)
 
-  var seen = Set.of([calendar_of(previewed)])
   proof stands_for_calendar(rewrite, previewed)
-  for year in previewed + 1..previewed + years_to_every_calendar + 1 {
-    invariant every earlier in previewed..year { seen.has(calendar_of(earlier)) }
+  end = previewed + years_to_every_calendar + 1
+  drift = first_wrong(rewrite, previewed + 1, end, Set.of([calendar_of(previewed)]))
+  if drift is not none { return drift }
+
+  prove every year: AnyYear { is_exact_in(rewrite, year) } by {
+    calendar_comes_soon(year, previewed)
+  }
+
+  none
+}
+
+// Each calendar is checked once, unless it's among those that are `known` to be right.
+fn first_wrong(rewrite: Rewrite, start: AnyYear, end: AnyYear, known: Set<Calendar>) -> Drift? {
+  proved require every other: AnyYear {
+    if known.has(calendar_of(other)) { is_exact_in(rewrite, other) }
+  }
+
+  claim tells_first_wrong(result, rewrite, start, end)
+  claim if result is none {
+    every year in start..end {
+      every other: AnyYear {
+        if calendar_of(other) == calendar_of(year) { is_exact_in(rewrite, other) }
+      }
+    }
+  }
+
+  var seen = copy known
+  for year in start..end {
+    invariant every earlier in start..year { seen.has(calendar_of(earlier)) }
     invariant every other: AnyYear {
       if seen.has(calendar_of(other)) { is_exact_in(rewrite, other) }
     }
@@ -125,10 +187,6 @@ fn first_drift(rewrite: Rewrite, previewed: Year) -> Drift? {
     differences = differences_in(rewrite, year)
     if not differences.is_empty() { return Drift { year, differences } }
     proof stands_for_calendar(rewrite, year)
-  }
-
-  prove every year: AnyYear { is_exact_in(rewrite, year) } by {
-    calendar_comes_soon(year, previewed)
   }
 
   none

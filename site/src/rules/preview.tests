@@ -5,7 +5,7 @@ import ./samples { Sample }
 
 test "the preview agrees with the schedules, minute by minute" (sample: Sample, offset: Offset) {
   server = Server { id: 1, name: "", offset, crontab: "{sample.text()} run" }
-  jobs = report_on(Fleet { servers: [server] }, 2028).jobs()
+  jobs = report_on(Fleet { servers: [server] }, 2028, 2028).jobs()
   rewrite = jobs[0].conversion.rewrite
   totals = daily_totals(jobs, 2028)
   expect totals.size == 366

@@ -49,11 +49,14 @@ pub type SkippedLine {
 }
   claim not @source.has('\n')
 
-pub fn report_on(fleet: Fleet, year: Year, memo: Memo = Memo.of([])) -> Report {
+// `year` is the previewed one.
+pub fn report_on(fleet: Fleet, year: Year, current_year: Year, memo: Memo = Memo.of([])) -> Report {
   // It has every server, and every line that was pasted there, once each and in order.
   claim result.target == fleet.target and result.year == year
   claim result.sections.size == fleet.servers.size
-  claim every i, section in result.sections { section.is_for(fleet.servers[i], fleet.target, year) }
+  claim every i, section in result.sections {
+    section.is_for(fleet.servers[i], fleet.target, year, current_year)
+  }
 
   // Each job has the settings that the lines above it in the merged crontab leave in force.
   claim every i, section in result.sections {
@@ -69,16 +72,19 @@ pub fn report_on(fleet: Fleet, year: Year, memo: Memo = Memo.of([])) -> Report {
   var sections = List<Section>(), settings = no_settings
   for done, server in fleet.servers {
     invariant sections.size == done and settings.are_left_by(set_by(sections))
-    invariant every i, section in sections { section.is_for(fleet.servers[i], fleet.target, year) }
+    invariant every i, section in sections {
+      section.is_for(fleet.servers[i], fleet.target, year, current_year)
+    }
+
     invariant every i, section in sections { have_settings(section.rows, set_by(sections[..i])) }
 
     var rows = List<Row>()
     for at, line in read_crontab(server.crontab) {
       invariant rows.size == at and settings.are_left_by(set_by(sections) + set_in(rows))
-      invariant every i, row in rows { row.is_for(i, server, fleet.target, year) }
+      invariant every i, row in rows { row.is_for(i, server, fleet.target, year, current_year) }
       invariant have_settings(rows, set_by(sections))
 
-      rows.push(row_for(line, settings, server, fleet.target, year, memo))
+      rows.push(row_for(line, settings, server, fleet.target, year, current_year, memo))
       settings = settings.after(line)
     }
 
@@ -100,6 +106,7 @@ fn row_for(
   server: Server,
   target: Offset,
   year: Year,
+  current_year: Year,
   memo: Memo,
 ) -> Row {
   // Each job is checked as its own schedule, on its own server's clock, against the chosen year.
@@ -111,6 +118,7 @@ fn row_for(
         from: server.offset,
         to: target,
         year,
+        current_year,
         is_fitted: server.fitted.has(line.text),
       }
   }
@@ -121,7 +129,15 @@ fn row_for(
 
   :job(job) = line.entry else return :kept(line)
   is_fitted = server.fitted.has(line.text)
-  request = Request { original: job.schedule, from: server.offset, to: target, year, is_fitted }
+  request = Request {
+    original: job.schedule,
+    from: server.offset,
+    to: target,
+    year,
+    current_year,
+    is_fitted,
+  }
+
   :shifted(ShiftedJob {
     id: "{server.id}-{line.number}",
     server_id: server.id,
@@ -134,15 +150,28 @@ fn row_for(
   })
 }
 
-pub spec fn Section.is_for(self, server: Server, target: Offset, year: Year) -> Bool {
+pub spec fn Section.is_for(
+  self,
+  server: Server,
+  target: Offset,
+  year: Year,
+  current_year: Year,
+) -> Bool {
   pasted = server.crontab.lines()
   @id == server.id
     and @offset == server.offset
     and @rows.size == pasted.size
-    and every i, row in @rows { row.is_for(i, server, target, year) }
+    and every i, row in @rows { row.is_for(i, server, target, year, current_year) }
 }
 
-spec fn Row.is_for(self, i: Int, server: Server, target: Offset, year: Year) -> Bool {
+spec fn Row.is_for(
+  self,
+  i: Int,
+  server: Server,
+  target: Offset,
+  year: Year,
+  current_year: Year,
+) -> Bool {
   pasted = server.crontab.lines()
   0 <= i < pasted.size and match self {
     // A line that has a time in it is never copied to the new clock as it is.
@@ -158,6 +187,7 @@ spec fn Row.is_for(self, i: Int, server: Server, target: Offset, year: Year) -> 
         from: server.offset,
         to: target,
         year,
+        current_year,
         is_fitted: server.fitted.has(it.source),
       }
   }

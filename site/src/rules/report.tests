@@ -14,7 +14,7 @@ test "each pasted line is copied, shifted or refused as its kind calls for, and 
   year: Year,
 ) {
   set_time_limit(120s)
-  report = report_on(fleet_of(pastes, target), year)
+  report = report_on(fleet_of(pastes, target), year, year)
   var all = List<(Kind, Text)>()
   for i, paste in pastes {
     lines = List.filled_by(paste.lines.size, at => (paste.kind_at(at), Text(paste.lines[at].text)))
@@ -35,9 +35,10 @@ test "what's remembered from one report doesn't change the next" (
 ) {
   set_time_limit(120s)
   fleet = fleet_of(pastes, target)
-  earlier = report_on(fleet, year).jobs()
-    + report_on(Fleet { ..fleet, target: 0 }, year).jobs()
-    + report_on(fleet, 2028).jobs()
-  expect report_on(fleet, year, Memo.of(earlier.map(job => job.conversion)))
-    == report_on(fleet, year)
+  earlier = report_on(fleet, year, year).jobs()
+    + report_on(Fleet { ..fleet, target: 0 }, year, year).jobs()
+    + report_on(fleet, 2028, 2028).jobs()
+    + report_on(fleet, year, 2000).jobs()
+  expect report_on(fleet, year, year, Memo.of(earlier.map(job => job.conversion)))
+    == report_on(fleet, year, year)
 }

@@ -7,7 +7,7 @@ fn unlike(first: Str, second: Str) -> Text {
     Server { id: 1, name: "", offset: 0, crontab: first },
     Server { id: 2, name: "", offset: 0, crontab: second },
   ]
-  [a, b] = report_on(Fleet { servers }, 2027).jobs() else panic("there aren't two jobs")
+  [a, b] = report_on(Fleet { servers }, 2027, 2027).jobs() else panic("there aren't two jobs")
   names = unlike_names([a.settings, b.settings])
   if names.is_empty() != (a.settings == b.settings) { panic("== disagrees") }
   names.join(" ")
