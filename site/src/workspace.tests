@@ -1,6 +1,7 @@
 import test_tabs { BrowserTab, becomes_true, css, open_tab, wait }
 import ./pages {
-  downloaded, downloaded_jobs, open_example, open_with_saved, open_with_tokyo, shown_year,
+  downloaded, downloaded_jobs, open_cities, open_example, open_with_saved, open_with_tokyo,
+  shown_year,
 }
 
 with test_tabs
@@ -158,6 +159,40 @@ test "Undo puts a server back in its place, and keeps what was done meanwhile" {
   tab.click("Undo")
   expect origins(tab) == ["tokyo-shop, line 1", "nyc-office, line 1", "Server 3, line 1"]
   expect downloaded_jobs(tab) == ["0 15 * * * a", "0 5 * * * b", "0 0 * * * c"]
+}
+
+fn toasts_shown(tab: BrowserTab) -> List<Text> { tab.texts(css("[data-kind]")) }
+
+fn undo_at(tab: BrowserTab, at: Int) {
+  tab.click(css("[data-kind]:nth-child({at + 1}) button", text: "Undo"))
+}
+
+fn undo(tab: BrowserTab, notice: Str) {
+  undo_at(tab, toasts_shown(tab).find_where(it => it.starts_with(notice)) else panic("no {notice}"))
+}
+
+test "two removed servers come back in their order, though the first is undone first" {
+  set_time_limit(120s)
+  tab = open_cities([(:tokyo, "0 3 * * * backup"), (:london, "MAILTO=\"\"\n0 4 * * * sync")])
+  before = downloaded(tab)
+  tab.click("Remove Tokyo")
+  tab.click("Remove London")
+  undo(tab, "Removed Tokyo")
+  undo(tab, "Removed London")
+  expect downloaded(tab) == before and not before.contains("CHECK")
+  tab.reload()
+  expect origins(tab) == ["Tokyo, line 1", "London, line 2"]
+}
+
+test "so does one that's put back before Clear all is undone" {
+  set_time_limit(120s)
+  tab = open_cities([(:tokyo, "@daily a"), (:london, "@daily b"), (:mumbai, "@daily c")])
+  tab.click("Remove London")
+  tab.click("Clear all")
+  undo(tab, "Removed London")
+  undo(tab, "Cleared all")
+  expect origins(tab) == ["Tokyo, line 1", "London, line 1", "Mumbai, line 1"]
+  expect tab.count(css(".server")) == 3
 }
 
 test "removing the first server leaves the others with their own text" {
