@@ -1,8 +1,11 @@
+import json
+import random
 import test_tabs { BrowserTab, becomes_true, css, open_tab, wait }
 import ./pages {
   downloaded, downloaded_jobs, open_cities, open_example, open_with_saved, open_with_tokyo,
   shown_year,
 }
+import ./rules/fleet { Server }
 
 with test_tabs
 
@@ -193,6 +196,44 @@ test "so does one that's put back before Clear all is undone" {
   undo(tab, "Cleared all")
   expect origins(tab) == ["Tokyo, line 1", "London, line 1", "Mumbai, line 1"]
   expect tab.count(css(".server")) == 3
+}
+
+// The file has a heading for a blank server too, and calls one that has no name by its id.
+test "undoing every removal, in any order and with no other edit, gives back the same file" {
+  set_time_limit(120s)
+  var rng = random.new(u8(each(0..4))), ids: List<Int> = [1, 2, 3, 4]
+  rng.shuffle(edit ids)
+  var servers: List<Server> = [
+    Server { id: ids[0], name: "Tokyo", offset: 540, crontab: "@daily a" },
+    Server { id: ids[1], name: "", offset: 0, crontab: "@daily b" },
+    Server { id: ids[2], name: "", offset: 330, crontab: "@daily c" },
+    Server { id: ids[3], name: "", offset: 60, crontab: "" },
+  ]
+  rng.shuffle(edit servers)
+  tab = open_with_saved(json.encode(Fleet { servers }))
+  (file, order) = (downloaded(tab), servers.filter(it => not it.is_blank()).map(it => it.title()))
+
+  for _ in 0..4 {
+    tab.click("Jobs")
+    var steps = 0
+    while steps < 6 or not toasts_shown(tab).is_empty() {
+      shown = origins(tab).map(it => Text(it.cut(',').0))
+      expect shown == order.filter(title => shown.has(title))
+
+      on_offer = toasts_shown(tab).size
+      if on_offer > 0 and (steps >= 6 or shown.is_empty() or rng.below(3) == 0) {
+        undo_at(tab, rng.below(on_offer))
+      } else if rng.below(3) == 0 {
+        tab.click("Clear all")
+      } else {
+        tab.click("Remove {shown[rng.below(shown.size)]}")
+      }
+
+      steps += 1
+    }
+
+    expect downloaded(tab) == file
+  }
 }
 
 test "removing the first server leaves the others with their own text" {
