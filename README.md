@@ -43,6 +43,10 @@ file after `# CHECK: `. An `@reboot` job has no card, so its cautions are only o
 Run once. It changes nothing else, and isn't saved. The calendar is shaded from the quietest day that has
 runs to the busiest. If those have as many runs as each other, they get the darkest shade.
 
+Remove and Clear all each have an **Undo**. Servers come back in the order that they had, whichever is pressed first, and
+those added since stay below them. Undoing Clear all takes away any of those that are still blank. A server that has no
+name comes back with its number, unless one that has been typed into has taken it.
+
 ## Joining lines
 
 **Join lines with the same command** is off at first, and is saved. Two or more jobs, from any servers, form
@@ -139,8 +143,9 @@ and every setting, is only tested. If it missed one, a join could lose runs or c
 ### Servers
 
 - **Adding servers, or putting them back with Undo, loses no other** that has a name or any text. Each comes back as it was
-  typed, with an id of its own, so Remove and a fit can't act on the wrong one. Its place in the list isn't proved,
-  and can be wrong (see REVIEWS.md).
+  typed, with an id of its own, so Remove and a fit can't act on the wrong one.
+- **Undo keeps the servers in order of rank,** whichever is pressed first. A server is ranked when it or another is
+  removed. That the ranks follow the list is only tested, as is that undoing every removal gives back the same file.
 
 ### What's only tested
 
@@ -192,7 +197,7 @@ what a word of cron means, and they'd still hold if every line were refused. So 
 - Fitting is off until it's asked for, and editing a line drops its fit.
 - A job that goes by weekdays in some months keeps to those months, and is flagged if its runs cross out of
   them. Some, such as `0 1 * 6 1` from UTC+09:00, have lasting lines that the planner doesn't look for.
-- A removal can be undone for ten seconds.
+- A removal can be undone for ten seconds. Removing a blank server has no Undo.
 - Saved data that's damaged is set aside without a notice.
 - Run once goes by the command's text, so it doesn't follow a command that's edited.
 - A description can leave out which minutes a step falls on: `5-59/15 * * * *` is "Every 15 minutes around the clock".

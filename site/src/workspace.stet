@@ -4,7 +4,7 @@ import time
 import widgets/toasts
 import ./rules/clock { Offset, Year, date_of }
 import ./rules/example { example }
-import ./rules/fleet { Fleet }
+import ./rules/fleet { Clearings, Fleet }
 import ./rules/memo { Memo }
 import ./rules/report { ShiftedJob, report_on }
 import ./views/server_card { ServerCard }
@@ -16,6 +16,7 @@ var current_year: Year = year_now()
 pub var year: Year = @fleet.opening_year(@current_year)
 
 var memo = Memo.of([])
+var clearings: Clearings = Map()
 
 pub live report = report_on(@fleet, @year, @current_year, @memo)
 
@@ -61,20 +62,23 @@ pub fn add_server() -> Int { @fleet.add_server() }
 action remove_server(id: Int) {
   overlap if running
 
-  position = @fleet.servers.find_where(server => server.id == id) else return
-  removed = @fleet.servers.remove(position)
+  removed = @fleet.remove(id) else return
   if removed.is_blank() { return }
   if await toasts.show_with_button("Removed {removed.title()}", "Undo") {
-    @fleet.insert(position, [removed])
+    @fleet.insert([removed])
   }
 }
 
 pub action clear_servers() {
   overlap if running
 
-  removed = replace(edit @fleet.servers, [])
-  Window.focus("name-{@fleet.add_server()}")
-  if await toasts.show_with_button("Cleared all servers", "Undo") { @fleet.fill_with(removed) }
+  since = @fleet.clear(edit @clearings)
+  Window.focus("name-{@fleet.servers[0].id}")
+  if await toasts.show_with_button("Cleared all servers", "Undo") {
+    @fleet.undo_clear(edit @clearings, since)
+  } else {
+    _ = @clearings.swap_remove(since)
+  }
 }
 
 pub fn load_example() { @fleet.fill_with(example.servers) }

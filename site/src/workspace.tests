@@ -198,6 +198,22 @@ test "so does one that's put back before Clear all is undone" {
   expect tab.count(css(".server")) == 3
 }
 
+test "the order holds when each removal is in another tab, and a server is added meanwhile" {
+  set_time_limit(120s)
+  tab = open_cities([(:tokyo, "@daily a"), (:london, "@daily b")])
+  other = open_tab("/")
+  tab.click("Remove Tokyo")
+  expect becomes_true(1s, () => origins(other) == ["London, line 1"])
+  other.click("Remove London")
+  other.click("Add a server")
+  other.type("Crontab of Server 1", "@daily c")
+  expect becomes_true(1s, () => origins(tab) == ["Server 1, line 1"])
+  undo(tab, "Removed Tokyo")
+  expect becomes_true(1s, () => origins(other).size == 2)
+  undo(other, "Removed London")
+  expect origins(other) == ["Tokyo, line 1", "London, line 1", "Server 1, line 1"]
+}
+
 // The file has a heading for a blank server too, and calls one that has no name by its id.
 test "undoing every removal, in any order and with no other edit, gives back the same file" {
   set_time_limit(120s)

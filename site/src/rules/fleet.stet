@@ -9,6 +9,9 @@ pub data Server {
   crontab: Text,
   // The text of each line that's to be fitted to the previewed year's dates.
   fitted: List<Text> = [],
+  // Where it stands among the servers, counting those that have been removed. Each removal gives
+  // one to the servers that have none yet.
+  rank: Int? = none,
 }
 
 pub data Fleet {
@@ -20,6 +23,7 @@ pub data Fleet {
   run_once: List<Text> = [],
   // Whether the merged crontab says in words when each line runs.
   is_describing: Bool = false,
+  next_rank: Int = 0,
 }
 
 pub Server is Json
@@ -83,27 +87,95 @@ pub fn Fleet.set_run_once(edit self, command: Str, is_on: Bool) {
 // Whether nothing has been typed into it.
 pub fn Server.is_blank(self) -> Bool { @name.is_blank() and @crontab.is_blank() }
 
-// Puts servers in at a position, or at the end if that's gone. One whose id is taken gets another.
-pub fn Fleet.insert(edit self, position: Int, servers: [Server]) {
-  claim if (old self).has_own_ids() { @has_own_ids() }
-  claim @servers.size == old @servers.size + servers.size
-  claim every server in old @servers { @servers.has(server) }
-  claim every server in servers { @has_copy_of(server) }
+// One that has no rank was added since the last removal, so it's below any that could come back.
+fn Server.place(self) -> Int { @rank else Int.max_value() }
 
-  for i, server in servers {
-    id = if @servers.any(other => other.id == server.id) { @unused_id() } else { server.id }
-    @servers.insert(min(position + i, @servers.size), Server { ..server, id })
+fn Fleet.give_ranks(edit self) {
+  for edit server in @servers {
+    if server.rank is not none { continue }
+    server.rank = @next_rank
+    @next_rank += 1
   }
 }
 
-// Puts servers at the top, in place of any that are blank.
+// Returns what `insert` needs to put the server back.
+pub fn Fleet.remove(edit self, id: Int) -> Server? {
+  position = try @servers.find_where(server => server.id == id)
+  @give_ranks()
+  @servers.remove(position)
+}
+
+// What each Clear all removed, by the rank of the blank server that it left.
+pub type Clearings = Map<Int, List<Server>>
+
+// Leaves one blank server, and returns its rank.
+pub fn Fleet.clear(edit self, edit clearings: Clearings) -> Int {
+  @give_ranks()
+  since = copy @next_rank
+  clearings[since] = replace(edit @servers, [])
+  _ = @add_server()
+  @give_ranks()
+  since
+}
+
+// Blank servers that were added since then go, even if a later Clear all is holding them.
+pub fn Fleet.undo_clear(edit self, edit clearings: Clearings, since: Int) {
+  claim if (old self).has_own_ids() { @has_own_ids() }
+  claim if (old self).is_in_order() { @is_in_order() }
+  claim every server in old @servers { server.is_blank() or @servers.has(server) }
+  claim if (old clearings).get(since) is some(cleared) {
+    every server in cleared { @has_copy_of(server) }
+  }
+
+  cleared = clearings.swap_remove(since) else panic("this Clear all has been forgotten")
+  @servers.retain(server => not server.is_blank() or server.place() < since)
+  for _, edit held in clearings {
+    held.retain(server => not server.is_blank() or server.place() < since)
+  }
+
+  @insert(cleared)
+}
+
+// Puts servers in by their ranks. One whose id is taken gets another, unless it was taken by a
+// newer server that's blank. That gives it up, since the file calls a server that has no name by
+// its id.
+pub fn Fleet.insert(edit self, servers: [Server]) {
+  claim if (old self).has_own_ids() { @has_own_ids() }
+  claim if (old self).is_in_order() { @is_in_order() }
+  claim @servers.size == old @servers.size + servers.size
+  claim every server in old @servers {
+    if server.is_blank() { @has_copy_of(server) } else { @servers.has(server) }
+  }
+
+  claim every server in servers { @has_copy_of(server) }
+
+  for server in servers {
+    var id = server.id
+    if @servers.find_where(other => other.id == id) is some(at) {
+      gives_way = @servers[at].is_blank() and @servers[at].place() > server.place()
+      if gives_way { @servers[at].id = @unused_id() } else { id = @unused_id() }
+    }
+
+    position = @servers.find_where(other => other.place() > server.place()) else @servers.size
+    @servers.insert(position, Server { ..server, id })
+  }
+}
+
+// Puts servers in, in place of any that are blank.
 pub fn Fleet.fill_with(edit self, servers: [Server]) {
   claim if (old self).has_own_ids() { @has_own_ids() }
   claim every server in old @servers { server.is_blank() or @servers.has(server) }
   claim every server in servers { @has_copy_of(server) }
 
   @servers.retain(server => not server.is_blank())
-  @insert(0, servers)
+  @insert(servers)
+}
+
+// The order decides which settings a job inherits.
+pub spec fn Fleet.is_in_order(self) -> Bool {
+  every later in 0..@servers.size {
+    every earlier in 0..later { @servers[earlier].place() <= @servers[later].place() }
+  }
 }
 
 // A server is removed or fitted by its id, so one that shared an id could be hit by mistake.
