@@ -1,5 +1,5 @@
 import test_tabs { css }
-import ../pages { downloaded, flip_run_once, open_joining, open_with_both }
+import ../pages { cautions_on_tab, downloaded, flip_run_once, open_joining, open_with_both }
 
 with test_tabs
 
@@ -43,4 +43,22 @@ test "a card that offers Run once needs attention, whether that's on or off" {
   expect tab.texts(css(".job h3")) == ["a", "a"]
   flip_run_once(tab)
   expect tab.texts(css(".job h3")) == ["a", "a"] and tab.count(css(".once input:checked")) == 2
+}
+
+test "a line that isn't converted needs attention, until it's mended" {
+  set_time_limit(120s)
+  sentence = "Line 1 of Tokyo wasn't converted, so cron will ignore it."
+  tab = open_with_both("0 3 * * sat-sun backup\n0 4 * * * sync", "")
+  expect not tab.is_visible(sentence)
+  tab.click(filter)
+  expect tab.is_visible(sentence) and tab.count(css(".job")) == 0
+  expect not tab.is_visible("No job needs attention")
+  expect cautions_on_tab(tab) == [sentence]
+  expect downloaded(tab).lines()[3..6]
+    == ["# NOT CONVERTED: 0 3 * * sat-sun backup", "# Was 0 4 * * *", "0 19 * * * sync"]
+
+  tab.type("Crontab of Tokyo", "0 3 * * 6,0 backup\n0 4 * * * sync")
+  expect not tab.is_visible("Before you install this")
+  tab.click("Jobs")
+  expect tab.is_visible("No job needs attention") and not tab.is_visible(sentence)
 }
