@@ -82,12 +82,13 @@ pub fn checks_in(file: Str) -> List<List<Text>> {
   groups
 }
 
-// `tab` is sorted, and `file` is in the form that checks_in gives.
-pub data Expected { tab: List<Text>, cards: List<List<Text>>, file: List<List<Text>> }
+// The tab's list has `unconverted` and then `tab`, which is sorted here. `file` is in the form that
+// checks_in gives.
+pub data Expected { unconverted: List<Text>, tab: List<Text>, cards: List<List<Text>>, file: List<List<Text>> }
 
 pub fn expected_for(hosts: [Host]) -> Expected {
   var tab = Command.all.flat_map(command => shared(hosts, command))
-  var cards = List<List<Text>>(), file = List<List<Text>>()
+  var unconverted = List<Text>(), cards = List<List<Text>>(), file = List<List<Text>>()
   for i, host in hosts {
     first_job = host.lines.find_where(line => line is :job(_, _))
     under_heading = first_job.map(at => inherited(hosts[..i], host, at)) else []
@@ -95,13 +96,14 @@ pub fn expected_for(hosts: [Host]) -> Expected {
     file.push(under_heading)
 
     for at, line in host.lines {
+      origin = "Line {2 * at + 2} of {host.name.title}"
+      if line is :refused(_) { unconverted.push("{origin} wasn't converted, so cron will ignore it.") }
       :job(timing, command) = line else {
         file.push([])
         continue
       }
 
       var own = List<Text>()
-      origin = "Line {2 * at + 2} of {host.name.title}"
       if command == :log and host.is_moved {
         own.push("{origin} calls date, which will now answer by the new clock.")
       }
@@ -119,7 +121,7 @@ pub fn expected_for(hosts: [Host]) -> Expected {
     }
   }
 
-  Expected { tab: tab.sorted(), cards, file }
+  Expected { unconverted, tab: tab.sorted(), cards, file }
 }
 
 fn inherited(earlier: [Host], host: Host, at: Int) -> List<Text> {

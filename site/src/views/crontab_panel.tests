@@ -137,7 +137,8 @@ test "the tab, the cards and the file agree on any fleet's cautions" {
   hosts = full_hosts(u8(each(0..12)))
   (tab, expected) = (open_with_saved(json.encode(marked_fleet(hosts))), expected_for(hosts))
   expect cautions_on_cards(tab) == expected.cards
-  expect cautions_on_tab(tab).sorted() == expected.tab
+  (listed, count) = (cautions_on_tab(tab), expected.unconverted.size)
+  expect listed[..count] == expected.unconverted and listed[count..].sorted() == expected.tab
   expect checks_in(downloaded(tab)) == expected.file
 }
 

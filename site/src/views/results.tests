@@ -1,5 +1,7 @@
+import random
 import test_tabs { css }
 import ../pages { cautions_on_tab, downloaded, flip_run_once, open_joining, open_with_both }
+import ../rules/pasted { Line, Paste }
 
 with test_tabs
 
@@ -61,4 +63,33 @@ test "a line that isn't converted needs attention, until it's mended" {
   expect not tab.is_visible("Before you install this")
   tab.click("Jobs")
   expect tab.is_visible("No job needs attention") and not tab.is_visible(sentence)
+}
+
+test "whatever is pasted, each line that cron will ignore is named in both places, in order" {
+  set_time_limit(120s)
+  tab = open_with_both("@daily a", "")
+  tab.click(filter)
+
+  // Tokyo has each kind of line in turn. The rest are few, so that some fleets have no job at all.
+  var rng = random.new(1)
+  for first in Line.all[..] + Line.all {
+    var sentences = List<Text>()
+    for name in ["Tokyo", "New York"] {
+      drawn = List.filled_by(rng.below(3), _ => Line.all[rng.below(Line.all.size)])
+      lines = if name == "Tokyo" { [first] + drawn } else { drawn }
+      paste = Paste { name, offset: 0, lines, is_fitted: false, has_crlf: false }
+      tab.type("Crontab of {name}", lines.map(line => line.text).join("\n"))
+      for at in 0..lines.size {
+        if paste.kind_at(at) != :refused { continue }
+        sentences.push("Line {at + 1} of {name} wasn't converted, so cron will ignore it.")
+      }
+    }
+
+    expect tab.texts(css(".unconverted li")) == sentences
+    expect sentences.is_empty() or not tab.is_visible("No job needs attention")
+    listed = cautions_on_tab(tab)
+    expect listed.count(it => it.contains("converted")) == sentences.size
+    expect listed[..sentences.size] == sentences
+    tab.click("Jobs")
+  }
 }
