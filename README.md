@@ -40,8 +40,12 @@ file after `# CHECK: `. An `@reboot` job has no card, so its cautions are only o
 | A job's lines go wrong before the previewed year, in the current one (in UTC) or a later one. The first is named, and counted whole | That job | Above it |
 
 **Show only jobs that need attention** hides each card that's plain Exact, has no caution and doesn't offer
-Run once. It changes nothing else, and isn't saved. The calendar is shaded from the quietest day that has
-runs to the busiest. If those have as many runs as each other, they get the darkest shade.
+Run once. While it's on, the Jobs tab also has a sentence for each line that wasn't converted, in the file's order, and
+doesn't then say that no job needs attention. "Before you install this", on New crontab, always begins with those
+sentences. The switch changes nothing else, and isn't saved.
+
+The calendar is shaded from the quietest day that has runs to the busiest. If those have as many runs as each other,
+they get the darkest shade.
 
 Remove and Clear all each have an **Undo**. Servers come back in the order that they had, whichever is pressed first, and
 those added since stay below them. Undoing Clear all takes away any of those that are still blank. A server that has no
@@ -171,6 +175,7 @@ what a word of cron means, and they'd still hold if every line were refused. So 
 - Which cautions there are, and that the tab, the cards and the file agree on them. All three are
   compared with a plain model.
 - The counts in a warning, the calendar's runs and shade for each day, and which cards need attention.
+- That each line that wasn't converted is named on New crontab, and on the Jobs tab while it's filtered.
 - That every job is in the list that the cards, the totals and joining use.
 - Saving, the year that the page opens on, that it follows the current year, what Undo remembers, and all that the page draws.
 

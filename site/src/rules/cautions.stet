@@ -70,6 +70,13 @@ pub fn Cautions.for_job(self, server_id: Int, line_number: Int) -> List<Caution>
   @by_job.get(Origin { server_id, line_number }) else []
 }
 
+// These aren't cautions, since such a line has no card, and the file has its own comment for it.
+pub fn unconverted_notes(report: Report) -> List<Text> {
+  report.sections.flat_map(section => section.skipped().map(line => {
+    "Line {line.line_number} of {section.title} wasn't converted, so cron will ignore it."
+  }))
+}
+
 // A setting such as PATH holds to the end of the file, and cron has no way to unset it.
 fn leaked_settings(report: Report) -> List<Finding> {
   var found = List<Finding>(), set_by = Map<Text, Text>()

@@ -2,20 +2,20 @@
 import browser
 import extra/code_view
 import extra/viewer_parts
-import ../rules/cautions { cautions }
+import ../rules/cautions { cautions, unconverted_notes }
 import ../rules/merged { merged_crontab }
 import ../rules/report { Report }
 import ../workspace
 
 pub view CrontabPanel(report: Report) {
   live text = merged_crontab(report, is_describing: workspace.fleet.is_describing)
-  live notes = cautions(report).all
+  live notes = unconverted_notes(report) + cautions(report).all.map(caution => caution.text)
 
   if not @notes.is_empty() {
     <aside class="cautions" aria-labelledby="cautions-title">
       <h3 id="cautions-title">"Before you install this"</h3>
       <ul>
-        for i, note in @notes key i { <li>{note.text}</li> }
+        for i, note in @notes key i { <li>{note}</li> }
       </ul>
     </aside>
   }

@@ -58,6 +58,16 @@ h2 {
   font-size: 0.8rem;
 }
 
+.unconverted {
+  margin: 0 0 0.85rem;
+  padding: 0.75rem 1rem 0.75rem 2.1rem;
+  border: 1px solid color-mix(in srgb, var(--drift) 35%, transparent);
+  border-radius: var(--radius);
+  background: color-mix(in srgb, var(--drift) 7%, var(--card));
+  font-size: 0.875rem;
+  overflow-wrap: anywhere;
+}
+
 label {
   width: fit-content;
 }

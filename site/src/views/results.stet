@@ -1,6 +1,6 @@
 // The totals, and the tabs that hold the details.
 import widgets/tabs
-import ../rules/cautions { Cautions, cautions }
+import ../rules/cautions { Cautions, cautions, unconverted_notes }
 import ../rules/report { Report, ShiftedJob, Totals }
 import ../rules/standing { Standing, standings }
 import ../workspace
@@ -81,11 +81,12 @@ view Jobs(report: Report, edit is_filtered: Bool, on.preview: Text) {
   var unfolded = Set<Text>()
   live jobs = report.jobs()
   live noted = cautions(report)
+  live unconverted = unconverted_notes(report)
   live standing = standings(@jobs, report.groups, @unfolded)
   live shown =
     @jobs.filter(job => not @is_filtered or needs_attention(job, @noted, @standing[job.id]))
 
-  if not @jobs.is_empty() {
+  if not @jobs.is_empty() or not @unconverted.is_empty() {
     <div class="filter">
       <label>
         <input type="checkbox" role="switch" checked={edit @is_filtered}/>
@@ -95,6 +96,11 @@ view Jobs(report: Report, edit is_filtered: Bool, on.preview: Text) {
         if @is_filtered { "Showing {@shown.size} of {@jobs.size.with_noun("job")}" }
       </small>
     </div>
+  }
+  if @is_filtered and not @unconverted.is_empty() {
+    <ul class="unconverted" aria-label="Lines that weren't converted">
+      for i, note in @unconverted key i { <li>{note}</li> }
+    </ul>
   }
   <div class="jobs">
     for job in @shown {
@@ -115,7 +121,7 @@ view Jobs(report: Report, edit is_filtered: Bool, on.preview: Text) {
           " into a server, and choose its clock."
         </p>
       </div>
-    } else if @shown.is_empty() {
+    } else if @shown.is_empty() and @unconverted.is_empty() {
       <div class="empty"><h3>"No job needs attention"</h3></div>
     }
   </div>

@@ -65,6 +65,13 @@ test "a line that isn't converted needs attention, until it's mended" {
   expect tab.is_visible("No job needs attention") and not tab.is_visible(sentence)
 }
 
+test "the filter is offered even if no line was converted" {
+  set_time_limit(120s)
+  tab = open_with_both("0 3 * * sat-sun backup", "")
+  tab.click(filter)
+  expect tab.is_visible("Line 1 of Tokyo wasn't converted, so cron will ignore it.")
+}
+
 test "whatever is pasted, each line that cron will ignore is named in both places, in order" {
   set_time_limit(120s)
   tab = open_with_both("@daily a", "")
