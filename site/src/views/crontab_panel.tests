@@ -24,6 +24,18 @@ test "a call of date is cautioned on its card and above its lines, unless its cl
   expect not downloaded(tab).contains("CHECK")
 }
 
+test "the caution about date goes by the TZ above the job, and whose that is" {
+  set_time_limit(120s)
+  tokyo = "0 1 * * * echo $(date)\nTZ=Asia/Tokyo\n0 1 8-14 * * [ $(date +\\%u) = 1 ] && bill"
+  tab = open_cities([(:tokyo, tokyo), (:london, "0 4 * * * stamp $(date)")])
+  leak = "TZ is set by Tokyo, and will now apply to jobs from London too."
+  by_clock = "Line 1 of Tokyo calls date, which will now answer by the new clock."
+  by_zone = "Line 1 of London calls date, which will now answer by the TZ that Tokyo sets."
+  expect cautions_on_cards(tab) == [[by_clock], [], [leak, by_zone]]
+  expect cautions_on_tab(tab) == [leak, by_clock, by_zone]
+  expect checks_in(downloaded(tab)) == [[by_clock], [leak, by_zone]]
+}
+
 test "an inherited setting is under the heading, and on the cards until it's set again" {
   set_time_limit(120s)
   caution = "PATH is set by Tokyo, and will now apply to jobs from New York too."
