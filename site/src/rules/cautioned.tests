@@ -19,6 +19,7 @@ pub table Command | text: Str {
 pub table Setting | word: Str {
   path            | "PATH"
   mail            | "MAILTO"
+  zone            | "TZ"
 }
 
 // With so few names, two servers often have the same one.
@@ -104,8 +105,8 @@ pub fn expected_for(hosts: [Host]) -> Expected {
       }
 
       var own = List<Text>()
-      if command == :log and host.is_moved {
-        own.push("{origin} calls date, which will now answer by the new clock.")
+      if command == :log and new_clock_of_date(hosts[..i], host, at) is some(clock) {
+        own.push("{origin} calls date, which will now answer by {clock}.")
       }
 
       if timing == :stepped {
@@ -122,6 +123,16 @@ pub fn expected_for(hosts: [Host]) -> Expected {
   }
 
   Expected { unconverted, tab: tab.sorted(), cards, file }
+}
+
+// It's none if date answers as it did on the job's old server.
+fn new_clock_of_date(earlier: [Host], host: Host, at: Int) -> Text? {
+  if host.lines[..at].has(:setting(:zone)) { return none }
+  if earlier.last_where(other => other.lines.has(:setting(:zone))) is some(setter) {
+    return "the TZ that {setter.name.title} sets"
+  }
+
+  if host.is_moved { "the new clock" } else { none }
 }
 
 fn inherited(earlier: [Host], host: Host, at: Int) -> List<Text> {
