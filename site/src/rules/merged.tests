@@ -132,7 +132,7 @@ test "so does its caution about the years from the current one until the preview
     }
   }
 
-  written = merged_crontab(report).lines().filter(line => line.contains(" goes wrong before "))
+  written = merged_crontab(report).lines().filter(line => line.starts_with("# CHECK: Line "))
   expect written.map(line => Text(line)) == expected
 }
 
