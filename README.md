@@ -35,7 +35,8 @@ file after `# CHECK: `. An `@reboot` job has no card, so its cautions are only o
 |-|-|-|
 | A setting is inherited from another server | That server's, until it sets that name itself | Once, under the server's heading |
 | A command is on two or more servers | Each that has the command | Above each job |
-| A command calls `date`, and its clock changes | That job | Above it |
+| A command calls `date`, its clock changes, and no `TZ` is set above it in the merged file | That job | Above it |
+| A command calls `date`, and the last `TZ` above it is from another server, even if its clock stays | That job | Above it |
 | A schedule has a step on a single value, such as `5/20` | That job | Above it |
 | A job's lines go wrong before the previewed year, in the current one (in UTC) or a later one. The first is named, and counted whole | That job | Above it |
 

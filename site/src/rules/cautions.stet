@@ -157,13 +157,30 @@ fn shared_commands(report: Report) -> List<Finding> {
   found
 }
 
-// Commands are never altered, so one that tests the date may need its author's attention.
+// Commands are never altered, so one that tests the date may need its author's attention. `date`
+// answers by the last TZ above it, so nothing changes for a job that's below its own server's.
 fn clock_readers(report: Report) -> List<Finding> {
-  report.sections.filter(section => section.offset != report.target).flat_map(section => {
-    commands_of(section).filter(it => it.text.split_in(word_breaks).has("date")).map(it => {
-      about_line(section, it.job.line_number, "calls date, which will now answer by the new clock.")
-    })
-  })
+  var found = List<Finding>(), setter: Text? = none
+  for section in report.sections {
+    invariant setter is not some(title) or not title.has('\n')
+
+    if setter is not none or section.offset != report.target {
+      clock = if setter is some(title) { "the TZ that {title} sets" } else { "the new clock" }
+      remark = "calls date, which will now answer by {clock}."
+      exposed = Set.of(jobs_before_setting(section, "TZ"))
+      for command in commands_of(section) {
+        if exposed.has(command.job) and command.text.split_in(word_breaks).has("date") {
+          found.push(about_line(section, command.job.line_number, remark))
+        }
+      }
+    }
+
+    if section.rows.any(row => row is :kept(SourceLine { entry: :setting("TZ"), .. })) {
+      setter = section.title
+    }
+  }
+
+  found
 }
 
 // The old server may not have read "5/20" as the page does, whether or not that field moves.

@@ -46,6 +46,17 @@ test "a clock that stays as it is gets no caution, even if it isn't UTC" {
     == ["Line 1 of west calls date, which will now answer by the new clock."]
 }
 
+test "TZ counts however it's written, but not in a comment or as the end of another name" {
+  for line in ["TZ=UTC", " TZ = ", "'TZ'=UTC"] {
+    expect cautions_for("{line}\n@daily date", "") == []
+  }
+
+  for line in ["# TZ=UTC", "MY_TZ=UTC"] {
+    expect cautions_for("{line}\n@daily date", "")
+      == ["Line 2 of east calls date, which will now answer by the new clock."]
+  }
+}
+
 test "a setting that reaches a third server is put down to the last one that set it" {
   servers: List<Server> = [
     Server { id: 1, name: "east", offset: 0, crontab: "PATH=/a" },
