@@ -14,6 +14,22 @@ test described {
   "0 0 1-31 * 1"            => "At 00:00, every day"
 }
 
+// The months limit the date as well as the weekday.
+test described {
+  "0 0 13 3 5"         => "At 00:00, in Mar, on the 13th and also on Fri"
+  "0 16 30 4,6,9,11 0" => "At 16:00, in Apr, Jun, Sep and Nov, on the 30th and also on Sun"
+  "0 0 13 * 5"         => "At 00:00, on the 13th and also on Fri"
+  "0 0 13 3 */7"       => "At 00:00, on the 13th, but only on Sun in Mar"
+}
+
+// A step's first minute is given once, unless it's on the hour.
+test described {
+  "5-55/10 * * * *"     => "Every 10 minutes from :05 around the clock, every day"
+  "5-59/20 1,5,9 * * *" => "Every 20 minutes from :05 in hours 1, 5 and 9, every day"
+  "*/10 * * * *"        => "Every 10 minutes around the clock, every day"
+  "5-59/15 9-17 * * *"  => "Every 15 minutes from 09:05 to 17:50, every day"
+}
+
 fn blames(text: Str, cause: Str) -> Bool { obstacle(Schedule.read(text)).contains(cause) }
 
 test "each kind of schedule is given its own reason for not lasting" {

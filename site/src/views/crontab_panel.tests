@@ -194,6 +194,18 @@ test "each of a job's lines has its own description" {
   ]
 }
 
+test "the card and the file both say which months a date is in, and where a step starts" {
+  set_time_limit(120s)
+  words: List<Text> = [
+    "At 00:00, in Mar, on the 13th and also on Fri",
+    "Every 10 minutes from :05 around the clock, every day",
+  ]
+  tab = open_describing([(:london, "0 0 13 3 5 a\n5-55/10 * * * * b")])
+  expect below_heading(tab) == ["# {words[0]}", "0 0 13 3 5 a", "# {words[1]}", "5-55/10 * * * * b"]
+  tab.click("Jobs")
+  expect tab.texts(css(".before small")) == words and tab.texts(css(".after small")) == words
+}
+
 test "a pasted comment, a setting, a job at boot and a caution stay as they are" {
   set_time_limit(120s)
   crontab = "# Was weekly until May\nMAILTO=ops\n@reboot warm\n@daily stamp $(date)"
