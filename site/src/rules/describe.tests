@@ -1,3 +1,7 @@
+import ./clock { CronDay }
+import ./read_back { days_where, read_back }
+import ./samples { FreeSample }
+
 fn described(text: Str) -> Text { describe(Schedule.read(text)) }
 
 test described {
@@ -28,6 +32,29 @@ test described {
   "5-59/20 1,5,9 * * *" => "Every 20 minutes from :05 in hours 1, 5 and 9, every day"
   "*/10 * * * *"        => "Every 10 minutes around the clock, every day"
   "5-59/15 9-17 * * *"  => "Every 15 minutes from 09:05 to 17:50, every day"
+}
+
+fn expect_read_back(text: Str) {
+  schedule = Schedule.read(text)
+  runs = read_back(describe(schedule))
+  expect runs.times == schedule.minutes_of_day()
+  expect runs.days
+    == days_where((month, day, weekday) => schedule.days.has(CronDay { month, day, weekday }))
+}
+
+test "read back from its words alone, a description gives exactly its line's runs" (
+  sample: FreeSample,
+) {
+  set_time_limit(120s)
+  expect_read_back(sample.text())
+}
+
+test "so does that of each step in the minutes, wherever it starts and ends" {
+  set_time_limit(120s)
+  (hours, last) = (each("*", "9", "9-17", "1,5,9", "*/5"), each(40, 59))
+  for step in 1..=30 {
+    for first in 0..=step { expect_read_back("{first}-{last}/{step} {hours} * * *") }
+  }
 }
 
 fn blames(text: Str, cause: Str) -> Bool { obstacle(Schedule.read(text)).contains(cause) }
