@@ -92,6 +92,10 @@ comments, as they're shown, copied and downloaded. While it's on:
   of its own, such as `# NOT EXACT: loses 1 run in 2027`, below the job's cautions and above its first description.
 - Every other comment stays, including `# NO RUNS` and `# NOT CONVERTED`, which quote the pasted line.
 
+On the cards and in the file, the months come first if there's an "and also", as in "At 00:00, in Mar, on the 13th and
+also on Fri". A step that doesn't start at :00 says where it does, as in "Every 10 minutes from :05 around the clock",
+unless its first time is given.
+
 ## The rules, and how they're checked
 
 These are proved, for any pasted text, pair of offsets and previewed year from 2000 to 2099.
@@ -171,8 +175,9 @@ what a word of cron means, and they'd still hold if every line were refused. So 
 - Which lines are settings, and their names and values. Whether a job has runs or needs both a date and a weekday, and
   the reason that it's in no group. Whole files, joined and not, are run through Stet's cron library and compared.
 - What the `# JOINED: ` and `# RUN ONCE: ` comments say, and the counts of dropped starts and of new lines.
-- What a description says, and that it's what the card says. Whole files, described and not, are compared to see that
-  only the descriptions and the `# Was` lines differ.
+- What a description says, and that it's what the card says. Descriptions are read back from their words alone, and
+  must give exactly their lines' runs. Whole files, described and not, are compared to see that only the descriptions
+  and the `# Was` lines differ.
 - Which cautions there are, and that the tab, the cards and the file agree on them. All three are
   compared with a plain model.
 - The counts in a warning, the calendar's runs and shade for each day, and which cards need attention.
@@ -206,7 +211,6 @@ what a word of cron means, and they'd still hold if every line were refused. So 
 - A removal can be undone for ten seconds. Removing a blank server has no Undo.
 - Saved data that's damaged is set aside without a notice.
 - Run once goes by the command's text, so it doesn't follow a command that's edited.
-- A description can leave out which minutes a step falls on: `5-59/15 * * * *` is "Every 15 minutes around the clock".
 - Cron can't say "Mondays, except the 4th", so Run once can take many lines for jobs that mix dates and weekdays.
 
 ## The code

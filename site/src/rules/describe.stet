@@ -33,18 +33,23 @@ fn describe_times(schedule: Schedule) -> Text {
     return if step == 1 { "Hourly {span}" } else { "Every {step} hours {span}" }
   }
 
-  pace = describe_minutes(minutes)
-  if hours == Field.hour.every_value() { return "{pace} around the clock" }
+  if hours == Field.hour.every_value() { return "{describe_minutes(minutes)} around the clock" }
   if hours.stretches().size == 1 {
-    "{pace} {span}"
+    "{describe_minutes(minutes, has_first_time: true)} {span}"
   } else {
-    "{pace} in hours {listed(hours, hour => "{hour}")}"
+    "{describe_minutes(minutes)} in hours {listed(hours, hour => "{hour}")}"
   }
 }
 
-fn describe_minutes(minutes: Values) -> Text {
+// A step is taken to start on the hour, unless these words or a first time after them say
+// otherwise.
+fn describe_minutes(minutes: Values, has_first_time: Bool = false) -> Text {
+  claim not result.has('\n')
+
   if minutes.step() is some(step) and step * minutes.list().size == 60 {
-    return if step == 1 { "Every minute" } else { "Every {step} minutes" }
+    pace = if step == 1 { "Every minute" } else { "Every {step} minutes" }
+    first = minutes.list()[0]
+    return if first == 0 or has_first_time { pace } else { "{pace} from :{first.zero_pad(2)}" }
   }
 
   "At {listed(minutes, minute => ":{minute.zero_pad(2)}")}"
@@ -63,7 +68,10 @@ fn describe_days(days: Days) -> Text {
   }
 
   if days.months == Field.month.every_value() { return which }
-  "{which} in {listed(days.months, month => month_name(month))}"
+
+  // After "and also", the months would seem to limit only the weekdays.
+  months = listed(days.months, month => month_name(month))
+  if rule_of(days) == :by_either { "in {months}, {which}" } else { "{which} in {months}" }
 }
 
 // Names each value, or just the ends of three or more in a row.
