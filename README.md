@@ -205,12 +205,18 @@ what a word of cron means, and they'd still hold if every line were refused. So 
 ## Limits
 
 - `date` is spotted as a word of the command. That can't see inside scripts, and warns needlessly of `date -u`.
-- Fitting is off until it's asked for, and editing a line drops its fit.
+- A job whose day changes has no caution for that, so a script that looks at the weekday may act on the wrong day.
+- A line with a user column, or with seconds first and a name such as `MON` last, is read as five fields and a
+  command, and has no caution.
+- Fitting is off until it's asked for. A fit goes by its line's text on that server, so editing or deleting the line
+  drops it, and it comes back if that text does.
 - A job that goes by weekdays in some months keeps to those months, and is flagged if its runs cross out of
   them. Some, such as `0 1 * 6 1` from UTC+09:00, have lasting lines that the planner doesn't look for.
 - A removal can be undone for ten seconds. Removing a blank server has no Undo.
-- Saved data that's damaged is set aside without a notice.
-- Run once goes by the command's text, so it doesn't follow a command that's edited.
+- Saved data that's damaged is set aside without a notice, and the page offers no way to get it back.
+- Run once goes by the command's text, so it doesn't follow a command that's edited. Clear all leaves it on.
+- If the page's own file is pasted back, its comments are kept, so an old description may stand above a line that has moved.
+- A `# JOINED: ` comment isn't set apart from the next job, and can seem to be about it.
 - Cron can't say "Mondays, except the 4th", so Run once can take many lines for jobs that mix dates and weekdays.
 
 ## The code

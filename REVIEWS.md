@@ -1,5 +1,8 @@
 # Reviews
 
+Both reviews below are settled. The bug and questions 1, 2, 3, 10 and 11 have been fixed. The owner kept the page as it
+stands for the others, which README.md gives as limits.
+
 ## 9 January 2027, of c88b6f0
 
 One small bug was found, in Undo. No wrong verdict, altered command, lost job or panic was found.
