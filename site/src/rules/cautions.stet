@@ -162,8 +162,6 @@ fn shared_commands(report: Report) -> List<Finding> {
 fn clock_readers(report: Report) -> List<Finding> {
   var found = List<Finding>(), setter: Text? = none
   for section in report.sections {
-    invariant setter is not some(title) or not title.has('\n')
-
     if setter is not none or section.offset != report.target {
       clock = if setter is some(title) { "the TZ that {title} sets" } else { "the new clock" }
       remark = "calls date, which will now answer by {clock}."
