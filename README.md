@@ -49,8 +49,8 @@ The calendar is shaded from the quietest day that has runs to the busiest. If th
 they get the darkest shade.
 
 Remove and Clear all each have an **Undo**. Servers come back in the order that they had, whichever is pressed first, and
-those added since stay below them. Undoing Clear all takes away any of those that are still blank. A server that has no
-name comes back with its number, unless one that has been typed into has taken it.
+those added since stay below them. Undoing Clear all takes away any of those that are still blank. One that's blank also
+gives up its number, as in "Server 2", if a server that comes back had it.
 
 ## Joining lines
 

@@ -64,9 +64,7 @@ action remove_server(id: Int) {
 
   removed = @fleet.remove(id) else return
   if removed.is_blank() { return }
-  if await toasts.show_with_button("Removed {removed.title()}", "Undo") {
-    @fleet.insert([removed])
-  }
+  if await toasts.show_with_button("Removed {removed.title()}", "Undo") { @fleet.insert([removed]) }
 }
 
 pub action clear_servers() {

@@ -85,7 +85,12 @@ pub fn checks_in(file: Str) -> List<List<Text>> {
 
 // The tab's list has `unconverted` and then `tab`, which is sorted here. `file` is in the form that
 // checks_in gives.
-pub data Expected { unconverted: List<Text>, tab: List<Text>, cards: List<List<Text>>, file: List<List<Text>> }
+pub data Expected {
+  unconverted: List<Text>,
+  tab: List<Text>,
+  cards: List<List<Text>>,
+  file: List<List<Text>>,
+}
 
 pub fn expected_for(hosts: [Host]) -> Expected {
   var tab = Command.all.flat_map(command => shared(hosts, command))
@@ -98,7 +103,10 @@ pub fn expected_for(hosts: [Host]) -> Expected {
 
     for at, line in host.lines {
       origin = "Line {2 * at + 2} of {host.name.title}"
-      if line is :refused(_) { unconverted.push("{origin} wasn't converted, so cron will ignore it.") }
+      if line is :refused(_) {
+        unconverted.push("{origin} wasn't converted, so cron will ignore it.")
+      }
+
       :job(timing, command) = line else {
         file.push([])
         continue

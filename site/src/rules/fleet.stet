@@ -127,6 +127,13 @@ pub fn Fleet.undo_clear(edit self, edit clearings: Clearings, since: Int) {
     every server in cleared { @has_copy_of(server) }
   }
 
+  // Nor does it take anything that was typed from another Clear all.
+  claim every other, held in old clearings {
+    other == since or every server in held {
+      server.is_blank() or (clearings.get(other) is some(left) and left.has(server))
+    }
+  }
+
   cleared = clearings.swap_remove(since) else panic("this Clear all has been forgotten")
   @servers.retain(server => not server.is_blank() or server.place() < since)
   for _, edit held in clearings {

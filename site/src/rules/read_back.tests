@@ -25,7 +25,8 @@ pub fn days_where(is_due: fn(Int, Int, Int) -> Bool) -> List<(Int, Int, Int)> {
   days
 }
 
-// Months that come first limit all that follows. Those that come last only reach back to "and also".
+// Months that come first limit all that follows. Those that come last only reach back to "and
+// also".
 fn days_in(words: Str) -> List<(Int, Int, Int)> {
   var months = numbers_in("Jan–Dec"), rest = words
   if words.strip_prefix("in ") is some(after) {
@@ -35,9 +36,10 @@ fn days_in(words: Str) -> List<(Int, Int, Int)> {
 
   choices = rest.split_text(" and also ").list().map(choice => days_named(choice))
   days_where((month, date, weekday) => {
-    months.has(month) and choices.any(
-      it => it.months.has(month) and it.dates.has(date) and it.weekdays.has(weekday)
-    )
+    months.has(month)
+      and choices.any(
+        it => it.months.has(month) and it.dates.has(date) and it.weekdays.has(weekday)
+      )
   })
 }
 
@@ -85,9 +87,9 @@ fn paced_all_day(words: Str) -> List<Int> {
 
 fn paced(pace: Str, start: Int) -> List<Int> {
   if pace.strip_prefix("At ") is some(listed) {
-    return List.filled_by(24, hour => hour).flat_map(
-      hour => numbers_in(listed).map(minute => hour * 60 + minute)
-    )
+    return List
+      .filled_by(24, hour => hour)
+      .flat_map(hour => numbers_in(listed).map(minute => hour * 60 + minute))
   }
 
   gap = match pace.words().list() {
