@@ -1,5 +1,8 @@
 import test_tabs { css }
-import ./pages { downloaded_jobs, open_example, open_with_tokyo }
+import ./pages {
+  cautions_on_cards, downloaded, downloaded_jobs, open_cities, open_example, open_with_tokyo,
+  set_year,
+}
 
 with test_tabs
 
@@ -38,6 +41,23 @@ test "every offset is offered, and one that isn't a whole hour moves the minutes
   expect tab.count(css(".masthead option")) == 40
   tab.type("Clock of tokyo-shop", "UTC+09:30 · Darwin")
   expect downloaded_jobs(tab) == ["30 2 * * * lunch"]
+}
+
+test "the previewed year goes from 2000 to 2099, and only a later one has the caution" {
+  set_time_limit(120s)
+  tab = open_cities([(:tokyo, "0 1 1 * * invoice")])
+  set_year(tab, 2000)
+  expect tab.is_disabled("Previous year") and not tab.is_disabled("Next year")
+  expect tab.texts(css(".verdict")) == ["Not exact"] and cautions_on_cards(tab) == [[]]
+
+  set_year(tab, 2099)
+  expect tab.is_disabled("Next year") and not tab.is_disabled("Previous year")
+  expect tab.texts(css(".verdict")) == ["Exact in 2099"]
+  expect downloaded(tab).lines()[3..6] == [
+    "# CHECK: Line 1 of Tokyo goes wrong before 2099: it gains 1 run and loses 1 in 2028.",
+    "# Was 0 1 1 * *  REVISIT BEFORE 2104, when it gains 1 run and loses 1",
+    "0 16 31 * * invoice",
+  ]
 }
 
 test "a line that can't be read is explained and left out, until it's mended" {

@@ -11,6 +11,10 @@ with test_tabs
 
 fn origins(tab: BrowserTab) -> List<Text> { tab.texts(css(".origin")) }
 
+fn server_titles(tab: BrowserTab) -> List<Text> {
+  List.filled_by(tab.count(css(".server")), i => tab.name_of(css(".server:nth-of-type({i + 1})")))
+}
+
 test "servers, clocks and fits outlast a reload, and reach another tab" {
   tab = open_with_tokyo("30 2 * 3 mon mail")
   tab.type("New clock", "UTC+01:00 · Lagos, Berlin in winter")
@@ -23,6 +27,19 @@ test "servers, clocks and fits outlast a reload, and reach another tab" {
   other = open_tab("/")
   other.type("Crontab of nyc-office", "@daily tidy")
   expect becomes_true(1s, () => tab.value("Crontab of nyc-office") == "@daily tidy")
+}
+
+test "a fit that an edit dropped comes back with its line's text, after a reload too" {
+  set_time_limit(120s)
+  tab = open_cities([(:tokyo, "0 1 * 3 1 x")])
+  tab.click("Fit to 2027's dates")
+  expect tab.texts(css(".verdict")) == ["Exact in 2027"]
+  tab.type("Crontab of Tokyo", "0 1 * 3 1 y")
+  expect tab.texts(css(".verdict")) == ["Not exact"]
+  tab.reload()
+  tab.type("Crontab of Tokyo", "0 1 * 3 1 x")
+  expect tab.texts(css(".verdict")) == ["Exact in 2027"]
+  expect downloaded_jobs(tab) == ["0 16 * 3 0 x", "0 16 28 2 * x"]
 }
 
 test "a chosen year outlasts a reload, until that year has ended" {
@@ -266,6 +283,31 @@ test "clearing leaves one blank server, and can be undone" {
   tab.type("Crontab of Server 1", "@daily mine")
   tab.click("Undo")
   expect origins(tab).size == 8 and origins(tab).last() == "Server 1, line 1"
+}
+
+test "undoing Clear all keeps a newer server that has only a name, and takes away a blank one" {
+  set_time_limit(120s)
+  tab = open_cities([(:tokyo, "@daily a"), (:london, "@daily b")])
+  tab.click("Clear all")
+  tab.click("Add a server")
+  tab.type("Name of server 2", "Berlin")
+  tab.click("Undo")
+  expect server_titles(tab) == ["Tokyo", "London", "Berlin"]
+}
+
+test "servers that were saved with ranks keep their order, and Undo gives one its number back" {
+  set_time_limit(120s)
+  tab = open_with_saved(
+    `{"servers":[{"id":2,"name":"","offset":540,"crontab":"0 3 * * * a","fitted":[],"rank":1},{"id":1,"name":"London","offset":0,"crontab":"0 4 * * * b","fitted":[],"rank":4}],"target":0,"next_rank":5}`
+  )
+  expect server_titles(tab) == ["Server 2", "London"]
+  expect downloaded_jobs(tab) == ["0 18 * * * a", "0 4 * * * b"]
+
+  tab.click("Remove Server 2")
+  tab.click("Add a server")
+  tab.click("Undo")
+  expect server_titles(tab) == ["Server 2", "London", "Server 3"]
+  expect tab.value("Name of server 3") == "" and tab.value("Crontab of Server 3") == ""
 }
 
 test "the example can be brought back" {

@@ -7,6 +7,7 @@ fn described(text: Str) -> Text { describe(Schedule.read(text)) }
 test described {
   "0 1 * * *"               => "At 01:00, every day"
   "5,35 0,12 1,2,11,23 * *" => "At 00:05, 00:35, 12:05 and 12:35, on the 1st, 2nd, 11th and 23rd"
+  "0 0 3,12,13,22 * *"      => "At 00:00, on the 3rd, 12th, 13th and 22nd"
   "0 6-12 * * mon"          => "Hourly from 06:00 to 12:00, on Mon"
   "30 */4 * 3-8,12 *"       => "Every 4 hours from 00:30 to 20:30, every day in Mar–Aug and Dec"
   "* * * * 6,7"             => "Every minute around the clock, on Sun and Sat"

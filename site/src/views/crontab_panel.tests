@@ -36,6 +36,19 @@ test "the caution about date goes by the TZ above the job, and whose that is" {
   expect checks_in(downloaded(tab)) == [[by_clock], [leak, by_zone]]
 }
 
+test "a TZ that two servers set is put down to the later one, in both of its cautions" {
+  set_time_limit(120s)
+  tab = open_cities([
+    (:tokyo, "TZ=Asia/Tokyo"),
+    (:mumbai, "TZ=Asia/Kolkata"),
+    (:london, "0 4 * * * stamp $(date)"),
+  ])
+  expect cautions_on_tab(tab) == [
+    "TZ is set by Mumbai, and will now apply to jobs from London too.",
+    "Line 1 of London calls date, which will now answer by the TZ that Mumbai sets.",
+  ]
+}
+
 test "an inherited setting is under the heading, and on the cards until it's set again" {
   set_time_limit(120s)
   caution = "PATH is set by Tokyo, and will now apply to jobs from New York too."
@@ -216,6 +229,17 @@ test "a pasted comment, a setting, a job at boot and a caution stay as they are"
     "# CHECK: Line 4 of Tokyo calls date, which will now answer by the new clock.",
     "# At 15:00, every day",
     "0 15 * * * stamp $(date)",
+  ]
+}
+
+test "a described job with no runs in a later year has its caution, its warning and its line" {
+  set_time_limit(120s)
+  tab = open_describing([(:tokyo, "0 1 29 2 */7 rare")])
+  set_year(tab, 2033)
+  expect below_heading(tab) == [
+    "# CHECK: Line 1 of Tokyo goes wrong before 2033: it loses 1 run in 2032.",
+    "# REVISIT BEFORE 2060, when it loses 1 run",
+    "# NO RUNS IN 2033: 0 1 29 2 */7 rare",
   ]
 }
 

@@ -38,6 +38,15 @@ test "a job that isn't exact needs attention, and so does an exact one with a ca
   expect tab.count(css(".job")) == 0 and tab.is_visible("No job needs attention")
 }
 
+test "a caution about a job at boot is on New crontab, though no card needs attention" {
+  set_time_limit(120s)
+  tab = open_with_both("@reboot date >> boots\n0 4 * * * sync", "")
+  tab.click(filter)
+  expect tab.is_visible("No job needs attention")
+  expect cautions_on_tab(tab)
+    == ["Line 1 of Tokyo calls date, which will now answer by the new clock."]
+}
+
 test "a card that offers Run once needs attention, whether that's on or off" {
   set_time_limit(120s)
   tab = open_joining([(:london, "@daily a\n@hourly a\n0 1 * * * b\n0 2 * * * b")])
