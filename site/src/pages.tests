@@ -1,8 +1,8 @@
 // Helpers for the page tests.
 import json
 import test_tabs { BrowserTab, css, open_blank_tab, open_tab }
+import ./rules/builders { City, cities }
 import ./rules/fleet { Fleet, Server }
-import ./rules/joinable { City, joining }
 
 // Opens the page on its example, with the year set, whatever the test's clock says.
 pub fn open_example(year: Int = 2027) -> BrowserTab {
@@ -47,7 +47,7 @@ pub fn open_with_both(tokyo: Str, new_york: Str) -> BrowserTab {
 }
 
 pub fn open_cities(crontabs: [(City, Str)]) -> BrowserTab {
-  open_with_saved(json.encode(Fleet { servers: joining(crontabs).servers }))
+  open_with_saved(json.encode(cities(crontabs)))
 }
 
 pub const join_switch = "Join lines with the same command"

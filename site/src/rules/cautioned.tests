@@ -1,6 +1,7 @@
 // Fleets whose lines call for cautions, and a plain model of which line calls for which.
 import random
-import ./fleet { Fleet, Server }
+import ./builders { Draft, fleet_with }
+import ./fleet { Fleet }
 
 pub table Timing | text: Str {
   at_boot        | "@reboot"
@@ -52,8 +53,7 @@ const marker = "# Next line"
 
 // Each line is pasted below a marker, by which its place in the merged file can be found.
 pub fn marked_fleet(hosts: [Host]) -> Fleet {
-  var servers = List<Server>()
-  for i, host in hosts {
+  fleet_with(hosts.map(host => {
     texts = host.lines.map(line => match line {
       :job(timing, command) => "{marker}\n{timing.text} {command.text}"
       :setting(setting) => "{marker}\n{setting.word}=x"
@@ -61,10 +61,8 @@ pub fn marked_fleet(hosts: [Host]) -> Fleet {
     })
 
     offset = if host.is_moved { 540 } else { 0 }
-    servers.push(Server { id: 9 - i, name: host.name.typed, offset, crontab: texts.join("\n") })
-  }
-
-  Fleet { servers }
+    Draft { name: host.name.typed, offset, crontab: texts.join("\n") }
+  }))
 }
 
 // The cautions just under each heading and each marker. It expects that there are no others.

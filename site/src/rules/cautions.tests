@@ -1,25 +1,19 @@
+import ./builders { Draft, cities, fleet_with, report_for }
 import ./cautioned { Hosts, checks_in, expected_for, marked_fleet }
 import ./clock { Offset }
-import ./fleet { Fleet, Server }
+import ./fleet { Fleet }
 import ./joinable { joining }
 import ./merged { merged_crontab }
-import ./report { report_on }
 import ./samples { FreeSample }
 
-fn listed_for(fleet: Fleet) -> List<Text> {
-  cautions(report_on(fleet, 2027, 2027)).all.map(it => it.text)
-}
+fn listed_for(fleet: Fleet) -> List<Text> { cautions(report_for(fleet)).all.map(it => it.text) }
 
-fn cautions_for(first: Str, second: Str) -> List<Text> {
-  servers: List<Server> = [
-    Server { id: 1, name: "east", offset: 540, crontab: first },
-    Server { id: 2, name: "west", offset: 0, crontab: second },
-  ]
-  listed_for(Fleet { servers })
+fn cautions_for(tokyo: Str, london: Str) -> List<Text> {
+  listed_for(cities([(:tokyo, tokyo), (:london, london)]))
 }
 
 test "a setting is only a worry for jobs that don't have their own" {
-  leak = "PATH is set by east, and will now apply to jobs from west too."
+  leak = "PATH is set by Tokyo, and will now apply to jobs from London too."
   expect cautions_for("PATH=/a", "@reboot b\nPATH=/b") == [leak]
   expect cautions_for("PATH=/a", "MAILTO=b\n@daily b") == [leak]
   expect cautions_for("PATH=/a", "PATH=/b\n@daily b") == []
@@ -28,22 +22,18 @@ test "a setting is only a worry for jobs that don't have their own" {
 
 test "a command on two servers is pointed out, but not one that a server repeats" {
   expect cautions_for("@daily tidy", "@weekly tidy ")
-    == ["“tidy” comes from east and west, so one machine will now run each copy."]
+    == ["“tidy” comes from Tokyo and London, so one machine will now run each copy."]
   expect cautions_for("@daily tidy\n@weekly tidy", "") == []
 }
 
 test "a command that reads the date is pointed out if its clock changes" {
   expect cautions_for("@daily update\n@daily log $(/bin/date +\\%F)", "@daily date")
-    == ["Line 2 of east calls date, which will now answer by the new clock."]
+    == ["Line 2 of Tokyo calls date, which will now answer by the new clock."]
 }
 
 test "a clock that stays as it is gets no caution, even if it isn't UTC" {
-  servers: List<Server> = [
-    Server { id: 1, name: "east", offset: 540, crontab: "@daily date" },
-    Server { id: 2, name: "west", offset: 0, crontab: "@daily date -R" },
-  ]
-  expect listed_for(Fleet { servers, target: 540 })
-    == ["Line 1 of west calls date, which will now answer by the new clock."]
+  expect listed_for(cities([(:tokyo, "@daily date"), (:london, "@daily date -R")], target: 540))
+    == ["Line 1 of London calls date, which will now answer by the new clock."]
 }
 
 test "TZ counts however it's written, but not in a comment or as the end of another name" {
@@ -53,40 +43,35 @@ test "TZ counts however it's written, but not in a comment or as the end of anot
 
   for line in ["# TZ=UTC", "MY_TZ=UTC"] {
     expect cautions_for("{line}\n@daily date", "")
-      == ["Line 2 of east calls date, which will now answer by the new clock."]
+      == ["Line 2 of Tokyo calls date, which will now answer by the new clock."]
   }
 }
 
 test "a setting that reaches a third server is put down to the last one that set it" {
-  servers: List<Server> = [
-    Server { id: 1, name: "east", offset: 0, crontab: "PATH=/a" },
-    Server { id: 2, name: "west", offset: 0, crontab: "PATH=/b" },
-    Server { id: 3, name: "north", offset: 0, crontab: "@daily c" },
-  ]
-  expect listed_for(Fleet { servers })
-    == ["PATH is set by west, and will now apply to jobs from north too."]
+  fleet = cities([(:tokyo, "PATH=/a"), (:london, "PATH=/b"), (:mumbai, "@daily c")])
+  expect listed_for(fleet) == ["PATH is set by London, and will now apply to jobs from Mumbai too."]
 }
 
 test "an @reboot job is cautioned like any other" {
   expect cautions_for("@reboot start", "@reboot start")
-    == ["“start” comes from east and west, so one machine will now run each copy."]
+    == ["“start” comes from Tokyo and London, so one machine will now run each copy."]
   expect cautions_for("# Boots\n@reboot date >> boots", "")
-    == ["Line 2 of east calls date, which will now answer by the new clock."]
+    == ["Line 2 of Tokyo calls date, which will now answer by the new clock."]
 }
 
 test "a command gets the same cautions, whenever it's run and however its line is spaced" {
-  east = each("0 3 * * 1 ", "@daily\t", "@reboot ", " @reboot\t ")
-  west = each("0 3 * * 1 ", "@daily\t", "@reboot ", " @reboot\t ")
-  expect cautions_for("{east}A=1 one", "{west}A=1 other") == []
-  expect cautions_for("{east}date  -R ", "{west}date  -R") == [
-    "“date  -R” comes from east and west, so one machine will now run each copy.",
-    "Line 1 of east calls date, which will now answer by the new clock.",
+  tokyo = each("0 3 * * 1 ", "@daily\t", "@reboot ", " @reboot\t ")
+  london = each("0 3 * * 1 ", "@daily\t", "@reboot ", " @reboot\t ")
+  expect cautions_for("{tokyo}A=1 one", "{london}A=1 other") == []
+  expect cautions_for("{tokyo}date  -R ", "{london}date  -R") == [
+    "“date  -R” comes from Tokyo and London, so one machine will now run each copy.",
+    "Line 1 of Tokyo calls date, which will now answer by the new clock.",
   ]
 }
 
 test "date is seen with a redirection straight after it" {
   expect cautions_for("@daily date>>log", "")
-    == ["Line 1 of east calls date, which will now answer by the new clock."]
+    == ["Line 1 of Tokyo calls date, which will now answer by the new clock."]
 }
 
 // These are the shell's blanks, operators and quotes. Cron also ends a command at a %.
@@ -104,7 +89,7 @@ test "any fleet's cautions are listed, and placed in its file, as a plain model 
   hosts: Hosts,
 ) {
   set_time_limit(120s)
-  (report, expected) = (report_on(marked_fleet(hosts), 2027, 2027), expected_for(hosts))
+  (report, expected) = (report_for(marked_fleet(hosts)), expected_for(hosts))
   expect cautions(report).all.map(it => it.text).sorted() == expected.tab
   expect checks_in(merged_crontab(report)) == expected.file
 }
@@ -115,16 +100,7 @@ test "a job has one caution just when it has a step on a single value, and no ne
   is_fitted: Bool,
 ) {
   set_time_limit(120s)
-  crontab = "{sample.text()} run"
-  server = Server {
-    id: 1,
-    name: "",
-    offset,
-    crontab,
-    fitted: if is_fitted { [crontab] } else { [] },
-  }
-
-  report = report_on(Fleet { servers: [server] }, 2027, 2027)
+  report = report_for(fleet_with([Draft { offset, crontab: "{sample.text()} run", is_fitted }]))
   expect cautions(report).all.size == Int(sample.has_lone_step())
   for line in report.jobs()[0].conversion.rewrite.lines {
     for item in line.words.join(",").split(',') {

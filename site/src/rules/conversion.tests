@@ -3,15 +3,13 @@ import ./describe { obstacle }
 import ./reference { library_runs }
 import ./samples { FreeSample, Months, Sample }
 
+// `year` is both the current one and the previewed one.
+fn converted(text: Str, from: Offset, to: Offset, year: Year, is_fitted: Bool) -> Conversion {
+  convert(Request { original: Schedule.read(text), from, to, year, current_year: year, is_fitted })
+}
+
 fn from_tokyo(text: Str, year: Year, is_fitted: Bool = false) -> Conversion {
-  convert(Request {
-    original: Schedule.read(text),
-    from: 540,
-    to: 0,
-    year,
-    current_year: year,
-    is_fitted,
-  })
+  converted(text, 540, 0, year, is_fitted)
 }
 
 fn listed(differences: [Difference]) -> List<Text> {
@@ -57,15 +55,7 @@ fn expect_listed(differences: [Difference], text: Str, rewrite: Rewrite, year: I
 }
 
 fn expect_accounted(text: Str, from: Offset, to: Offset, year: Year, is_fitted: Bool) {
-  conversion = convert(Request {
-    original: Schedule.read(text),
-    from,
-    to,
-    year,
-    current_year: year,
-    is_fitted,
-  })
-
+  conversion = converted(text, from, to, year, is_fitted)
   expect_listed(conversion.differences, text, conversion.rewrite, year)
   expect (conversion.verdict() != :inexact) == conversion.differences.is_empty()
   if is_fitted { expect conversion.verdict() != :inexact }
@@ -95,15 +85,7 @@ test "so do those of any mix of lists, names, ranges and steps" (
 
 // Looks at every later year in turn, and for longer than the page does.
 fn expect_future_told(text: Str, from: Offset, to: Offset, year: Year, is_fitted: Bool) {
-  conversion = convert(Request {
-    original: Schedule.read(text),
-    from,
-    to,
-    year,
-    current_year: year,
-    is_fitted,
-  })
-
+  conversion = converted(text, from, to, year, is_fitted)
   if conversion.verdict() == :inexact { return }
 
   expect (conversion.verdict() == :exact) == (conversion.drift is none)
@@ -198,7 +180,7 @@ test "a date and a weekday get lasting lines just when cron can say both" (
 
   clocks: List<(Offset, Offset)> = [(540, 0), (-300, 0), (720, -720), (840, -720), (-720, 840)]
   for (from, to) in clocks {
-    conversion = convert(Request { original, from, to, year, current_year: year, is_fitted })
+    conversion = converted(original.text(), from, to, year, is_fitted)
     carries = [0, 23].map(hour => day_of(hour * 60 + to - from))
     if carries.all(carry => must_last(dates, months.word, weekdays, carry)) {
       expect conversion.verdict() == :exact

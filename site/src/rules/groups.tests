@@ -1,10 +1,10 @@
+import ./builders { report_for }
 import ./fleet { Fleet }
 import ./joinable { joining }
-import ./report { report_on }
 
 // For each job, the line that its group begins on, or why it's in none.
 fn standings(tokyo: Str) -> Text {
-  report = report_on(joining([(:tokyo, tokyo)]), 2027, 2027)
+  report = report_for(joining([(:tokyo, tokyo)]))
   report.jobs().map(job => standing(report.groups, job)).join(", ")
 }
 
@@ -36,18 +36,18 @@ test standings {
 
 test "while joining is off there are no groups, and Run once does nothing" {
   fleet = joining([(:tokyo, "@daily a\n@daily a\n@monthly a")], run_once: ["a"])
-  expect report_on(fleet, 2027, 2027).totals().lines == 4
+  expect report_for(fleet).totals().lines == 4
 
-  report = report_on(Fleet { ..fleet, is_joining: false }, 2027, 2027)
+  report = report_for(Fleet { ..fleet, is_joining: false })
   expect report.jobs().map(job => standing(report.groups, job)) == ["-", "-", "-"]
   expect report.totals().lines == 5
 }
 
 test "a remembered join isn't used for another year, or once Run once has changed" {
   crontab = "0 0 1 1 * y\n0 0 * * 1 y"
-  earlier = report_on(joining([(:london, crontab)], run_once: ["y"]), 2027, 2027)
+  earlier = report_for(joining([(:london, crontab)], run_once: ["y"]))
   fleet = joining([(:london, crontab)], run_once: [each("x", "y")])
   year = Year(each(2027, 2029, 2030))
-  expect report_on(fleet, year, year, Memo.of([], joins: earlier.groups.joins()))
-    == report_on(fleet, year, year)
+  expect report_for(fleet, current: year, memo: Memo.of([], joins: earlier.groups.joins()))
+    == report_for(fleet, current: year)
 }

@@ -1,45 +1,43 @@
+import ./builders { Draft, cities, fleet_with, report_for }
 import ./clock { Offset, Year }
 import ./crontab { read_crontab }
-import ./fleet { Fleet, Server }
+import ./fleet { Fleet }
 import ./joinable { Timing, crowded_fleet, joining }
 import ./pasted { Pastes, fleet_of }
 import ./reference { library_runs }
-import ./report { report_on }
 import ./samples { FreeSample, Sample }
 
 test "each server's lines are rewritten in place, and nothing is dropped silently" {
-  tokyo = Server {
-    id: 1,
+  tokyo = Draft {
     name: "tokyo\n* * * * * oops",
     offset: 540,
     crontab: "MAILTO=ops\n# Billing\n@monthly bill  --all\n0 1 * 3 1 audit\n0 1 30 2 * never\n61 * * * * typo",
   }
 
-  unnamed = Server { id: 7, name: " ", offset: -300, crontab: "@reboot start\n0 22 * * fri report" }
+  unnamed = Draft { name: " ", offset: -300, crontab: "@reboot start\n0 22 * * fri report" }
 
-  expect merged_crontab(report_on(Fleet { servers: [tokyo, unnamed], target: 60 }, 2027, 2027))
-    == """
-      # For a server whose clock is UTC+01:00. Checked against 2027.
+  expect merged_crontab(report_for(fleet_with([tokyo, unnamed], target: 60))) == """
+    # For a server whose clock is UTC+01:00. Checked against 2027.
 
-      # ===== From tokyo * * * * * oops, which was on UTC+09:00 =====
-      MAILTO=ops
-      # Billing
-      # Was @monthly  REVISIT BEFORE 2028, when it gains 1 run and loses 1
-      0 16 31 * * bill  --all
-      0 16 30 4,6,9,11 * bill  --all
-      0 16 28 2 * bill  --all
-      # Was 0 1 * 3 1  NOT EXACT: loses 1 run in 2027
-      0 17 * 3 0 audit
-      # NO RUNS IN 2027: 0 1 30 2 * never
-      # NOT CONVERTED: 61 * * * * typo
+    # ===== From tokyo * * * * * oops, which was on UTC+09:00 =====
+    MAILTO=ops
+    # Billing
+    # Was @monthly  REVISIT BEFORE 2028, when it gains 1 run and loses 1
+    0 16 31 * * bill  --all
+    0 16 30 4,6,9,11 * bill  --all
+    0 16 28 2 * bill  --all
+    # Was 0 1 * 3 1  NOT EXACT: loses 1 run in 2027
+    0 17 * 3 0 audit
+    # NO RUNS IN 2027: 0 1 30 2 * never
+    # NOT CONVERTED: 61 * * * * typo
 
-      # ===== From Server 7, which was on UTC-05:00 =====
-      # CHECK: MAILTO is set by tokyo * * * * * oops, and will now apply to jobs from Server 7 too.
-      @reboot start
-      # Was 0 22 * * fri
-      0 4 * * 6 report
+    # ===== From Server 8, which was on UTC-05:00 =====
+    # CHECK: MAILTO is set by tokyo * * * * * oops, and will now apply to jobs from Server 8 too.
+    @reboot start
+    # Was 0 22 * * fri
+    0 4 * * 6 report
 
-      """
+    """
 }
 
 test "the merged crontab reads back as the lines that were checked, with the same command" (
@@ -47,8 +45,8 @@ test "the merged crontab reads back as the lines that were checked, with the sam
   tail: Text,
 ) {
   command = "run {tail.replace("\n", " ").replace("\r", " ")}"
-  server = Server { id: 1, name: tail, offset: 345, crontab: "{sample.text()}\t{command}" }
-  report = report_on(Fleet { servers: [server] }, 2027, 2027)
+  crontab = "{sample.text()}\t{command}"
+  report = report_for(fleet_with([Draft { name: tail, offset: 345, crontab }]))
 
   read_back = read_crontab(merged_crontab(report)).filter(line => line.entry is not :remark)
   expect read_back.size == report.jobs()[0].conversion.rewrite.lines.size
@@ -60,8 +58,8 @@ test "the merged crontab reads back as the lines that were checked, with the sam
 }
 
 test "a job with no runs this year is still flagged for the year when it has one" {
-  server = Server { id: 1, name: "tokyo", offset: 540, crontab: "0 1 29 2 */7 rare" }
-  expect merged_crontab(report_on(Fleet { servers: [server] }, 2033, 2033)).lines()[3..] == [
+  report = report_for(cities([(:tokyo, "0 1 29 2 */7 rare")]), current: 2033)
+  expect merged_crontab(report).lines()[3..] == [
     "# Was 0 1 29 2 */7  REVISIT BEFORE 2060, when it loses 1 run",
     "# NO RUNS IN 2033: 0 1 29 2 */7 rare",
   ]
@@ -99,7 +97,7 @@ test "each job's warning gives the year and the counts that another cron finds" 
   year: Year,
 ) {
   set_time_limit(120s)
-  report = report_on(fleet_of(pastes, target), year, year)
+  report = report_for(fleet_of(pastes, target), current: year)
   var expected = List<Text>()
   for shifted in report.jobs() {
     words = library_warning(shifted, year)
@@ -120,7 +118,7 @@ test "so does its caution about the years from the current one until the preview
 ) {
   set_time_limit(120s)
   previewed = Year.of(current + ahead) else current
-  report = report_on(fleet_of(pastes, target), previewed, current)
+  report = report_for(fleet_of(pastes, target), current: current, previewed: previewed)
   var expected = List<Text>()
   for job in report.jobs() {
     for year in current..previewed {
@@ -157,10 +155,9 @@ test "from the current year on, no job goes wrong before the earliest year that 
 
   // Two runs a day are enough to cross midnight either way, and keep 45 years quick to list.
   timing = "30 0,23 {sample.dates.word} {sample.months.word} {sample.weekdays.word}"
-  crontab = "{timing} x"
-  fitted: List<Text> = if is_fitted { [crontab] } else { [] }
-  fleet = Fleet { servers: [Server { id: 1, name: "", offset, crontab, fitted }], target }
-  file = merged_crontab(report_on(fleet, previewed, current), is_describing: is_describing)
+  fleet = fleet_with([Draft { offset, crontab: "{timing} x", is_fitted }], target: target)
+  report = report_for(fleet, current: current, previewed: previewed)
+  file = merged_crontab(report, is_describing: is_describing)
   for year in current..(earliest_year_named(file) else current + 45) {
     expect starts_from(file, year).map(start => start.2).sorted()
       == library_runs(timing, offset, target, year)
@@ -177,7 +174,7 @@ test "a joined job keeps its place, and the group's lines come under the first" 
     run_once: ["beat", "sync"],
   )
   shared = "# CHECK: “sync” comes from Tokyo and New York, so one machine will now run each copy."
-  expect merged_crontab(report_on(fleet, 2027, 2027)) == """
+  expect merged_crontab(report_for(fleet)) == """
     # For a server whose clock is UTC. Checked against 2027.
 
     # ===== From Tokyo, which was on UTC+09:00 =====
@@ -208,8 +205,8 @@ test "a joined job keeps its place, and the group's lines come under the first" 
 
 test "a group that saves no line, or that starts together, is written as if joining were off" {
   fleet = joining([(:london, each("0 6 1 * * z\n0 7 * * 1 z", "0 0 1 1 * y\n0 0 * * MON y"))])
-  expect merged_crontab(report_on(fleet, 2027, 2027))
-    == merged_crontab(report_on(Fleet { ..fleet, is_joining: false }, 2027, 2027))
+  expect merged_crontab(report_for(fleet))
+    == merged_crontab(report_for(Fleet { ..fleet, is_joining: false }))
 }
 
 // Each start that cron makes from a file, as its command, its settings and its time.
@@ -234,8 +231,7 @@ test "joining changes no start, command or setting, except that Run once drops t
 ) {
   set_time_limit(120s)
   fleet = crowded_fleet(seed)
-  (apart, joined) =
-    (report_on(Fleet { ..fleet, is_joining: false }, 2027, 2027), report_on(fleet, 2027, 2027))
+  (apart, joined) = (report_for(Fleet { ..fleet, is_joining: false }), report_for(fleet))
 
   // The starts of the jobs that may be dropped for Run once are read from a file of their own.
   var droppable = List<Text>(), others = List<Text>()
@@ -274,8 +270,7 @@ test "joining leaves each pasted line accounted for in its place, and the count 
 ) {
   set_time_limit(120s)
   fleet = crowded_fleet(seed)
-  (apart, joined) =
-    (report_on(Fleet { ..fleet, is_joining: false }, 2027, 2027), report_on(fleet, 2027, 2027))
+  (apart, joined) = (report_for(Fleet { ..fleet, is_joining: false }), report_for(fleet))
   file = merged_crontab(joined)
   expect accounted_for(file) == accounted_for(merged_crontab(apart))
   expect joined.totals().lines == read_crontab(file).count(line => line.entry is :job(_))
@@ -288,27 +283,19 @@ test "any schedules that the page accepts can be run once, from any clocks, fitt
   jobs: [(FreeSample, Offset, Bool); 4],
 ) {
   set_time_limit(120s)
-  var servers = List<Server>()
-  for id, (sample, offset, is_fitted) in jobs {
-    crontab = "{sample.text()} x"
-    servers.push(Server {
-      id,
-      name: "",
-      offset,
-      crontab,
-      fitted: if is_fitted { [crontab] } else { [] },
-    })
-  }
+  fleet = fleet_with(jobs.map(((sample, offset, is_fitted)) => {
+    Draft { offset, crontab: "{sample.text()} x", is_fitted }
+  }))
 
-  apart = merged_crontab(report_on(Fleet { servers }, 2028, 2028))
-  joined =
-    merged_crontab(report_on(Fleet { servers, is_joining: true, run_once: ["x"] }, 2028, 2028))
+  running_once = Fleet { ..fleet, is_joining: true, run_once: ["x"] }
+  apart = merged_crontab(report_for(fleet, current: 2028))
+  joined = merged_crontab(report_for(running_once, current: 2028))
   expect Set.of(starts_from(joined, 2028)) == Set.of(starts_from(apart, 2028))
 }
 
 test "a described job keeps its warning, below its cautions and above its first description" {
   crontab = "@monthly bill\n0 1 * 3 1 audit $(date)\n0 1 30 2 * never\n61 * * * * typo"
-  report = report_on(Fleet { servers: joining([(:tokyo, crontab)]).servers }, 2027, 2027)
+  report = report_for(cities([(:tokyo, crontab)]))
   expect merged_crontab(report, is_describing: true) == """
     # For a server whose clock is UTC. Checked against 2027.
 
@@ -331,7 +318,7 @@ test "a described job keeps its warning, below its cautions and above its first 
 }
 
 test "so does one that has no line to describe this year" {
-  report = report_on(joining([(:tokyo, "0 1 29 2 */7 rare")]), 2033, 2033)
+  report = report_for(cities([(:tokyo, "0 1 29 2 */7 rare")]), current: 2033)
   expect merged_crontab(report, is_describing: true).lines()[3..]
     == ["# REVISIT BEFORE 2060, when it loses 1 run", "# NO RUNS IN 2033: 0 1 29 2 */7 rare"]
 }
@@ -357,12 +344,12 @@ test "describing adds each line's words, drops what each job was, and changes no
   year: Year,
 ) {
   set_time_limit(120s)
-  report = report_on(fleet_of(pastes, target), year, year)
+  report = report_for(fleet_of(pastes, target), current: year)
   expect merged_crontab(report, is_describing: true) == described_from(merged_crontab(report))
 }
 
 test "the same holds when lines are joined, or run once" (seed: u32) {
   set_time_limit(120s)
-  report = report_on(crowded_fleet(seed), 2027, 2027)
+  report = report_for(crowded_fleet(seed))
   expect merged_crontab(report, is_describing: true) == described_from(merged_crontab(report))
 }

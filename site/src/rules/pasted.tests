@@ -1,6 +1,7 @@
 // Whole fleets for generated tests, made of lines whose kind is known beforehand.
+import ./builders { Draft, fleet_with }
 import ./clock { Offset }
-import ./fleet { Fleet, Server }
+import ./fleet { Fleet }
 
 pub type Kind = copied | job | refused
 
@@ -30,17 +31,12 @@ pub fn Paste.kind_at(self, index: Int) -> Kind {
 }
 
 pub fn fleet_of(pastes: [Paste], target: Offset) -> Fleet {
-  var servers = List<Server>()
-  for i, paste in pastes {
-    texts = paste.lines.map(line => Text(line.text))
-    servers.push(Server {
-      id: 9 - i,
-      name: paste.name,
-      offset: paste.offset,
-      crontab: texts.join(if paste.has_crlf { "\r\n" } else { "\n" }),
-      fitted: if paste.is_fitted { texts } else { [] },
-    })
-  }
+  drafts = pastes.map(paste => Draft {
+    name: paste.name,
+    offset: paste.offset,
+    crontab: paste.lines.map(line => line.text).join(if paste.has_crlf { "\r\n" } else { "\n" }),
+    is_fitted: paste.is_fitted,
+  })
 
-  Fleet { servers, target }
+  fleet_with(drafts, target: target)
 }

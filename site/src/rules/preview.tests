@@ -1,11 +1,10 @@
+import ./builders { Draft, fleet_with, report_for }
 import ./clock { Offset }
-import ./fleet { Fleet, Server }
-import ./report { report_on }
 import ./samples { Sample }
 
 test "the preview agrees with the schedules, minute by minute" (sample: Sample, offset: Offset) {
-  server = Server { id: 1, name: "", offset, crontab: "{sample.text()} run" }
-  jobs = report_on(Fleet { servers: [server] }, 2028, 2028).jobs()
+  fleet = fleet_with([Draft { offset, crontab: "{sample.text()} run" }])
+  jobs = report_for(fleet, current: 2028).jobs()
   rewrite = jobs[0].conversion.rewrite
   totals = daily_totals(jobs, 2028)
   expect totals.size == 366

@@ -1,3 +1,4 @@
+import ./builders { report_for }
 import ./pasted { Kind, Pastes, fleet_of }
 
 fn told(row: Row) -> (Kind, Text) {
@@ -14,7 +15,7 @@ test "each pasted line is copied, shifted or refused as its kind calls for, and 
   year: Year,
 ) {
   set_time_limit(120s)
-  report = report_on(fleet_of(pastes, target), year, year)
+  report = report_for(fleet_of(pastes, target), current: year)
   var all = List<(Kind, Text)>()
   for i, paste in pastes {
     lines = List.filled_by(paste.lines.size, at => (paste.kind_at(at), Text(paste.lines[at].text)))
@@ -35,10 +36,10 @@ test "what's remembered from one report doesn't change the next" (
 ) {
   set_time_limit(120s)
   fleet = fleet_of(pastes, target)
-  earlier = report_on(fleet, year, year).jobs()
-    + report_on(Fleet { ..fleet, target: 0 }, year, year).jobs()
-    + report_on(fleet, 2028, 2028).jobs()
-    + report_on(fleet, year, 2000).jobs()
-  expect report_on(fleet, year, year, Memo.of(earlier.map(job => job.conversion)))
-    == report_on(fleet, year, year)
+  earlier = report_for(fleet, current: year).jobs()
+    + report_for(Fleet { ..fleet, target: 0 }, current: year).jobs()
+    + report_for(fleet, current: 2028).jobs()
+    + report_for(fleet, current: 2000, previewed: year).jobs()
+  expect report_for(fleet, current: year, memo: Memo.of(earlier.map(job => job.conversion)))
+    == report_for(fleet, current: year)
 }

@@ -1,13 +1,9 @@
-import ./fleet { Fleet, Server }
-import ./report { report_on }
+import ./builders { cities, report_for }
 
 // The names whose values differ between the jobs of two servers.
 fn unlike(first: Str, second: Str) -> Text {
-  servers: List<Server> = [
-    Server { id: 1, name: "", offset: 0, crontab: first },
-    Server { id: 2, name: "", offset: 0, crontab: second },
-  ]
-  [a, b] = report_on(Fleet { servers }, 2027, 2027).jobs() else panic("there aren't two jobs")
+  fleet = cities([(:london, first), (:london, second)])
+  [a, b] = report_for(fleet).jobs() else panic("there aren't two jobs")
   names = unlike_names([a.settings, b.settings])
   if names.is_empty() != (a.settings == b.settings) { panic("== disagrees") }
   names.join(" ")

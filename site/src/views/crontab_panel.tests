@@ -4,8 +4,8 @@ import ../pages {
   cautions_on_cards, cautions_on_tab, describe_switch, downloaded, downloaded_jobs, flip_describing,
   flip_run_once, open_cities, open_example, open_joining, open_with_both, open_with_saved, set_year,
 }
+import ../rules/builders { City }
 import ../rules/cautioned { checks_in, expected_for, full_hosts, marked_fleet }
-import ../rules/joinable { City }
 
 with test_tabs
 
