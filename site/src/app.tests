@@ -1,7 +1,6 @@
 import test_tabs { css }
 import ./pages {
-  cautions_on_cards, downloaded, downloaded_jobs, open_cities, open_example, open_with_tokyo,
-  set_year,
+  cautions_on_cards, downloaded, downloaded_jobs, open_cities, open_example, set_year,
 }
 
 with test_tabs
@@ -27,9 +26,9 @@ test "the example is rewritten for UTC" {
 
 test "changing either clock moves the job" {
   set_time_limit(120s)
-  tab = open_with_tokyo("0 12 * * * lunch")
+  tab = open_cities([(:tokyo, "0 12 * * * lunch")])
   expect downloaded_jobs(tab) == ["0 3 * * * lunch"]
-  tab.type("Clock of tokyo-shop", "UTC+05:45 · Kathmandu")
+  tab.type("Clock of Tokyo", "UTC+05:45 · Kathmandu")
   expect downloaded_jobs(tab) == ["15 6 * * * lunch"]
   tab.type("New clock", "UTC-08:00 · Los Angeles in winter")
   expect downloaded_jobs(tab) == ["15 22 * * * lunch"]
@@ -37,9 +36,9 @@ test "changing either clock moves the job" {
 
 test "every offset is offered, and one that isn't a whole hour moves the minutes" {
   set_time_limit(120s)
-  tab = open_with_tokyo("0 12 * * * lunch")
+  tab = open_cities([(:tokyo, "0 12 * * * lunch")])
   expect tab.count(css(".masthead option")) == 40
-  tab.type("Clock of tokyo-shop", "UTC+09:30 · Darwin")
+  tab.type("Clock of Tokyo", "UTC+09:30 · Darwin")
   expect downloaded_jobs(tab) == ["30 2 * * * lunch"]
 }
 
@@ -62,20 +61,20 @@ test "the previewed year goes from 2000 to 2099, and only a later one has the ca
 
 test "a line that can't be read is explained and left out, until it's mended" {
   set_time_limit(120s)
-  tab = open_with_tokyo("0 9 * * * good\n0 25 * * * bad")
+  tab = open_cities([(:tokyo, "0 9 * * * good\n0 25 * * * bad")])
   expect tab.texts(css(".problems li")) == ["Line 2: The hour has to be from 0 to 23, not 25."]
   expect downloaded_jobs(tab) == ["0 0 * * * good"]
-  tab.type("Crontab of tokyo-shop", "0 9 * * * good\n0 23 * * * bad")
+  tab.type("Crontab of Tokyo", "0 9 * * * good\n0 23 * * * bad")
   expect tab.count(css(".problems li")) == 0
   expect downloaded_jobs(tab) == ["0 0 * * * good", "0 14 * * * bad"]
 }
 
 test "a new server is ready to be named and filled in" {
   set_time_limit(120s)
-  tab = open_with_tokyo("")
+  tab = open_cities([(:tokyo, "")])
   tab.click("Add a server")
-  expect tab.is_focused("Name of server 4")
-  tab.type("Name of server 4", "berlin")
+  expect tab.is_focused("Name of server 10")
+  tab.type("Name of server 10", "berlin")
   tab.type("Clock of berlin", "UTC+02:00 · Berlin in summer")
   tab.type("Crontab of berlin", "@weekly tidy")
   expect downloaded_jobs(tab) == ["0 22 * * 6 tidy"]

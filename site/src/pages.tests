@@ -2,7 +2,6 @@
 import json
 import test_tabs { BrowserTab, css, open_blank_tab, open_tab }
 import ./rules/builders { City, cities }
-import ./rules/fleet { Fleet, Server }
 
 // Opens the page on its example, with the year set, whatever the test's clock says.
 pub fn open_example(year: Int = 2027) -> BrowserTab {
@@ -22,15 +21,6 @@ pub fn set_year(tab: BrowserTab, year: Int) {
   }
 }
 
-// Opens the page with these jobs on the Tokyo server, and none on the others.
-pub fn open_with_tokyo(crontab: Str) -> BrowserTab {
-  tab = open_example()
-  tab.type("Crontab of mumbai-crm", "")
-  tab.type("Crontab of nyc-office", "")
-  tab.type("Crontab of tokyo-shop", crontab)
-  tab
-}
-
 pub fn open_with_saved(text: Str) -> BrowserTab {
   tab = open_blank_tab()
   tab.store(:local, "fleet", text)
@@ -38,14 +28,7 @@ pub fn open_with_saved(text: Str) -> BrowserTab {
   tab
 }
 
-pub fn open_with_both(tokyo: Str, new_york: Str) -> BrowserTab {
-  servers: List<Server> = [
-    Server { id: 1, name: "Tokyo", offset: 540, crontab: tokyo },
-    Server { id: 2, name: "New York", offset: -300, crontab: new_york },
-  ]
-  open_with_saved(json.encode(Fleet { servers }))
-}
-
+// Opens the page with a server in each of these cities.
 pub fn open_cities(crontabs: [(City, Str)]) -> BrowserTab {
   open_with_saved(json.encode(cities(crontabs)))
 }

@@ -2,8 +2,7 @@ import json
 import random
 import test_tabs { BrowserTab, becomes_true, css, open_tab, wait }
 import ./pages {
-  downloaded, downloaded_jobs, open_cities, open_example, open_with_saved, open_with_tokyo,
-  shown_year,
+  downloaded, downloaded_jobs, open_cities, open_example, open_with_saved, shown_year,
 }
 import ./rules/fleet { Server }
 
@@ -16,17 +15,17 @@ fn server_titles(tab: BrowserTab) -> List<Text> {
 }
 
 test "servers, clocks and fits outlast a reload, and reach another tab" {
-  tab = open_with_tokyo("30 2 * 3 mon mail")
+  tab = open_cities([(:tokyo, ""), (:new_york, "")])
+  tab.type("Crontab of Tokyo", "30 2 * 3 mon mail")
   tab.type("New clock", "UTC+01:00 · Lagos, Berlin in winter")
   tab.click("Fit to 2027's dates")
   tab.reload()
-  expect tab.value("Crontab of tokyo-shop") == "30 2 * 3 mon mail"
-    and tab.value("New clock") == "60"
+  expect tab.value("Crontab of Tokyo") == "30 2 * 3 mon mail" and tab.value("New clock") == "60"
   expect tab.is_checked(css(".fit input"))
 
   other = open_tab("/")
-  other.type("Crontab of nyc-office", "@daily tidy")
-  expect becomes_true(1s, () => tab.value("Crontab of nyc-office") == "@daily tidy")
+  other.type("Crontab of New York", "@daily tidy")
+  expect becomes_true(1s, () => tab.value("Crontab of New York") == "@daily tidy")
 }
 
 test "a fit that an edit dropped comes back with its line's text, after a reload too" {
@@ -44,7 +43,7 @@ test "a fit that an edit dropped comes back with its line's text, after a reload
 
 test "a chosen year outlasts a reload, until that year has ended" {
   set_time_limit(120s)
-  tab = open_with_tokyo("0 1 * 3 1 audit")
+  tab = open_cities([(:tokyo, "0 1 * 3 1 audit")])
   tab.click("Fit to 2027's dates")
   pages.set_year(tab, 2028)
   expect downloaded_jobs(tab) == ["0 16 * 3 0 audit"]
@@ -118,7 +117,7 @@ test "a page that's left open over New Year stops cautioning about the year that
   // page's clock gets ahead of the test's if a wait comes before any.
   open_tab("/").close()
   wait(24h * 305 + 14h + 30m)
-  tab = open_with_tokyo("0 1 1 * * invoice")
+  tab = open_cities([(:tokyo, "0 1 1 * * invoice")])
   pages.set_year(tab, 2028)
   tab.click("Fit to 2028's dates")
   wait(25m)
@@ -168,7 +167,9 @@ test "the page still works when nothing can be saved, or what's saved is damaged
 }
 
 test "Undo puts a server back in its place, and keeps what was done meanwhile" {
-  tab = open_with_tokyo("@daily a")
+  tab = open_example()
+  tab.type("Crontab of tokyo-shop", "@daily a")
+  tab.type("Crontab of mumbai-crm", "")
   tab.type("Crontab of nyc-office", "@daily b")
   tab.click("Remove nyc-office")
   expect origins(tab) == ["tokyo-shop, line 1"]

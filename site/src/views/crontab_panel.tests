@@ -2,7 +2,7 @@ import json
 import test_tabs { BrowserTab, css }
 import ../pages {
   cautions_on_cards, cautions_on_tab, describe_switch, downloaded, downloaded_jobs, flip_describing,
-  flip_run_once, open_cities, open_example, open_joining, open_with_both, open_with_saved, set_year,
+  flip_run_once, open_cities, open_example, open_joining, open_with_saved, set_year,
 }
 import ../rules/builders { City }
 import ../rules/cautioned { checks_in, expected_for, full_hosts, marked_fleet }
@@ -13,7 +13,7 @@ test "a call of date is cautioned on its card and above its lines, unless its cl
   set_time_limit(120s)
   command = `[ $(date +\%u) = 1 ] && bill`
   caution = "Line 1 of Tokyo calls date, which will now answer by the new clock."
-  tab = open_with_both("0 1 8-14 * * {command}", "")
+  tab = open_cities([(:tokyo, "0 1 8-14 * * {command}")])
   expect tab.texts(css(".verdict")) == ["Exact"]
   expect cautions_on_cards(tab) == [[caution]]
   expect downloaded(tab).lines()[3..6]
@@ -52,7 +52,10 @@ test "a TZ that two servers set is put down to the later one, in both of its cau
 test "an inherited setting is under the heading, and on the cards until it's set again" {
   set_time_limit(120s)
   caution = "PATH is set by Tokyo, and will now apply to jobs from New York too."
-  tab = open_with_both("PATH=/opt/t\n0 12 * * * a", "0 12 * * * b\nPATH=/opt/n\n0 13 * * * c")
+  tab = open_cities([
+    (:tokyo, "PATH=/opt/t\n0 12 * * * a"),
+    (:new_york, "0 12 * * * b\nPATH=/opt/n\n0 13 * * * c"),
+  ])
   expect cautions_on_cards(tab) == [[], [caution], []]
   expect downloaded(tab) == """
     # For a server whose clock is UTC. Checked against 2027.
@@ -76,7 +79,10 @@ test "an inherited setting is under the heading, and on the cards until it's set
 test "a shared command is cautioned at each of its jobs, including those at boot" {
   set_time_limit(120s)
   shared = "comes from Tokyo and New York, so one machine will now run each copy."
-  tab = open_with_both("@reboot warm\n0 12 * * * sync", "@reboot warm\n0 12 * * * sync")
+  tab = open_cities([
+    (:tokyo, "@reboot warm\n0 12 * * * sync"),
+    (:new_york, "@reboot warm\n0 12 * * * sync"),
+  ])
   expect cautions_on_cards(tab) == [["“sync” {shared}"], ["“sync” {shared}"]]
   expect cautions_on_tab(tab) == ["“warm” {shared}", "“sync” {shared}"]
   expect downloaded(tab) == """
@@ -102,7 +108,7 @@ test "a shared command is cautioned at each of its jobs, including those at boot
 test "a step on a single value is written as a range, with one caution that says how it was read" {
   set_time_limit(120s)
   caution = "Line 1 of Tokyo was read with minute 5/20 as 5-59/20 and day of month 1/10 as 1-31/10, though its old server may have read it differently."
-  tab = open_with_both("5/20 12 1/10 * mon poll", "")
+  tab = open_cities([(:tokyo, "5/20 12 1/10 * mon poll")])
   expect downloaded(tab).lines()[3..6]
     == ["# CHECK: {caution}", "# Was 5/20 12 1/10 * mon", "5-59/20 3 1-31/10 * mon poll"]
   expect cautions_on_tab(tab) == [caution] and cautions_on_cards(tab) == [[caution]]
@@ -114,7 +120,7 @@ test "a step on a single value is written as a range, with one caution that says
 
 test "so is one in a list that doesn't move, but a step on a star is left alone" {
   set_time_limit(120s)
-  tab = open_with_both("0,5/20 * * * * poll\n*/20 * * * * ping", "")
+  tab = open_cities([(:tokyo, "0,5/20 * * * * poll\n*/20 * * * * ping")])
   tab.type("Clock of Tokyo", "UTC · London in winter")
   expect downloaded_jobs(tab) == ["0,5-59/20 * * * * poll", "*/20 * * * * ping"]
   expect cautions_on_cards(tab).map(card => card.size) == [1, 0]

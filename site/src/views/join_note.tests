@@ -1,7 +1,7 @@
 import test_tabs { BrowserTab, css }
 import ../pages {
   cautions_on_cards, cautions_on_tab, downloaded, downloaded_jobs, flip_run_once, join_switch,
-  open_joining, open_with_both, year_heading,
+  open_cities, open_joining, year_heading,
 }
 
 with test_tabs
@@ -16,10 +16,10 @@ fn notes(tab: BrowserTab) -> List<Text> {
 
 test "four lines for one command become two, and are four again when joining is off" {
   set_time_limit(120s)
-  tab = open_with_both(
-    "0 8 * * 1-5 restock\n0 20 * * 1-5 restock\n0 8 * * 6 restock\n0 8 * * 0 restock",
-    "",
-  )
+  tab = open_cities([
+    (:tokyo, "0 8 * * 1-5 restock\n0 20 * * 1-5 restock\n0 8 * * 6 restock\n0 8 * * 0 restock"),
+    (:new_york, ""),
+  ])
   expect not tab.is_checked(join_switch) and notes(tab) == ["", "", "", ""]
   unjoined = downloaded(tab)
   expect unjoined.lines()[3..11] == [

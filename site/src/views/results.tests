@@ -1,6 +1,6 @@
 import random
 import test_tabs { css }
-import ../pages { cautions_on_tab, downloaded, flip_run_once, open_joining, open_with_both }
+import ../pages { cautions_on_tab, downloaded, flip_run_once, open_cities, open_joining }
 import ../rules/pasted { Line, Paste }
 
 with test_tabs
@@ -9,7 +9,7 @@ const filter = "Show only jobs that need attention"
 
 test "hiding the jobs that need no attention changes neither the totals nor the file" {
   set_time_limit(120s)
-  tab = open_with_both("*/5 * * * * beat\n0 12 * * mon a\n0 1 1 * * bill", "")
+  tab = open_cities([(:tokyo, "*/5 * * * * beat\n0 12 * * mon a\n0 1 1 * * bill")])
   before = downloaded(tab)
   tab.click("Jobs")
   expect tab.texts(css(".job h3")) == ["beat", "a", "bill"]
@@ -29,7 +29,7 @@ test "hiding the jobs that need no attention changes neither the totals nor the 
 
 test "a job that isn't exact needs attention, and so does an exact one with a caution" {
   set_time_limit(120s)
-  tab = open_with_both("0 1 * 3 1 audit\n@daily tidy\n@daily date", "")
+  tab = open_cities([(:tokyo, "0 1 * 3 1 audit\n@daily tidy\n@daily date")])
   tab.click(filter)
   expect tab.texts(css(".job h3")) == ["audit", "date"]
   expect not tab.is_visible("No job needs attention")
@@ -40,7 +40,7 @@ test "a job that isn't exact needs attention, and so does an exact one with a ca
 
 test "a caution about a job at boot is on New crontab, though no card needs attention" {
   set_time_limit(120s)
-  tab = open_with_both("@reboot date >> boots\n0 4 * * * sync", "")
+  tab = open_cities([(:tokyo, "@reboot date >> boots\n0 4 * * * sync")])
   tab.click(filter)
   expect tab.is_visible("No job needs attention")
   expect cautions_on_tab(tab)
@@ -59,7 +59,7 @@ test "a card that offers Run once needs attention, whether that's on or off" {
 test "a line that isn't converted needs attention, until it's mended" {
   set_time_limit(120s)
   sentence = "Line 1 of Tokyo wasn't converted, so cron will ignore it."
-  tab = open_with_both("0 3 * * sat-sun backup\n0 4 * * * sync", "")
+  tab = open_cities([(:tokyo, "0 3 * * sat-sun backup\n0 4 * * * sync")])
   expect not tab.is_visible(sentence)
   tab.click(filter)
   expect tab.is_visible(sentence) and tab.count(css(".job")) == 0
@@ -76,14 +76,14 @@ test "a line that isn't converted needs attention, until it's mended" {
 
 test "the filter is offered even if no line was converted" {
   set_time_limit(120s)
-  tab = open_with_both("0 3 * * sat-sun backup", "")
+  tab = open_cities([(:tokyo, "0 3 * * sat-sun backup")])
   tab.click(filter)
   expect tab.is_visible("Line 1 of Tokyo wasn't converted, so cron will ignore it.")
 }
 
 test "whatever is pasted, each line that cron will ignore is named in both places, in order" {
   set_time_limit(120s)
-  tab = open_with_both("@daily a", "")
+  tab = open_cities([(:tokyo, "@daily a"), (:new_york, "")])
   tab.click(filter)
 
   // Tokyo has each kind of line in turn. The rest are few, so that some fleets have no job at all.
