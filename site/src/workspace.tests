@@ -205,7 +205,7 @@ test "two removed servers come back in their order, though the first is undone f
   expect origins(tab) == ["Tokyo, line 1", "London, line 2"]
 }
 
-test "so does one that's put back before Clear all is undone" {
+test "a server that's put back before Clear all is undone still comes back in its order" {
   set_time_limit(120s)
   tab = open_cities([(:tokyo, "@daily a"), (:london, "@daily b"), (:mumbai, "@daily c")])
   tab.click("Remove London")
@@ -216,7 +216,7 @@ test "so does one that's put back before Clear all is undone" {
   expect tab.count(css(".server")) == 3
 }
 
-test "the order holds when each removal is in another tab, and a server is added meanwhile" {
+test "servers come back in order when each was removed in another tab, and one was added since" {
   set_time_limit(120s)
   tab = open_cities([(:tokyo, "@daily a"), (:london, "@daily b")])
   other = open_tab("/")

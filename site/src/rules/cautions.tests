@@ -1,10 +1,12 @@
 import ./builders { Draft, cities, fleet_with, report_for }
 import ./cautioned { Hosts, checks_in, expected_for, marked_fleet }
-import ./clock { Offset }
+import ./clock { Offset, Year }
 import ./fleet { Fleet }
 import ./joinable { joining }
 import ./merged { merged_crontab }
-import ./samples { FreeSample }
+import ./pasted { Pastes, fleet_of }
+import ./reference { library_runs, library_summary, starts_from }
+import ./samples { FreeSample, Sample }
 
 fn listed_for(fleet: Fleet) -> List<Text> { cautions(report_for(fleet)).all.map(it => it.text) }
 
@@ -106,6 +108,62 @@ test "a job has one caution just when it has a step on a single value, and no ne
     for item in line.words.join(",").split(',') {
       expect not item.has('/') or item.starts_with("*/") or item.has('-')
     }
+  }
+}
+
+type YearsAhead = Int where -2 <= it <= 12
+
+test "a caution about a year before the previewed one has the counts that another cron finds" (
+  pastes: Pastes,
+  target: Offset,
+  current: Year,
+  ahead: YearsAhead,
+) {
+  set_time_limit(120s)
+  previewed = Year.of(current + ahead) else current
+  report = report_for(fleet_of(pastes, target), current: current, previewed: previewed)
+  var expected = List<Text>()
+  for job in report.jobs() {
+    for year in current..previewed {
+      summary = library_summary(job, year)
+      if summary == "" { continue }
+      origin = "Line {job.line_number} of {job.server}"
+      expected.push("# CHECK: {origin} goes wrong before {previewed}: it {summary} in {year}.")
+      break
+    }
+  }
+
+  written = merged_crontab(report).lines().filter(line => line.starts_with("# CHECK: Line "))
+  expect written.map(line => Text(line)) == expected
+}
+
+// The earliest year in the comments below the first heading.
+fn earliest_year_named(file: Str) -> Int? {
+  comments = file.lines()[3..].filter(line => line.starts_with("# ")).join(" ")
+  numbers = comments.split_in(ascii_set(" ,.:")).filter_map(word => word.to_int())
+  numbers.filter(number => number >= 2000).min()
+}
+
+test "from the current year on, no job goes wrong before the earliest year that its file names" (
+  sample: Sample,
+  offset: Offset,
+  target: Offset,
+  current: Year,
+  ahead: YearsAhead,
+  is_fitted: Bool,
+  is_describing: Bool,
+) {
+  set_time_limit(120s)
+  previewed = Year.of(current + ahead) else current
+
+  // Two runs a day are enough to cross midnight either way, and keep 45 years quick to list.
+  timing = "30 0,23 {sample.dates.word} {sample.months.word} {sample.weekdays.word}"
+  fleet = fleet_with([Draft { offset, crontab: "{timing} x", is_fitted }], target: target)
+  report = report_for(fleet, current: current, previewed: previewed)
+  file = merged_crontab(report, is_describing: is_describing)
+  for year in current..(earliest_year_named(file) else current + 45) {
+    expect starts_from(file, year).map(start => start.2).sorted()
+      == library_runs(timing, offset, target, year)
   }
 }
 

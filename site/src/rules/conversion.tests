@@ -72,7 +72,7 @@ test "the listed runs account for all that changes, by another cron's reckoning"
   expect_accounted(sample.text(), from, to, year, is_fitted)
 }
 
-test "so do those of any mix of lists, names, ranges and steps" (
+test "the listed runs account for all that changes in any mix of lists, names, ranges and steps" (
   sample: FreeSample,
   from: Offset,
   to: Offset,

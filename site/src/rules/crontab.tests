@@ -72,7 +72,7 @@ test "the jobs below a CRON_TZ aren't guessed at" {
   ]
 }
 
-test "nor are those below one whose name is in quotes" {
+test "the jobs below a CRON_TZ whose name is in quotes aren't guessed at" {
   expect read_crontab("\"CRON_TZ\"=Asia/Tokyo\n@daily b").map(summary) == [
     "[\"CRON_TZ\"=Asia/Tokyo] {zone_advice}",
     "[@daily b] This job follows the CRON_TZ on line 1, not the server's clock.",

@@ -50,7 +50,7 @@ test "read back from its words alone, a description gives exactly its line's run
   expect_read_back(sample.text())
 }
 
-test "so does that of each step in the minutes, wherever it starts and ends" {
+test "the description of a step in the minutes gives its runs, wherever it starts and ends" {
   set_time_limit(120s)
   (hours, last) = (each("*", "9", "9-17", "1,5,9", "*/5"), each(40, 59))
   for step in 1..=30 {

@@ -1,6 +1,11 @@
-import ./builders { report_for }
+import ./builders { Draft, fleet_with, report_for }
+import ./clock { Offset }
+import ./crontab { read_crontab }
 import ./fleet { Fleet }
-import ./joinable { joining }
+import ./joinable { Timing, crowded_fleet, joining }
+import ./merged { merged_crontab }
+import ./reference { starts_from }
+import ./samples { FreeSample }
 
 // For each job, the line that its group begins on, or why it's in none.
 fn standings(tokyo: Str) -> Text {
@@ -50,4 +55,116 @@ test "a remembered join isn't used for another year, or once Run once has change
   year = Year(each(2027, 2029, 2030))
   expect report_for(fleet, current: year, memo: Memo.of([], joins: earlier.groups.joins()))
     == report_for(fleet, current: year)
+}
+
+test "a joined job keeps its place, and the group's lines come under the first" {
+  fleet = joining(
+    [
+      (:tokyo, "# Beat\n0,5/20 * * * * beat\n0 12 * * * sync"),
+      (:new_york, "0 12 * * * sync\n@hourly beat"),
+      (:london, "30 * * * * beat"),
+    ],
+    run_once: ["beat", "sync"],
+  )
+  shared = "# CHECK: “sync” comes from Tokyo and New York, so one machine will now run each copy."
+  expect merged_crontab(report_for(fleet)) == """
+    # For a server whose clock is UTC. Checked against 2027.
+
+    # ===== From Tokyo, which was on UTC+09:00 =====
+    # Beat
+    # CHECK: Line 2 of Tokyo was read with minute 5/20 as 5-59/20, though its old server may have read it differently.
+    # Was 0,5/20 * * * *
+    # JOINED: with line 2 of New York and line 1 of London
+    # RUN ONCE: 8,760 starts dropped in 2027
+    0,5,25,30,45 * * * * beat
+    {shared}
+    # Was 0 12 * * *
+    # JOINED: with line 1 of New York
+    0 3,17 * * * sync
+
+    # ===== From New York, which was on UTC-05:00 =====
+    {shared}
+    # Was 0 12 * * *
+    # JOINED: with line 3 of Tokyo
+    # Was @hourly
+    # JOINED: with line 2 of Tokyo
+
+    # ===== From London, which was on UTC =====
+    # Was 30 * * * *
+    # JOINED: with line 2 of Tokyo
+
+    """
+}
+
+test "a group that saves no line, or that starts together, is written as if joining were off" {
+  fleet = joining([(:london, each("0 6 1 * * z\n0 7 * * 1 z", "0 0 1 1 * y\n0 0 * * MON y"))])
+  expect merged_crontab(report_for(fleet))
+    == merged_crontab(report_for(Fleet { ..fleet, is_joining: false }))
+}
+
+test "joining changes no start, command or setting, except that Run once drops the doubles" (
+  seed: u32,
+) {
+  set_time_limit(120s)
+  fleet = crowded_fleet(seed)
+  (apart, joined) = (report_for(Fleet { ..fleet, is_joining: false }), report_for(fleet))
+
+  // The starts of the jobs that may be dropped for Run once are read from a file of their own.
+  var droppable = List<Text>(), others = List<Text>()
+  for row in apart.sections.flat_map(section => section.rows) {
+    if row is :kept(line) {
+      droppable.push(line.text)
+      others.push(line.text)
+    }
+
+    :shifted(it) = row else continue
+    lines = it.lines().map(line => "{line.text()} {it.job.command}")
+    may_drop = fleet.run_once.has(it.job.command)
+      and it.conversion.verdict() == :exact
+      and Timing.all.any(timing => timing.text == it.job.timing and timing.is_fit)
+    if may_drop { droppable.extend(lines) } else { others.extend(lines) }
+  }
+
+  for year in [2027, 2028, 2036] {
+    once = Set.of(starts_from(droppable.join("\n"), year)).keys()
+    expect starts_from(merged_crontab(joined), year).sorted()
+      == (once + starts_from(others.join("\n"), year)).sorted()
+  }
+}
+
+// All that a file has in the place of the pasted lines, apart from what joining may change.
+fn accounted_for(file: Str) -> List<Text> {
+  changed = ["# JOINED: ", "# RUN ONCE: ", "# CHECK: “x” comes from"]
+  file.lines()
+    .filter(line => not line.is_empty() and line[0] is not '*' | '0'..='9')
+    .filter(line => not changed.any(start => line.starts_with(start)))
+    .map(line => Text(line))
+}
+
+test "joining leaves each pasted line accounted for in its place, and the count follows the file" (
+  seed: u32,
+) {
+  set_time_limit(120s)
+  fleet = crowded_fleet(seed)
+  (apart, joined) = (report_for(Fleet { ..fleet, is_joining: false }), report_for(fleet))
+  file = merged_crontab(joined)
+  expect accounted_for(file) == accounted_for(merged_crontab(apart))
+  expect joined.totals().lines == read_crontab(file).count(line => line.entry is :job(_))
+  for i, line in file.lines() {
+    if line.starts_with("# JOINED: ") { expect file.lines()[i - 1].starts_with("# Was ") }
+  }
+}
+
+test "any schedules that the page accepts can be run once, from any clocks, fitted or not" (
+  jobs: [(FreeSample, Offset, Bool); 4],
+) {
+  set_time_limit(120s)
+  fleet = fleet_with(jobs.map(((sample, offset, is_fitted)) => {
+    Draft { offset, crontab: "{sample.text()} x", is_fitted }
+  }))
+
+  running_once = Fleet { ..fleet, is_joining: true, run_once: ["x"] }
+  apart = merged_crontab(report_for(fleet, current: 2028))
+  joined = merged_crontab(report_for(running_once, current: 2028))
+  expect Set.of(starts_from(joined, 2028)) == Set.of(starts_from(apart, 2028))
 }

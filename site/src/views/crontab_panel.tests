@@ -118,7 +118,7 @@ test "a step on a single value is written as a range, with one caution that says
     == ["At 03:05, 03:25 and 03:45, on the 1st, 11th, 21st and 31st and also on Mon"]
 }
 
-test "so is one in a list that doesn't move, but a step on a star is left alone" {
+test "a step on a single value becomes a range even if nothing moves, but one on a star doesn't" {
   set_time_limit(120s)
   tab = open_cities([(:tokyo, "0,5/20 * * * * poll\n*/20 * * * * ping")])
   tab.type("Clock of Tokyo", "UTC · London in winter")
@@ -147,7 +147,7 @@ test "a job that's fitted to a later year is cautioned for the run that it loses
     == ["# CHECK: {caution}", "# REVISIT BEFORE 2029, when it loses 1 run"]
 }
 
-test "the caution names the first wrong year from the current one, if that's before the previewed" {
+test "a caution names the first wrong year from the current one, if that's before the previewed" {
   set_time_limit(120s)
   tab = open_cities([(:tokyo, "0 1 1 * * invoice\n0 3 * * 1 backup")])
   for year in [2026, 2027, 2028] {
@@ -313,7 +313,7 @@ fn other_tabs(tab: BrowserTab) -> List<Text> {
   })
 }
 
-test "the switch is off at first, and changes what's shown and copied, but no other tab" {
+test "describing is off at first, and changes what's shown and copied, but no other tab" {
   set_time_limit(120s)
   tab = open_example()
   (others, plain, jobs) = (other_tabs(tab), downloaded(tab), downloaded_jobs(tab))

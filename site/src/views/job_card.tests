@@ -127,7 +127,7 @@ test "the first Saturday is exact for good once it's moved to a Sunday" {
     == ["0 3 2-8 * */7 patch", "0 23 */100,1-7 * sat twice", "0 3 2-8 * */7 twice"]
 }
 
-test "so is a Sunday whose dates are moved to begin on the 1st" {
+test "a Sunday is exact for good once its dates are moved to begin on the 1st" {
   set_time_limit(120s)
   tab = open_cities([(:tokyo, "0 3 2-8 * */7 scrub")])
   expect tab.texts(css(".verdict")) == ["Exact"]
