@@ -10,8 +10,9 @@ import ./rules/report { ShiftedJob, report_on }
 import ./views/server_card { ServerCard }
 
 live saved = storage.slot("fleet", example, on.outside_change: reload())
+live saved_fleet = @saved.value.with_ranks()
 
-pub var fleet: Fleet = @saved.value
+pub var fleet: Fleet = @saved_fleet
 var current_year: Year = year_now()
 pub var year: Year = @fleet.opening_year(@current_year)
 
@@ -29,7 +30,7 @@ task remember {
 task save {
   restart on @fleet
 
-  if @fleet != @saved.value { @saved.set(@fleet) }
+  if @fleet != @saved_fleet { @saved.set(@fleet) }
 }
 
 // The page may be left open over New Year. It looks on each hour, and doesn't wait out the year,
@@ -46,8 +47,8 @@ fn year_now() -> Year { time.date(Clock.now()).year.clamp(2000, 2099) }
 // Takes what another tab has saved. Its year is only followed if it's newly chosen, since an older
 // choice may have lapsed.
 fn reload() {
-  if @saved.value.chosen_year is some(chosen) and @fleet.chosen_year != chosen { @year = chosen }
-  @fleet = @saved.value
+  if @saved_fleet.chosen_year is some(chosen) and @fleet.chosen_year != chosen { @year = chosen }
+  @fleet = @saved_fleet
 }
 
 pub fn set_target(offset: Offset) { @fleet.target = offset }

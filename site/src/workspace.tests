@@ -311,6 +311,25 @@ test "servers that were saved with ranks keep their order, and Undo gives one it
   expect tab.value("Name of server 3") == "" and tab.value("Crontab of Server 3") == ""
 }
 
+test "what an older page saved with only some servers ranked keeps its order through Undo" {
+  set_time_limit(120s)
+  older = `{"servers":[{"id":3,"name":"a","offset":0,"crontab":"","rank":2},{"id":2,"name":"b","offset":0,"crontab":""},{"id":1,"name":"c","offset":0,"crontab":""}],"next_rank":4}`
+  tab = open_with_saved(older)
+  expect tab.stored(:local, "fleet") == older
+  for name in ["a", "b", "c"] { tab.click("Remove {name}") }
+  for name in ["b", "a", "c"] { undo(tab, "Removed {name}") }
+  expect server_titles(tab) == ["a", "b", "c"]
+}
+
+test "undoing Clear all puts its servers above an example that was loaded since" {
+  set_time_limit(120s)
+  tab = open_cities([(:tokyo, "@daily a"), (:london, "@daily b")])
+  tab.click("Clear all")
+  tab.click("Load the example")
+  tab.click("Undo")
+  expect server_titles(tab) == ["Tokyo", "London", "tokyo-shop", "mumbai-crm", "nyc-office"]
+}
+
 test "the example can be brought back" {
   tab = open_example()
   tab.click("Clear all")

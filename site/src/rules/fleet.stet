@@ -2,6 +2,9 @@
 import json { Json }
 import ./clock { Offset, Year }
 
+// The example has no ranks, and nor has what an older page saved, until `with_ranks` gives them.
+const unranked = -1
+
 pub data Server {
   key id: Int,
   name: Text,
@@ -9,9 +12,9 @@ pub data Server {
   crontab: Text,
   // The text of each line that's to be fitted to the previewed year's dates.
   fitted: List<Text> = [],
-  // Where it stands among the servers, counting those that have been removed. Each removal gives
-  // one to the servers that have none yet.
-  rank: Int? = none,
+  // Servers are ranked as they're added, and listed in that order. Unlike an id, a rank is never
+  // reused, so it still gives a server's place after others have come and gone.
+  rank: Int = unranked,
 }
 
 pub data Fleet {
@@ -26,7 +29,12 @@ pub data Fleet {
   next_rank: Int = 0,
 }
 
-pub Server is Json
+// An older page saved an optional "rank". The list has the same order, so that isn't read.
+pub Server is Json {
+  rank as "order"
+  removed = ["rank"]
+}
+
 pub Fleet is Json
 
 // A name that's fit to show, and to put in a comment.
@@ -43,13 +51,29 @@ pub fn Fleet.opening_year(self, current: Year) -> Year {
 
 pub fn Fleet.unused_id(self) -> Int { (@servers.map(server => server.id).max() else 0) + 1 }
 
+fn Fleet.new_rank(edit self) -> Int {
+  @next_rank += 1
+  @next_rank - 1
+}
+
+// Each tab that loads the same fleet gives it the same ranks.
+pub fn Fleet.with_ranks(take self) -> Fleet {
+  for i in 0..@servers.size {
+    if @servers[i].rank == unranked { @servers[i].rank = @new_rank() }
+  }
+
+  self
+}
+
 // Adds a server with no jobs, and returns its id.
 pub fn Fleet.add_server(edit self) -> Int {
   claim if (old self).has_own_ids() { @has_own_ids() }
-  claim @servers == old @servers + [Server { id: result, name: "", offset: 0, crontab: "" }]
+  claim @servers
+    == old @servers
+      + [Server { id: result, name: "", offset: 0, crontab: "", rank: old @next_rank }]
 
-  id = @unused_id()
-  @servers.push(Server { id, name: "", offset: 0, crontab: "" })
+  (id, rank) = (@unused_id(), @new_rank())
+  @servers.push(Server { id, name: "", offset: 0, crontab: "", rank })
   id
 }
 
@@ -87,21 +111,9 @@ pub fn Fleet.set_run_once(edit self, command: Str, is_on: Bool) {
 // Whether nothing has been typed into it.
 pub fn Server.is_blank(self) -> Bool { @name.is_blank() and @crontab.is_blank() }
 
-// One that has no rank was added since the last removal, so it's below any that could come back.
-fn Server.place(self) -> Int { @rank else Int.max_value() }
-
-fn Fleet.give_ranks(edit self) {
-  for edit server in @servers {
-    if server.rank is not none { continue }
-    server.rank = @next_rank
-    @next_rank += 1
-  }
-}
-
 // Returns what `insert` needs to put the server back.
 pub fn Fleet.remove(edit self, id: Int) -> Server? {
   position = try @servers.find_where(server => server.id == id)
-  @give_ranks()
   @servers.remove(position)
 }
 
@@ -110,11 +122,9 @@ pub type Clearings = Map<Int, List<Server>>
 
 // Leaves one blank server, and returns its rank.
 pub fn Fleet.clear(edit self, edit clearings: Clearings) -> Int {
-  @give_ranks()
   since = copy @next_rank
   clearings[since] = replace(edit @servers, [])
   _ = @add_server()
-  @give_ranks()
   since
 }
 
@@ -135,9 +145,9 @@ pub fn Fleet.undo_clear(edit self, edit clearings: Clearings, since: Int) {
   }
 
   cleared = clearings.swap_remove(since) else panic("this Clear all has been forgotten")
-  @servers.retain(server => not server.is_blank() or server.place() < since)
+  @servers.retain(server => not server.is_blank() or server.rank < since)
   for _, edit held in clearings {
-    held.retain(server => not server.is_blank() or server.place() < since)
+    held.retain(server => not server.is_blank() or server.rank < since)
   }
 
   @insert(cleared)
@@ -159,29 +169,31 @@ pub fn Fleet.insert(edit self, servers: [Server]) {
   for server in servers {
     var id = server.id
     if @servers.find_where(other => other.id == id) is some(at) {
-      gives_way = @servers[at].is_blank() and @servers[at].place() > server.place()
+      gives_way = @servers[at].is_blank() and @servers[at].rank > server.rank
       if gives_way { @servers[at].id = @unused_id() } else { id = @unused_id() }
     }
 
-    position = @servers.find_where(other => other.place() > server.place()) else @servers.size
+    position = @servers.find_where(other => other.rank > server.rank) else @servers.size
     @servers.insert(position, Server { ..server, id })
   }
 }
 
-// Puts servers in, in place of any that are blank.
+// Adds these as new servers, in place of any that are blank.
 pub fn Fleet.fill_with(edit self, servers: [Server]) {
   claim if (old self).has_own_ids() { @has_own_ids() }
   claim every server in old @servers { server.is_blank() or @servers.has(server) }
-  claim every server in servers { @has_copy_of(server) }
+  claim every i, server in servers { @has_copy_of(Server { ..server, rank: old @next_rank + i }) }
 
+  ranked = List.filled_by(servers.size, i => Server { ..servers[i], rank: @next_rank + i })
+  @next_rank += servers.size
   @servers.retain(server => not server.is_blank())
-  @insert(servers)
+  @insert(ranked)
 }
 
 // The order decides which settings a job inherits.
 pub spec fn Fleet.is_in_order(self) -> Bool {
   every later in 0..@servers.size {
-    every earlier in 0..later { @servers[earlier].place() <= @servers[later].place() }
+    every earlier in 0..later { @servers[earlier].rank <= @servers[later].rank }
   }
 }
 

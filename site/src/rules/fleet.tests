@@ -45,8 +45,6 @@ fn desk_after(steps: [Step]) -> Desk {
   desk
 }
 
-fn as_typed(fleet: Fleet) -> List<Server> { fleet.servers.map(it => Server { ..it, rank: none }) }
-
 test "whatever is added, removed and put back, the servers stay in the order that they came in" (
   steps: Steps,
 ) {
@@ -65,7 +63,7 @@ test "after any history, undoing every removal gives back the same servers, with
 ) {
   var desk = desk_after(history)
   desk.undos.clear()
-  before = as_typed(desk.fleet)
+  before = copy desk.fleet.servers
   for step in steps {
     servers = desk.fleet.servers
     is_undoable = match step {
@@ -78,10 +76,10 @@ test "after any history, undoing every removal gives back the same servers, with
   }
 
   for pick in picks { desk.take_step(:undo(pick)) }
-  expect as_typed(desk.fleet) == before
+  expect desk.fleet.servers == before
 }
 
 test "the blank server that Clear all left doesn't come back with a later Clear all" {
   desk = desk_after([:remove(0), :clear, :undo(0), :clear, :undo(u8(each(0, 1))), :undo(0)])
-  expect as_typed(desk.fleet) == as_typed(desk_after([]).fleet)
+  expect desk.fleet.servers == desk_after([]).fleet.servers
 }
