@@ -4,9 +4,10 @@ import time
 import widgets/toasts
 import ./rules/clock { Offset, Year, date_of }
 import ./rules/example { example }
-import ./rules/fleet { Clearings, Fleet }
+import ./rules/fleet { Fleet }
 import ./rules/memo { Memo }
 import ./rules/report { ShiftedJob, report_on }
+import ./rules/undo { Removal, Undos }
 import ./views/server_card { ServerCard }
 
 live saved = storage.slot("fleet", example, on.outside_change: reload())
@@ -17,7 +18,7 @@ var current_year: Year = year_now()
 pub var year: Year = @fleet.opening_year(@current_year)
 
 var memo = Memo.of([])
-var clearings: Clearings = Map()
+var undos = Undos()
 
 pub live report = report_on(@fleet, @year, @current_year, @memo)
 
@@ -59,25 +60,24 @@ pub fn set_year(year: Int) {
 
 pub fn add_server() -> Int { @fleet.add_server() }
 
-// Undo puts back just what was removed, so that it keeps whatever has been typed since.
-action remove_server(id: Int) {
-  overlap if running
-
-  removed = @fleet.remove(id) else return
-  if removed.is_blank() { return }
-  if await toasts.show_with_button("Removed {removed.title()}", "Undo") { @fleet.insert([removed]) }
+fn remove_server(id: Int) {
+  removal = undo.remove(edit @fleet, id) else return
+  offer_undo("Removed {removal.servers[0].title()}", removal)
 }
 
-pub action clear_servers() {
+pub fn clear_servers() {
+  removal = undo.clear_all(edit @fleet)
+  Window.focus("name-{@fleet.servers[0].id}")
+  offer_undo("Cleared all servers", removal)
+}
+
+// Undo puts back just what was removed, so that it keeps whatever has been typed since.
+action offer_undo(notice: Text, removal: Removal) {
   overlap if running
 
-  since = @fleet.clear(edit @clearings)
-  Window.focus("name-{@fleet.servers[0].id}")
-  if await toasts.show_with_button("Cleared all servers", "Undo") {
-    @fleet.undo_clear(edit @clearings, since)
-  } else {
-    _ = @clearings.swap_remove(since)
-  }
+  ticket = @undos.offer(removal)
+  is_pressed = await toasts.show_with_button(notice, "Undo")
+  @undos.settle(ticket, is_pressed, edit @fleet)
 }
 
 pub fn load_example() { @fleet.fill_with(example.servers) }

@@ -184,12 +184,15 @@ test "Undo puts a server back in its place, and keeps what was done meanwhile" {
 
 fn toasts_shown(tab: BrowserTab) -> List<Text> { tab.texts(css("[data-kind]")) }
 
-fn undo_at(tab: BrowserTab, at: Int) {
+fn press_undo_at(tab: BrowserTab, at: Int) {
   tab.click(css("[data-kind]:nth-child({at + 1}) button", text: "Undo"))
 }
 
-fn undo(tab: BrowserTab, notice: Str) {
-  undo_at(tab, toasts_shown(tab).find_where(it => it.starts_with(notice)) else panic("no {notice}"))
+fn press_undo(tab: BrowserTab, notice: Str) {
+  press_undo_at(
+    tab,
+    toasts_shown(tab).find_where(it => it.starts_with(notice)) else panic("no {notice}"),
+  )
 }
 
 test "two removed servers come back in their order, though the first is undone first" {
@@ -198,8 +201,8 @@ test "two removed servers come back in their order, though the first is undone f
   before = downloaded(tab)
   tab.click("Remove Tokyo")
   tab.click("Remove London")
-  undo(tab, "Removed Tokyo")
-  undo(tab, "Removed London")
+  press_undo(tab, "Removed Tokyo")
+  press_undo(tab, "Removed London")
   expect downloaded(tab) == before and not before.contains("CHECK")
   tab.reload()
   expect origins(tab) == ["Tokyo, line 1", "London, line 2"]
@@ -210,8 +213,8 @@ test "a server that's put back before Clear all is undone still comes back in it
   tab = open_cities([(:tokyo, "@daily a"), (:london, "@daily b"), (:mumbai, "@daily c")])
   tab.click("Remove London")
   tab.click("Clear all")
-  undo(tab, "Removed London")
-  undo(tab, "Cleared all")
+  press_undo(tab, "Removed London")
+  press_undo(tab, "Cleared all")
   expect origins(tab) == ["Tokyo, line 1", "London, line 1", "Mumbai, line 1"]
   expect tab.count(css(".server")) == 3
 }
@@ -226,9 +229,9 @@ test "servers come back in order when each was removed in another tab, and one w
   other.click("Add a server")
   other.type("Crontab of Server 1", "@daily c")
   expect becomes_true(1s, () => origins(tab) == ["Server 1, line 1"])
-  undo(tab, "Removed Tokyo")
+  press_undo(tab, "Removed Tokyo")
   expect becomes_true(1s, () => origins(other).size == 2)
-  undo(other, "Removed London")
+  press_undo(other, "Removed London")
   expect origins(other) == ["Tokyo, line 1", "London, line 1", "Server 1, line 1"]
 }
 
@@ -256,7 +259,7 @@ test "undoing every removal, in any order and with no other edit, gives back the
 
       on_offer = toasts_shown(tab).size
       if on_offer > 0 and (steps >= 6 or shown.is_empty() or rng.below(3) == 0) {
-        undo_at(tab, rng.below(on_offer))
+        press_undo_at(tab, rng.below(on_offer))
       } else if rng.below(3) == 0 {
         tab.click("Clear all")
       } else {
@@ -317,7 +320,7 @@ test "what an older page saved with only some servers ranked keeps its order thr
   tab = open_with_saved(older)
   expect tab.stored(:local, "fleet") == older
   for name in ["a", "b", "c"] { tab.click("Remove {name}") }
-  for name in ["b", "a", "c"] { undo(tab, "Removed {name}") }
+  for name in ["b", "a", "c"] { press_undo(tab, "Removed {name}") }
   expect server_titles(tab) == ["a", "b", "c"]
 }
 
@@ -328,6 +331,17 @@ test "undoing Clear all puts its servers above an example that was loaded since"
   tab.click("Load the example")
   tab.click("Undo")
   expect server_titles(tab) == ["Tokyo", "London", "tokyo-shop", "mumbai-crm", "nyc-office"]
+}
+
+test "a blank server has no Undo, and any other stays away once its Undo has lapsed" {
+  set_time_limit(120s)
+  tab = open_cities([(:tokyo, "@daily a"), (:london, "@daily b")])
+  tab.click("Add a server")
+  tab.click("Remove Server 10")
+  tab.click("Remove Tokyo")
+  expect toasts_shown(tab).size == 1
+  wait(11s)
+  expect toasts_shown(tab) == [] and server_titles(tab) == ["London"]
 }
 
 test "the example can be brought back" {

@@ -111,51 +111,7 @@ pub fn Fleet.set_run_once(edit self, command: Str, is_on: Bool) {
 // Whether nothing has been typed into it.
 pub fn Server.is_blank(self) -> Bool { @name.is_blank() and @crontab.is_blank() }
 
-// Returns what `insert` needs to put the server back.
-pub fn Fleet.remove(edit self, id: Int) -> Server? {
-  position = try @servers.find_where(server => server.id == id)
-  @servers.remove(position)
-}
-
-// What each Clear all removed, by the rank of the blank server that it left.
-pub type Clearings = Map<Int, List<Server>>
-
-// Leaves one blank server, and returns its rank.
-pub fn Fleet.clear(edit self, edit clearings: Clearings) -> Int {
-  since = copy @next_rank
-  clearings[since] = replace(edit @servers, [])
-  _ = @add_server()
-  since
-}
-
-// Blank servers that were added since then go, even if a later Clear all is holding them.
-pub fn Fleet.undo_clear(edit self, edit clearings: Clearings, since: Int) {
-  claim if (old self).has_own_ids() { @has_own_ids() }
-  claim if (old self).is_in_order() { @is_in_order() }
-  claim every server in old @servers { server.is_blank() or @servers.has(server) }
-  claim if (old clearings).get(since) is some(cleared) {
-    every server in cleared { @has_copy_of(server) }
-  }
-
-  // Nor does it take anything that was typed from another Clear all.
-  claim every other, held in old clearings {
-    other == since or every server in held {
-      server.is_blank() or (clearings.get(other) is some(left) and left.has(server))
-    }
-  }
-
-  cleared = clearings.swap_remove(since) else panic("this Clear all has been forgotten")
-  @servers.retain(server => not server.is_blank() or server.rank < since)
-  for _, edit held in clearings {
-    held.retain(server => not server.is_blank() or server.rank < since)
-  }
-
-  @insert(cleared)
-}
-
-// Puts servers in by their ranks. One whose id is taken gets another, unless it was taken by a
-// newer server that's blank. That gives it up, since the file calls a server that has no name by
-// its id.
+// Puts servers in by their ranks.
 pub fn Fleet.insert(edit self, servers: [Server]) {
   claim if (old self).has_own_ids() { @has_own_ids() }
   claim if (old self).is_in_order() { @is_in_order() }
@@ -167,15 +123,20 @@ pub fn Fleet.insert(edit self, servers: [Server]) {
   claim every server in servers { @has_copy_of(server) }
 
   for server in servers {
-    var id = server.id
-    if @servers.find_where(other => other.id == id) is some(at) {
-      gives_way = @servers[at].is_blank() and @servers[at].rank > server.rank
-      if gives_way { @servers[at].id = @unused_id() } else { id = @unused_id() }
-    }
-
+    id = @free_id_for(server)
     position = @servers.find_where(other => other.rank > server.rank) else @servers.size
     @servers.insert(position, Server { ..server, id })
   }
+}
+
+// A server whose id is taken gets another, unless it was taken by a newer one that's blank. That
+// gives it up, since the file calls a server that has no name by its id.
+fn Fleet.free_id_for(edit self, server: Server) -> Int {
+  at = @servers.find_where(other => other.id == server.id) else return server.id
+  gives_way = @servers[at].is_blank() and @servers[at].rank > server.rank
+  if not gives_way { return @unused_id() }
+  @servers[at].id = @unused_id()
+  server.id
 }
 
 // Adds these as new servers, in place of any that are blank.

@@ -1,9 +1,10 @@
+import ./clock { Offset }
+
 // Each step picks among the servers on the page, or among the Undos that are on offer.
 type Step = add | type_into(u8) | erase(u8) | remove(u8) | clear | undo(u8) | expire(u8)
-type Undo = of_removal(Server) | of_clear(since: Int)
 type Steps = List<Step> where it.size <= 24
 
-type Desk { fleet: Fleet, undos: List<Undo> = [], clearings: Clearings = Map(), added: Int = 0 }
+type Desk { fleet: Fleet, undos: Undos = Undos {}, tickets: List<Int> = [], added: Int = 0 }
 
 // Each server has a clock that's later than those of all before it, by which its age can be told.
 fn Desk.mark_newest(edit self) {
@@ -11,7 +12,7 @@ fn Desk.mark_newest(edit self) {
   @fleet.servers[@fleet.servers.size - 1].offset = Offset(@added)
 }
 
-// Like the page, it has no Undo for a blank server, and no Clear all while they're all blank.
+// Like the page, it has no Clear all while the servers are all blank.
 fn Desk.take_step(edit self, step: Step) {
   size = @fleet.servers.size
   match step {
@@ -22,18 +23,16 @@ fn Desk.take_step(edit self, step: Step) {
     :type_into(pick) if size > 0 => @fleet.servers[pick % size].crontab = "# Typed"
     :erase(pick) if size > 0 => @fleet.servers[pick % size].crontab = ""
     :remove(pick) if size > 0 => {
-      removed = @fleet.remove(@fleet.servers[pick % size].id) else panic("it wasn't removed")
-      if not removed.is_blank() { @undos.push(:of_removal(removed)) }
+      removal = remove(edit @fleet, @fleet.servers[pick % size].id)
+      if @fleet.servers.size != size - 1 { panic("it wasn't removed") }
+      if removal is some(it) { @tickets.push(@undos.offer(it)) }
     }
     :clear if @fleet.servers.any(server => not server.is_blank()) => {
-      @undos.push(:of_clear(@fleet.clear(edit @clearings)))
+      @tickets.push(@undos.offer(clear_all(edit @fleet)))
       @mark_newest()
     }
-    :undo(pick) if not @undos.is_empty() => match @undos.remove(pick % @undos.size) {
-      :of_removal(server) => @fleet.insert([server])
-      :of_clear(since) => @fleet.undo_clear(edit @clearings, since)
-    }
-    :expire(pick) if not @undos.is_empty() => _ = @undos.remove(pick % @undos.size)
+    :undo(pick) | :expire(pick) if not @tickets.is_empty() =>
+      @undos.settle(@tickets.remove(pick % @tickets.size), step is :undo(_), edit @fleet)
     else => {}
   }
 }
@@ -62,7 +61,7 @@ test "after any history, undoing every removal gives back the same servers, with
   picks: [u8; 24],
 ) {
   var desk = desk_after(history)
-  desk.undos.clear()
+  desk.tickets.clear()
   before = copy desk.fleet.servers
   for step in steps {
     servers = desk.fleet.servers
