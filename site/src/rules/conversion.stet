@@ -8,15 +8,11 @@ import ./field { has_standard_steps }
 import ./planner
 import ./schedule { Schedule }
 
-// All that a conversion depends on. `year` is the previewed one.
-pub data Request {
-  original: Schedule,
-  from: Offset,
-  to: Offset,
-  year: Year,
-  current_year: Year,
-  is_fitted: Bool,
-}
+// What every job is converted for: the new clock, the previewed year and the year that it is now.
+pub data Basis { target: Offset, year: Year, current_year: Year }
+
+// All that a conversion depends on.
+pub data Request { original: Schedule, from: Offset, is_fitted: Bool, basis: Basis }
 
 // A year in which the lines go wrong, and how.
 pub data Drift { year: AnyYear, differences: List<Difference> }
@@ -32,7 +28,7 @@ pub type Conversion {
 }
   claim @rewrite.original == @request.original
     and @rewrite.from == @request.from
-    and @rewrite.to == @request.to
+    and @rewrite.to == @request.basis.target
   claim every line in @rewrite.lines {
     every word in line.words { has_standard_steps(word) }
   }
@@ -42,16 +38,17 @@ pub type Conversion {
   } else {
     @drift is none
   }
-  claim tells_first_wrong(@early_drift, @rewrite, @request.current_year, @year())
+  claim tells_first_wrong(@early_drift, @rewrite, @request.basis.current_year, @year())
 
 pub type Verdict = exact | exact_this_year | inexact
 
 pub fn convert(request: Request) -> Conversion {
   claim result.request == request
 
-  Request { original, from, to, year, current_year, is_fitted } = request
-  lines = planner.plan(original, Int(to) - from, year, is_fitted)
-  rewrite = Rewrite { original, from, lines, to }
+  Request { original, from, is_fitted, basis } = request
+  Basis { target, year, current_year } = basis
+  lines = planner.plan(original, Int(target) - from, year, is_fitted)
+  rewrite = Rewrite { original, from, lines, to: target }
   differences = differences_in(rewrite, year)
   drift = if differences.is_empty() { first_drift(rewrite, year) } else { none }
   is_always_exact = differences.is_empty() and drift is none
@@ -59,7 +56,7 @@ pub fn convert(request: Request) -> Conversion {
   Conversion { request, rewrite, differences, drift, early_drift }
 }
 
-pub fn Conversion.year(self) -> Year { @request.year }
+pub fn Conversion.year(self) -> Year { @request.basis.year }
 
 pub fn Conversion.verdict(self) -> Verdict {
   // This is the page's promise. Both kinds of exact are given just when it's kept all year.
@@ -87,7 +84,7 @@ spec fn Conversion.earliest_named(self) -> Int? {
 
 // Lines that are installed today can be trusted until then, whichever year was previewed.
 pub proof fn right_until_named(conversion: Conversion, year: AnyYear) {
-  require year >= conversion.request.current_year
+  require year >= conversion.request.basis.current_year
   require conversion.earliest_named() is not some(named) or year < named
   claim is_exact_in(conversion.rewrite, year)
 }

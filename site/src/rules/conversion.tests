@@ -5,7 +5,8 @@ import ./samples { FreeSample, Months, Sample }
 
 // `year` is both the current one and the previewed one.
 fn converted(text: Str, from: Offset, to: Offset, year: Year, is_fitted: Bool) -> Conversion {
-  convert(Request { original: Schedule.read(text), from, to, year, current_year: year, is_fitted })
+  basis = Basis { target: to, year, current_year: year }
+  convert(Request { original: Schedule.read(text), from, is_fitted, basis })
 }
 
 fn from_tokyo(text: Str, year: Year, is_fitted: Bool = false) -> Conversion {

@@ -1,6 +1,6 @@
 // Every server's lines, with each job converted.
 import ./clock { Offset, Year }
-import ./conversion { Conversion, Request }
+import ./conversion { Basis, Conversion, Request }
 import ./crontab { Job, Problem, SourceLine, has_no_time, is_below_zone, read_crontab, sets_zone }
 import ./fleet { Fleet, Server }
 import ./groups { Groups }
@@ -55,7 +55,7 @@ pub fn report_on(fleet: Fleet, year: Year, current_year: Year, memo: Memo = Memo
   claim result.target == fleet.target and result.year == year
   claim result.sections.size == fleet.servers.size
   claim every i, section in result.sections {
-    section.is_for(fleet.servers[i], fleet.target, year, current_year)
+    section.is_for(fleet.servers[i], Basis { target: fleet.target, year, current_year })
   }
 
   // Each job has the settings that the lines above it in the merged crontab leave in force.
@@ -69,22 +69,21 @@ pub fn report_on(fleet: Fleet, year: Year, current_year: Year, memo: Memo = Memo
     result.groups.by_kind.is_empty()
   }
 
+  basis = Basis { target: fleet.target, year, current_year }
   var sections = List<Section>(), settings = no_settings
   for done, server in fleet.servers {
     invariant sections.size == done and settings.are_left_by(set_by(sections))
-    invariant every i, section in sections {
-      section.is_for(fleet.servers[i], fleet.target, year, current_year)
-    }
+    invariant every i, section in sections { section.is_for(fleet.servers[i], basis) }
 
     invariant every i, section in sections { have_settings(section.rows, set_by(sections[..i])) }
 
     var rows = List<Row>()
     for at, line in read_crontab(server.crontab) {
       invariant rows.size == at and settings.are_left_by(set_by(sections) + set_in(rows))
-      invariant every i, row in rows { row.is_for(i, server, fleet.target, year, current_year) }
+      invariant every i, row in rows { row.is_for(i, server, basis) }
       invariant have_settings(rows, set_by(sections))
 
-      rows.push(row_for(line, settings, server, fleet.target, year, current_year, memo))
+      rows.push(row_for(line, settings, server, basis, memo))
       settings = settings.after(line)
     }
 
@@ -100,15 +99,7 @@ pub fn report_on(fleet: Fleet, year: Year, current_year: Year, memo: Memo = Memo
   Report { target: fleet.target, year, sections, groups }
 }
 
-fn row_for(
-  line: SourceLine,
-  settings: Settings,
-  server: Server,
-  target: Offset,
-  year: Year,
-  current_year: Year,
-  memo: Memo,
-) -> Row {
+fn row_for(line: SourceLine, settings: Settings, server: Server, basis: Basis, memo: Memo) -> Row {
   // Each job is checked as its own schedule, on its own server's clock, against the chosen year.
   claim if line.entry is :job(job) {
     result is :shifted(it)
@@ -116,10 +107,8 @@ fn row_for(
       and it.conversion.request == Request {
         original: job.schedule,
         from: server.offset,
-        to: target,
-        year,
-        current_year,
         is_fitted: server.fitted.has(line.text),
+        basis,
       }
   }
 
@@ -129,15 +118,7 @@ fn row_for(
 
   :job(job) = line.entry else return :kept(line)
   is_fitted = server.fitted.has(line.text)
-  request = Request {
-    original: job.schedule,
-    from: server.offset,
-    to: target,
-    year,
-    current_year,
-    is_fitted,
-  }
-
+  request = Request { original: job.schedule, from: server.offset, is_fitted, basis }
   :shifted(ShiftedJob {
     id: "{server.id}-{line.number}",
     server_id: server.id,
@@ -150,28 +131,15 @@ fn row_for(
   })
 }
 
-pub spec fn Section.is_for(
-  self,
-  server: Server,
-  target: Offset,
-  year: Year,
-  current_year: Year,
-) -> Bool {
+pub spec fn Section.is_for(self, server: Server, basis: Basis) -> Bool {
   pasted = server.crontab.lines()
   @id == server.id
     and @offset == server.offset
     and @rows.size == pasted.size
-    and every i, row in @rows { row.is_for(i, server, target, year, current_year) }
+    and every i, row in @rows { row.is_for(i, server, basis) }
 }
 
-spec fn Row.is_for(
-  self,
-  i: Int,
-  server: Server,
-  target: Offset,
-  year: Year,
-  current_year: Year,
-) -> Bool {
+spec fn Row.is_for(self, i: Int, server: Server, basis: Basis) -> Bool {
   pasted = server.crontab.lines()
   0 <= i < pasted.size and match self {
     // A line that has a time in it is never copied to the new clock as it is.
@@ -185,10 +153,8 @@ spec fn Row.is_for(
       and it.conversion.request == Request {
         original: it.job.schedule,
         from: server.offset,
-        to: target,
-        year,
-        current_year,
         is_fitted: server.fitted.has(it.source),
+        basis,
       }
   }
 }
