@@ -83,12 +83,12 @@ action offer_undo(notice: Text, removal: Removal) {
 pub fn load_example() { @fleet.fill_with(example.servers) }
 
 pub fn set_fitted(job: ShiftedJob, is_fitted: Bool) {
-  @fleet.set_fitted(job.server_id, job.source, is_fitted)
+  @fleet.set_fitted(job.origin.server_id, job.source, is_fitted)
 }
 
 pub fn set_joining(is_on: Bool) { @fleet.is_joining = is_on }
 
-pub fn set_run_once(job: ShiftedJob, is_on: Bool) { @fleet.set_run_once(job.job.command, is_on) }
+pub fn set_run_once(job: ShiftedJob, is_on: Bool) { @fleet.set_run_once(job.pasted.command, is_on) }
 
 pub fn set_describing(is_on: Bool) { @fleet.is_describing = is_on }
 

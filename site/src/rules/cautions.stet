@@ -1,5 +1,5 @@
 // What to check before several crontabs become one, apart from each job's verdict.
-import ./report { Report, Section, ShiftedJob }
+import ./report { Origin, Report, Section, ShiftedJob }
 import ./conversion { Drift }
 import ./crontab { SourceLine }
 import ./field { Field }
@@ -7,9 +7,6 @@ import ./schedule { Schedule }
 import ./wording { change_summary, with_and }
 
 const word_breaks = ascii_set(" \t/;|&<>%\\()`'\"")
-
-// Where a job was pasted.
-pub data Origin { server_id: Int, line_number: Int }
 
 // A caution is written in the merged crontab above each of its jobs, or once for their server.
 pub type Place = above_jobs | under_heading(server_id: Int)
@@ -33,7 +30,7 @@ pub fn cautions(report: Report) -> Cautions {
   claim every section in report.sections {
     every job in section.jobs() {
       if job.conversion.early_drift is some(drift) {
-        result.gives(early_caution(section, job, drift, report.year))
+        result.gives(early_caution(job, drift, report.year))
       }
     }
   }
@@ -66,14 +63,13 @@ spec fn Cautions.gives(self, finding: Finding) -> Bool {
   every job in finding.jobs { @by_job.get(job) is some(own) and own.has(finding.caution) }
 }
 
-pub fn Cautions.for_job(self, server_id: Int, line_number: Int) -> List<Caution> {
-  @by_job.get(Origin { server_id, line_number }) else []
-}
+pub fn Cautions.for_job(self, job: Origin) -> List<Caution> { @by_job.get(job) else [] }
 
 // These aren't cautions, since such a line has no card, and the file has its own comment for it.
 pub fn unconverted_notes(report: Report) -> List<Text> {
-  report.sections.flat_map(section => section.skipped().map(line => {
-    "Line {line.line_number} of {section.title} wasn't converted, so cron will ignore it."
+  report.sections.flat_map(section => section.rows.filter_map(row => {
+    if row is not :skipped(_) { return none }
+    sentence_about(section.origin_of(row), "wasn't converted, so cron will ignore it.")
   }))
 }
 
@@ -103,7 +99,7 @@ fn jobs_before_setting(section: Section, name: Str) -> List<Origin> {
   for row in section.rows {
     match row {
       :shifted(_) | :kept(SourceLine { entry: :at_boot(_), .. }) =>
-        jobs.push(Origin { server_id: section.id, line_number: row.line_number() })
+        jobs.push(section.origin_of(row))
       :kept(SourceLine { entry: :setting(other), .. }) if other == name => break
       else => {}
     }
@@ -118,9 +114,9 @@ type Command { job: Origin, text: Text }
 // All that a server runs, whether at set times or at boot.
 fn commands_of(section: Section) -> List<Command> {
   section.rows.filter_map(row => {
-    job = Origin { server_id: section.id, line_number: row.line_number() }
+    job = section.origin_of(row)
     match row {
-      :shifted(it) => Command { job, text: it.job.command }
+      :shifted(it) => Command { job, text: it.pasted.command }
       :kept(SourceLine { entry: :at_boot(text), .. }) => Command { job, text }
       :kept(_) | :skipped(_) => none
     }
@@ -168,7 +164,7 @@ fn clock_readers(report: Report) -> List<Finding> {
       exposed = Set.of(jobs_before_setting(section, "TZ"))
       for command in commands_of(section) {
         if exposed.has(command.job) and command.text.split_in(word_breaks).has("date") {
-          found.push(about_line(section, command.job.line_number, remark))
+          found.push(about_line(command.job, remark))
         }
       }
     }
@@ -184,11 +180,11 @@ fn clock_readers(report: Report) -> List<Finding> {
 // The old server may not have read "5/20" as the page does, whether or not that field moves.
 fn lone_steps(report: Report) -> List<Finding> {
   report.sections.flat_map(section => section.jobs().filter_map(it => {
-    readings = step_readings(it.job.schedule)
+    readings = step_readings(it.pasted.schedule)
     if readings.is_empty() { return none }
     remark =
       "was read with {with_and(readings)}, though its old server may have read it differently."
-    about_line(section, it.line_number, remark)
+    about_line(it.origin, remark)
   }))
 }
 
@@ -213,30 +209,34 @@ fn early_drifts(report: Report) -> List<Finding> {
   claim every section in report.sections {
     every job in section.jobs() {
       if job.conversion.early_drift is some(drift) {
-        result.has(early_caution(section, job, drift, report.year))
+        result.has(early_caution(job, drift, report.year))
       }
     }
   }
 
   report.sections.flat_map(section => section.jobs().filter_map(job => {
-    early_caution(section, job, try job.conversion.early_drift, report.year)
+    early_caution(job, try job.conversion.early_drift, report.year)
   }))
 }
 
-fn early_caution(section: Section, job: ShiftedJob, drift: Drift, previewed: Int) -> Finding {
-  claim result.jobs == [Origin { server_id: section.id, line_number: job.line_number }]
+fn early_caution(job: ShiftedJob, drift: Drift, previewed: Int) -> Finding {
+  claim result.jobs == [job.origin]
   claim result.caution.place == :above_jobs and result.caution.text.ends_with(" in {drift.year}.")
 
   change = change_summary(drift.differences)
   remark = "goes wrong before {previewed}: it {change} in {drift.year}."
-  about_line(section, job.line_number, remark)
+  about_line(job.origin, remark)
 }
 
-fn about_line(section: Section, line_number: Int, remark: Str) -> Finding {
+fn about_line(job: Origin, remark: Str) -> Finding {
   proved require not remark.has('\n')
 
   Finding {
-    caution: Caution { text: "Line {line_number} of {section.title} {remark}", place: :above_jobs },
-    jobs: [Origin { server_id: section.id, line_number }],
+    caution: Caution { text: sentence_about(job, remark), place: :above_jobs },
+    jobs: [job],
   }
+}
+
+fn sentence_about(line: Origin, remark: Str) -> Text {
+  "Line {line.line_number} of {line.server_title} {remark}"
 }

@@ -127,7 +127,7 @@ test "a caution about a year before the previewed one has the counts that anothe
     for year in current..previewed {
       summary = library_summary(job, year)
       if summary == "" { continue }
-      origin = "Line {job.line_number} of {job.server}"
+      origin = "Line {job.origin.line_number} of {job.origin.server_title}"
       expected.push("# CHECK: {origin} goes wrong before {previewed}: it {summary} in {year}.")
       break
     }

@@ -19,7 +19,7 @@ pub type Reason =
   | other_settings(names: List<Text>)
 
 fn own_reason(job: ShiftedJob) -> Reason? {
-  days = job.job.schedule.days
+  days = job.pasted.schedule.days
   if job.conversion.verdict() != :exact { return :not_plain_exact }
   if DaySet.of(days).is_empty() { return :has_no_runs }
   if rule_of(days) == :by_both { :needs_both } else { none }
@@ -29,10 +29,10 @@ fn own_reason(job: ShiftedJob) -> Reason? {
 pub data Kind { command: Text, settings: Settings, can_join: Bool }
 
 pub fn kind_of(job: ShiftedJob) -> Kind {
-  claim result.command == job.job.command and result.settings == job.settings
+  claim result.command == job.pasted.command and result.settings == job.settings
   claim if result.can_join { job.conversion.verdict() == :exact }
 
-  Kind { command: job.job.command, settings: job.settings, can_join: own_reason(job) is none }
+  Kind { command: job.pasted.command, settings: job.settings, can_join: own_reason(job) is none }
 }
 
 // The jobs are in the file's order.
@@ -88,7 +88,7 @@ pub fn Groups.group_of(self, job: ShiftedJob) -> read Group? { @by_kind.get(kind
 
 // It's none if the job is in a group, if no other job has its command, or if joining is off.
 pub fn Groups.why_apart(self, job: ShiftedJob) -> Reason? {
-  lone = try @lone_reasons.get(job.job.command)
+  lone = try @lone_reasons.get(job.pasted.command)
   if @group_of(job) is none { own_reason(job) else lone } else { none }
 }
 

@@ -14,7 +14,7 @@ fn standings(tokyo: Str) -> Text {
 }
 
 fn standing(groups: Groups, job: ShiftedJob) -> Text {
-  if groups.group_of(job) is some(group) { return "{group.jobs[0].line_number}" }
+  if groups.group_of(job) is some(group) { return "{group.jobs[0].origin.line_number}" }
 
   match groups.why_apart(job) else return "-" {
     :not_plain_exact => "inexact"
@@ -118,10 +118,10 @@ test "joining changes no start, command or setting, except that Run once drops t
     }
 
     :shifted(it) = row else continue
-    lines = it.lines().map(line => "{line.text()} {it.job.command}")
-    may_drop = fleet.run_once.has(it.job.command)
+    lines = it.lines().map(line => "{line.text()} {it.pasted.command}")
+    may_drop = fleet.run_once.has(it.pasted.command)
       and it.conversion.verdict() == :exact
-      and Timing.all.any(timing => timing.text == it.job.timing and timing.is_fit)
+      and Timing.all.any(timing => timing.text == it.pasted.timing and timing.is_fit)
     if may_drop { droppable.extend(lines) } else { others.extend(lines) }
   }
 

@@ -74,7 +74,7 @@ fn heading_checks(section: Section, noted: Cautions) -> List<Text> {
 }
 
 fn row_checks(section: Section, row: Row, noted: Cautions) -> List<Text> {
-  check_lines(noted.for_job(section.id, row.line_number()).filter(it => it.place == :above_jobs))
+  check_lines(noted.for_job(section.origin_of(row)).filter(it => it.place == :above_jobs))
 }
 
 fn check_lines(noted: [Caution]) -> List<Text> {
@@ -123,15 +123,15 @@ fn row_lines(row: Row, groups: Groups, is_describing: Bool) -> List<Text> {
 
 // The lines that were checked are the ones that are written, each with the job's own command.
 pub fn job_lines(shifted: ShiftedJob, groups: Groups) -> List<Text> {
-  claim result == groups.lines_at(shifted).map(line => line.text() + " " + shifted.job.command)
+  claim result == groups.lines_at(shifted).map(line => line.text() + " " + shifted.pasted.command)
   claim every line in result { not is_ignored(line) and not line.has('\n') }
 
-  groups.lines_at(shifted).map(line => shifted.job.line_with(line))
+  groups.lines_at(shifted).map(line => shifted.pasted.line_with(line))
 }
 
 fn described_lines(shifted: ShiftedJob, lines: [Schedule]) -> List<Text> {
   // Each line comes directly below its own description.
-  spec plain = lines.map(line => line.text() + " " + shifted.job.command)
+  spec plain = lines.map(line => line.text() + " " + shifted.pasted.command)
   claim result.size == 2 * lines.size
   claim every i, line in lines {
     result[2 * i] == "# " + describe(line) and result[2 * i + 1] == plain[i]
@@ -141,7 +141,7 @@ fn described_lines(shifted: ShiftedJob, lines: [Schedule]) -> List<Text> {
   claim every line in result { not line.has('\n') }
   claim acted_on(result) == plain
 
-  lines.flat_map(line => ["# {describe(line)}", shifted.job.line_with(line)])
+  lines.flat_map(line => ["# {describe(line)}", shifted.pasted.line_with(line)])
 }
 
 fn comments_on(shifted: ShiftedJob, is_describing: Bool) -> List<Text> {
@@ -154,9 +154,9 @@ fn comments_on(shifted: ShiftedJob, is_describing: Bool) -> List<Text> {
   claim result.size == Int(is_introduced) + Int(not has_lines)
   claim if is_introduced {
     result[0] == match warning(shifted.conversion) {
-      none => "# Was " + shifted.job.timing
+      none => "# Was " + shifted.pasted.timing
       some(words) if is_describing => "# " + words
-      some(words) => "# Was " + shifted.job.timing + "  " + words
+      some(words) => "# Was " + shifted.pasted.timing + "  " + words
     }
   }
 
@@ -165,7 +165,7 @@ fn comments_on(shifted: ShiftedJob, is_describing: Bool) -> List<Text> {
   }
 
   conversion = shifted.conversion
-  was = "# Was {shifted.job.timing}"
+  was = "# Was {shifted.pasted.timing}"
   var comments = List<Text>()
   if warning(conversion) is some(words) {
     comments.push(if is_describing { "# {words}" } else { "{was}  {words}" })
@@ -223,7 +223,7 @@ spec fn active_lines(row: Row, groups: Groups) -> [[u8]] {
   match row {
     :kept(line) => if is_ignored(line.text) { [] } else { [line.text] }
     :skipped(_) => []
-    :shifted(it) => groups.lines_at(it).map(line => line.words.join(" ") + " " + it.job.command)
+    :shifted(it) => groups.lines_at(it).map(line => line.words.join(" ") + " " + it.pasted.command)
   }
 }
 

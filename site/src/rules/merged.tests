@@ -85,7 +85,7 @@ test "each job's warning gives the year and the counts that another cron finds" 
   var expected = List<Text>()
   for shifted in report.jobs() {
     words = library_warning(shifted, year)
-    if words != "" { expected.push("# Was {shifted.job.timing}{words}") }
+    if words != "" { expected.push("# Was {shifted.pasted.timing}{words}") }
   }
 
   written = merged_crontab(report).lines().filter(line => line.starts_with("# Was "))

@@ -42,7 +42,7 @@ pub fn starts_from(file: Str, year: Int) -> List<(Text, Text, Int)> {
 // What a job's new lines gain and lose in a year. It's empty if they're exact.
 pub fn library_summary(shifted: ShiftedJob, year: Int) -> Text {
   rewrite = shifted.conversion.rewrite
-  wanted = Set.of(library_runs(shifted.job.timing, rewrite.from, rewrite.to, year))
+  wanted = Set.of(library_runs(shifted.pasted.timing, rewrite.from, rewrite.to, year))
   fired = Set.of(rewrite.lines.flat_map(it => library_runs(it.text(), 0, 0, year)))
   gained = fired.keys().count(time => not wanted.has(time))
   lost = wanted.keys().count(time => not fired.has(time))

@@ -29,18 +29,24 @@ pub type Row =
   | shifted(ShiftedJob)
   | skipped(SkippedLine)
 
+// Where a line was pasted.
+pub type Origin {
+  pub readonly server_id: Int,
+  pub readonly server_title: Text,
+  pub readonly line_number: Int,
+}
+  claim not @server_title.has('\n')
+
 pub type ShiftedJob {
   pub readonly key id: Text,
-  pub readonly server_id: Int,
-  pub readonly server: Text,
-  pub readonly line_number: Int,
+  pub readonly origin: Origin,
   pub readonly source: Text,
-  pub readonly job: Job,
+  pub readonly pasted: Job,
   pub readonly conversion: Conversion,
   // Those at its place in the merged crontab, including any that it inherits from another server.
   pub readonly settings: Settings,
 }
-  claim @job.is_read_from(@source) and not @source.has('\n') and not @server.has('\n')
+  claim @pasted.is_read_from(@source) and not @source.has('\n')
 
 pub type SkippedLine {
   pub readonly key line_number: Int,
@@ -103,7 +109,7 @@ fn row_for(line: SourceLine, settings: Settings, server: Server, basis: Basis, m
   // Each job is checked as its own schedule, on its own server's clock, against the chosen year.
   claim if line.entry is :job(job) {
     result is :shifted(it)
-      and it.job == job
+      and it.pasted == job
       and it.conversion.request == Request {
         original: job.schedule,
         from: server.offset,
@@ -121,37 +127,35 @@ fn row_for(line: SourceLine, settings: Settings, server: Server, basis: Basis, m
   request = Request { original: job.schedule, from: server.offset, is_fitted, basis }
   :shifted(ShiftedJob {
     id: "{server.id}-{line.number}",
-    server_id: server.id,
-    server: server.title(),
-    line_number: line.number,
+    origin: Origin { server_id: server.id, server_title: server.title(), line_number: line.number },
     source: line.text,
-    job,
+    pasted: job,
     conversion: memo.convert(request),
     settings,
   })
 }
 
 pub spec fn Section.is_for(self, server: Server, basis: Basis) -> Bool {
-  pasted = server.crontab.lines()
+  texts = server.crontab.lines()
   @id == server.id
     and @offset == server.offset
-    and @rows.size == pasted.size
+    and @rows.size == texts.size
     and every i, row in @rows { row.is_for(i, server, basis) }
 }
 
 spec fn Row.is_for(self, i: Int, server: Server, basis: Basis) -> Bool {
-  pasted = server.crontab.lines()
-  0 <= i < pasted.size and match self {
+  texts = server.crontab.lines()
+  0 <= i < texts.size and match self {
     // A line that has a time in it is never copied to the new clock as it is.
-    :kept(line) => line.text == pasted[i] and has_no_time(pasted[i]) and not sets_zone(pasted[i])
-    :skipped(line) => line.source == pasted[i] and line.line_number == i + 1
-    :shifted(it) => it.source == pasted[i]
-      and it.line_number == i + 1
-      and it.server_id == server.id
-      and it.job.is_read_from(pasted[i])
-      and not is_below_zone(pasted, i)
+    :kept(line) => line.text == texts[i] and has_no_time(texts[i]) and not sets_zone(texts[i])
+    :skipped(line) => line.source == texts[i] and line.line_number == i + 1
+    :shifted(it) => it.source == texts[i]
+      and it.origin.line_number == i + 1
+      and it.origin.server_id == server.id
+      and it.pasted.is_read_from(texts[i])
+      and not is_below_zone(texts, i)
       and it.conversion.request == Request {
-        original: it.job.schedule,
+        original: it.pasted.schedule,
         from: server.offset,
         is_fitted: server.fitted.has(it.source),
         basis,
@@ -173,12 +177,14 @@ spec fn have_settings(rows: [Row], above: [Setting]) -> Bool {
   }
 }
 
-pub fn Row.line_number(self) -> Int {
-  match self {
+pub fn Section.origin_of(self, row: Row) -> Origin {
+  line_number = match row {
     :kept(line) => line.number
-    :shifted(job) => job.line_number
+    :shifted(job) => return job.origin
     :skipped(line) => line.line_number
   }
+
+  Origin { server_id: @id, server_title: @title, line_number }
 }
 
 pub fn Section.jobs(self) -> List<ShiftedJob> {

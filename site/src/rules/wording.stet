@@ -4,7 +4,7 @@ import ./audit { Difference }
 import ./clock { cron_day, date_of, day_of, time_text }
 import ./join { Join }
 import ./preview { DayTotal }
-import ./report { ShiftedJob }
+import ./report { Origin, ShiftedJob }
 
 const weekday_names = ["Sun", "Mon", "Tue", "Wed", "Thu", "Fri", "Sat"]
 
@@ -50,8 +50,11 @@ pub fn change_summary(differences: [Difference]) -> Text {
 pub fn place_text(job: ShiftedJob) -> Text {
   claim not result.has('\n')
 
-  "line {job.line_number} of {job.server}"
+  "line {job.origin.line_number} of {job.origin.server_title}"
 }
+
+// Such as "tokyo, line 2".
+pub fn origin_text(origin: Origin) -> Text { "{origin.server_title}, line {origin.line_number}" }
 
 // Such as "3 starts dropped in 2027".
 pub fn dropped_text(join: Join) -> Text {

@@ -4,7 +4,7 @@ import extra/data_table
 import ../rules/clock { minute_of, offset_text, time_text }
 import ../rules/groups { Groups }
 import ../rules/preview { Change, Run, runs_on }
-import ../rules/report { ShiftedJob }
+import ../rules/report { Origin, ShiftedJob }
 import ../rules/wording { day_text, moment_text }
 import ./day_ruler { Scale, Ticks }
 import ./differences { ChangeMark }
@@ -15,8 +15,7 @@ const page_size = 10
 data Lane {
   key id: Text,
   command: Text,
-  server: Text,
-  line_number: Int,
+  origin: Origin,
   hue: Int,
   shift: Int,
   runs: List<Run>,
@@ -47,10 +46,9 @@ fn lane_for(shifted: ShiftedJob, groups: Groups, day: Int) -> Lane {
   rewrite = shifted.conversion.rewrite
   Lane {
     id: shifted.id,
-    command: shifted.job.command,
-    server: shifted.server,
-    line_number: shifted.line_number,
-    hue: hue_of(shifted.server_id),
+    command: shifted.pasted.command,
+    origin: shifted.origin,
+    hue: hue_of(shifted.origin.server_id),
     shift: Int(rewrite.to) - rewrite.from,
     runs: runs_on(shifted.conversion, day),
     leader: if groups.group_of(shifted) is some(group) and group.join.runs_once() {
@@ -115,8 +113,8 @@ view RunTable(lanes: [Lane]) {
 view Origins(time: Int, lanes: [Lane]) {
   for lane in lanes {
     <div>
-      "{moment_text(time - lane.shift)} on {lane.server}"
-      if lanes.size > 1 { ", line {lane.line_number}" }
+      "{moment_text(time - lane.shift)} on {lane.origin.server_title}"
+      if lanes.size > 1 { ", line {lane.origin.line_number}" }
     </div>
   }
 }

@@ -6,7 +6,7 @@ import ../rules/conversion { Conversion, Verdict }
 import ../rules/describe { Described, describe, obstacle, with_reading }
 import ../rules/report { ShiftedJob }
 import ../rules/standing { Standing }
-import ../rules/wording { change_summary }
+import ../rules/wording { change_summary, origin_text }
 import ../workspace
 import ./day_ruler { DayRuler }
 import ./differences { DifferenceTable }
@@ -22,15 +22,15 @@ pub view JobCard(
 ) {
   conversion = shifted.conversion
 
-  <article class="job hue-of-{hue_of(shifted.server_id)} verdict-{conversion.verdict().name}">
+  <article class="job hue-of-{hue_of(shifted.origin.server_id)} verdict-{conversion.verdict().name}">
     <header>
       <div>
-        <h3><code>{shifted.job.command}</code></h3>
-        <p class="origin">"{shifted.server}, line {shifted.line_number}"</p>
+        <h3><code>{shifted.pasted.command}</code></h3>
+        <p class="origin">{origin_text(shifted.origin)}</p>
       </div>
       <button
         class="ghost small"
-        aria-label="Preview {shifted.server}, line {shifted.line_number}"
+        aria-label="Preview {origin_text(shifted.origin)}"
         on.click={on.preview()}
       >
         <Icon name={icons.calendar_days}/>"Preview"
@@ -81,7 +81,7 @@ view BeforeAndAfter(shifted: ShiftedJob, standing: Standing) {
   <dl>
     <div class="before">
       <dt>"Was, on {offset_text(rewrite.from)}"</dt>
-      <dd><code>{shifted.job.timing}</code><small>{describe(rewrite.original)}</small></dd>
+      <dd><code>{shifted.pasted.timing}</code><small>{describe(rewrite.original)}</small></dd>
     </div>
     <div class="after">
       <dt>"Becomes, on {offset_text(rewrite.to)}"</dt>

@@ -106,7 +106,7 @@ view Jobs(report: Report, edit is_filtered: Bool, on.preview: Text) {
     for job in @shown {
       <JobCard
         shifted={job}
-        cautions={@noted.for_job(job.server_id, job.line_number)}
+        cautions={@noted.for_job(job.origin)}
         standing={@standing[job.id]}
         on.fold={if not @unfolded.add(job.id) { @unfolded.swap_remove(job.id) }}
         on.preview={on.preview(job.id)}
@@ -129,6 +129,6 @@ view Jobs(report: Report, edit is_filtered: Bool, on.preview: Text) {
 
 fn needs_attention(job: ShiftedJob, noted: Cautions, standing: Standing) -> Bool {
   job.conversion.verdict() != :exact
-    or not noted.for_job(job.server_id, job.line_number).is_empty()
+    or not noted.for_job(job.origin).is_empty()
     or standing.offers_run_once()
 }

@@ -3,7 +3,7 @@ import ../rules/clock { offset_text }
 import ../rules/groups { Groups }
 import ../rules/preview { DayTotal, daily_totals, notable_day }
 import ../rules/report { Report }
-import ../rules/wording { total_text }
+import ../rules/wording { origin_text, total_text }
 import ./calendar { Calendar }
 import ./day_detail { DayDetail }
 import ./hues { hue_of }
@@ -25,7 +25,7 @@ pub view YearPanel(report: Report, edit job_id: Text) {
     lost: @totals.sum(total => total.lost),
   }
 
-  <div class="year-panel hue-of-{@chosen.map(job => hue_of(job.server_id)) else 0}">
+  <div class="year-panel hue-of-{@chosen.map(job => hue_of(job.origin.server_id)) else 0}">
     <header>
       <h3>"{report.year} on {offset_text(report.target)}: {total_text(@whole_year)}"</h3>
       <select
@@ -40,7 +40,7 @@ pub view YearPanel(report: Report, edit job_id: Text) {
         <option value="">"All jobs"</option>
         for job in @all_jobs {
           <option value={job.id}>
-            "{job.server}, line {job.line_number}: {job.job.command.first_chars(60)}"
+            "{origin_text(job.origin)}: {job.pasted.command.first_chars(60)}"
           </option>
         }
       </select>
