@@ -1,8 +1,9 @@
 // What to check before several crontabs become one, apart from each job's verdict.
-import ./report { Origin, Report, Section, ShiftedJob }
+import ./clock { Offset }
 import ./conversion { Drift }
 import ./crontab { SourceLine }
 import ./field { Field }
+import ./report { Origin, Report, Section, ShiftedJob }
 import ./schedule { Schedule }
 import ./wording { change_summary, with_and }
 
@@ -35,12 +36,14 @@ pub fn cautions(report: Report) -> Cautions {
     }
   }
 
-  found = leaked_settings(report)
-    + shared_commands(report)
-    + clock_readers(report)
-    + lone_steps(report)
-    + early_drifts(report)
-  Cautions.of(found)
+  var leaks = List<Finding>(), readers = List<Finding>(), above = Setters {}
+  for section in report.sections {
+    leaks.append(leaked_settings(section, above))
+    readers.append(clock_readers(section, above, report.target))
+    above.add(section)
+  }
+
+  Cautions.of(leaks + shared_commands(report) + readers + lone_steps(report) + early_drifts(report))
 }
 
 fn Cautions.of(found: [Finding]) -> Cautions {
@@ -73,22 +76,24 @@ pub fn unconverted_notes(report: Report) -> List<Text> {
   }))
 }
 
+// For each setting's name, the title of the last server so far to set it.
+type Setters { by_name: Map<Text, Text> = Map() }
+  claim every name, title in @by_name { not name.has('\n') and not title.has('\n') }
+
+fn Setters.add(edit self, section: Section) {
+  for row in section.rows {
+    if row is :kept(SourceLine { entry: :setting(name), .. }) { @by_name[name] = section.title }
+  }
+}
+
 // A setting such as PATH holds to the end of the file, and cron has no way to unset it.
-fn leaked_settings(report: Report) -> List<Finding> {
-  var found = List<Finding>(), set_by = Map<Text, Text>()
-  for section in report.sections {
-    invariant every name, setter in set_by { not name.has('\n') and not setter.has('\n') }
-
-    for name, setter in set_by {
-      jobs = jobs_before_setting(section, name)
-      if jobs.is_empty() { continue }
-      text = "{name} is set by {setter}, and will now apply to jobs from {section.title} too."
-      found.push(Finding { caution: Caution { text, place: :under_heading(section.id) }, jobs })
-    }
-
-    for row in section.rows {
-      if row is :kept(SourceLine { entry: :setting(name), .. }) { set_by[name] = section.title }
-    }
+fn leaked_settings(section: Section, above: Setters) -> List<Finding> {
+  var found = List<Finding>()
+  for name, setter in above.by_name {
+    jobs = jobs_before_setting(section, name)
+    if jobs.is_empty() { continue }
+    text = "{name} is set by {setter}, and will now apply to jobs from {section.title} too."
+    found.push(Finding { caution: Caution { text, place: :under_heading(section.id) }, jobs })
   }
 
   found
@@ -155,26 +160,15 @@ fn shared_commands(report: Report) -> List<Finding> {
 
 // Commands are never altered, so one that tests the date may need its author's attention. `date`
 // answers by the last TZ above it, so nothing changes for a job that's below its own server's.
-fn clock_readers(report: Report) -> List<Finding> {
-  var found = List<Finding>(), setter: Text? = none
-  for section in report.sections {
-    if setter is not none or section.offset != report.target {
-      clock = if setter is some(title) { "the TZ that {title} sets" } else { "the new clock" }
-      remark = "calls date, which will now answer by {clock}."
-      exposed = Set.of(jobs_before_setting(section, "TZ"))
-      for command in commands_of(section) {
-        if exposed.has(command.job) and command.text.split_in(word_breaks).has("date") {
-          found.push(about_line(command.job, remark))
-        }
-      }
-    }
+fn clock_readers(section: Section, above: Setters, target: Offset) -> List<Finding> {
+  setter = above.by_name.get("TZ")
+  if setter is none and section.offset == target { return [] }
 
-    if section.rows.any(row => row is :kept(SourceLine { entry: :setting("TZ"), .. })) {
-      setter = section.title
-    }
-  }
-
-  found
+  clock = if setter is some(title) { "the TZ that {title} sets" } else { "the new clock" }
+  exposed = Set.of(jobs_before_setting(section, "TZ"))
+  commands_of(section)
+    .filter(command => exposed.has(command.job) and command.text.split_in(word_breaks).has("date"))
+    .map(command => about_line(command.job, "calls date, which will now answer by {clock}."))
 }
 
 // The old server may not have read "5/20" as the page does, whether or not that field moves.
