@@ -9,15 +9,20 @@ import ./schedule { Schedule }
 import ./wording { change_summary, dropped_text, place_text, with_and }
 import ./words { joined_lines_read_back }
 
+// All that decides how a report's sections are written.
+data Writer { noted: Cautions, groups: read Groups, is_describing: Bool }
+
 // With `is_describing`, each new line is put into words, in place of saying what its job was.
 pub fn merged_crontab(report: Report, is_describing: Bool = false) -> Text {
   // After a heading come each server's lines, in order, and the last one ends.
   spec written = result.parts('\n')
   claim is_comment(written[0])
   claim written[1..]
-    == report.sections.flat_map(
-      section => section_lines(section, cautions(report), report.groups, is_describing)
-    ) + [""]
+    == report.sections.flat_map(section => {
+      Writer { noted: cautions(report), groups: report.groups, is_describing }.section_lines(
+        section
+      )
+    }) + [""]
 
   // Cron acts on nothing else, whatever a server is called or a refused line says, and on the same
   // lines in the same order whether or not they're described.
@@ -27,54 +32,53 @@ pub fn merged_crontab(report: Report, is_describing: Bool = false) -> Text {
 
   heading =
     "# For a server whose clock is {offset_text(report.target)}. Checked against {report.year}."
-  (noted, groups) = (cautions(report), report.groups)
-  lines = [heading]
-    + report.sections.flat_map(section => section_lines(section, noted, groups, is_describing))
+  writer = Writer { noted: cautions(report), groups: report.groups, is_describing }
+  lines = [heading] + report.sections.flat_map(section => writer.section_lines(section))
 
   proof joined_lines_read_back(lines)
   proof parts_join(lines.join("\n"), '\n', "")
   proof acted_on_each(
     report.sections,
-    section => section_lines(section, noted, groups, is_describing),
-    section => section.rows.flat_map(row => active_lines(row, groups)),
+    section => writer.section_lines(section),
+    section => section.rows.flat_map(row => active_lines(row, report.groups)),
   )
 
   // Cron ignores a last line that doesn't end.
   lines.join("\n") + "\n"
 }
 
-fn section_lines(
-  section: Section,
-  noted: Cautions,
-  groups: Groups,
-  is_describing: Bool,
-) -> List<Text> {
+fn Writer.section_lines(self, section: Section) -> List<Text> {
   claim result.size >= 2 and result[0] == "" and is_comment(result[1])
   claim result[2..]
-    == heading_checks(section, noted) + section.rows.flat_map(
-      row => row_checks(section, row, noted) + row_lines(row, groups, is_describing)
-    )
+    == @heading_checks(section) + section.rows.flat_map(row => @checked_row(section, row))
   claim every line in result { not line.has('\n') }
-  claim acted_on(result) == section.rows.flat_map(row => active_lines(row, groups))
+  claim acted_on(result) == section.rows.flat_map(row => active_lines(row, @groups))
 
   heading = "# ===== From {section.title}, which was on {offset_text(section.offset)} ====="
-  lines = section.rows.flat_map(
-    row => row_checks(section, row, noted) + row_lines(row, groups, is_describing)
-  )
+  lines = section.rows.flat_map(row => @checked_row(section, row))
   proof acted_on_each(
     section.rows,
-    row => row_checks(section, row, noted) + row_lines(row, groups, is_describing),
-    row => active_lines(row, groups),
+    row => @checked_row(section, row),
+    row => active_lines(row, @groups),
   )
-  ["", heading] + heading_checks(section, noted) + lines
+  ["", heading] + @heading_checks(section) + lines
 }
 
-fn heading_checks(section: Section, noted: Cautions) -> List<Text> {
-  check_lines(noted.all.filter(it => it.place == :under_heading(section.id)))
+// A row's lines, below its own cautions.
+fn Writer.checked_row(self, section: Section, row: Row) -> List<Text> {
+  claim result == @row_checks(section, row) + @row_lines(row)
+  claim every line in result { not line.has('\n') }
+  claim acted_on(result) == active_lines(row, @groups)
+
+  @row_checks(section, row) + @row_lines(row)
 }
 
-fn row_checks(section: Section, row: Row, noted: Cautions) -> List<Text> {
-  check_lines(noted.for_job(section.origin_of(row)).filter(it => it.place == :above_jobs))
+fn Writer.heading_checks(self, section: Section) -> List<Text> {
+  check_lines(@noted.all.filter(it => it.place == :under_heading(section.id)))
+}
+
+fn Writer.row_checks(self, section: Section, row: Row) -> List<Text> {
+  check_lines(@noted.for_job(section.origin_of(row)).filter(it => it.place == :above_jobs))
 }
 
 fn check_lines(noted: [Caution]) -> List<Text> {
@@ -83,113 +87,100 @@ fn check_lines(noted: [Caution]) -> List<Text> {
   noted.map(caution => "# CHECK: {caution.text}")
 }
 
-fn row_lines(row: Row, groups: Groups, is_describing: Bool) -> List<Text> {
+fn Writer.row_lines(self, row: Row) -> List<Text> {
   // Nothing that was pasted is dropped, even if it can't be converted.
   claim match row {
     :kept(line) => result == [line.text]
     :skipped(line) => result == ["# NOT CONVERTED: " + line.source]
-    :shifted(job) => result
-      == comments_on(job, is_describing)
-        + join_comments(job, groups)
-        + if is_describing {
-          described_lines(job, groups.lines_at(job))
-        } else {
-          job_lines(job, groups)
-        }
+    :shifted(job) => result == @comments_on(job) + @job_lines(job, @groups.lines_at(job))
   }
 
   claim every line in result { not line.has('\n') }
-  claim acted_on(result) == active_lines(row, groups)
+  claim acted_on(result) == active_lines(row, @groups)
 
   match row {
     :kept(line) => [line.text]
     :skipped(line) => ["# NOT CONVERTED: {line.source}"]
-    :shifted(job) => {
-      comments = comments_on(job, is_describing) + join_comments(job, groups)
-      lines = if is_describing {
-        described_lines(job, groups.lines_at(job))
-      } else {
-        job_lines(job, groups)
-      }
-
-      // These steps keep the proof quick.
-      prove acted_on(comments).size == 0
-      prove if not is_describing { acted_on(lines) == lines }
-      prove acted_on(lines) == active_lines(row, groups)
-      comments + lines
-    }
+    :shifted(job) => @comments_on(job) + @job_lines(job, @groups.lines_at(job))
   }
 }
 
 // The lines that were checked are the ones that are written, each with the job's own command.
-pub fn job_lines(shifted: ShiftedJob, groups: Groups) -> List<Text> {
-  claim result == groups.lines_at(shifted).map(line => line.text() + " " + shifted.pasted.command)
-  claim every line in result { not is_ignored(line) and not line.has('\n') }
+fn Writer.job_lines(self, job: ShiftedJob, lines: [Schedule]) -> List<Text> {
+  spec plain = lines.map(line => line.text() + " " + job.pasted.command)
+  claim if not @is_describing { result == plain }
 
-  groups.lines_at(shifted).map(line => shifted.pasted.line_with(line))
-}
-
-fn described_lines(shifted: ShiftedJob, lines: [Schedule]) -> List<Text> {
-  // Each line comes directly below its own description.
-  spec plain = lines.map(line => line.text() + " " + shifted.pasted.command)
-  claim result.size == 2 * lines.size
-  claim every i, line in lines {
-    result[2 * i] == "# " + describe(line) and result[2 * i + 1] == plain[i]
-  }
-
-  // No description can spill out of its comment, so cron acts on just what it would without them.
-  claim every line in result { not line.has('\n') }
-  claim acted_on(result) == plain
-
-  lines.flat_map(line => ["# {describe(line)}", shifted.pasted.line_with(line)])
-}
-
-fn comments_on(shifted: ShiftedJob, is_describing: Bool) -> List<Text> {
-  claim every line in result { is_comment(line) }
-
-  // A job that isn't always exact is introduced by its warning, even if its lines are described.
-  // Any other is only introduced if it has lines, and they aren't described.
-  spec has_lines = shifted.conversion.rewrite.lines.size > 0
-  spec is_introduced = shifted.conversion.verdict() != :exact or (has_lines and not is_describing)
-  claim result.size == Int(is_introduced) + Int(not has_lines)
-  claim if is_introduced {
-    result[0] == match warning(shifted.conversion) {
-      none => "# Was " + shifted.pasted.timing
-      some(words) if is_describing => "# " + words
-      some(words) => "# Was " + shifted.pasted.timing + "  " + words
+  // If they're described, each comes directly below its own description.
+  claim if @is_describing {
+    result.size == 2 * lines.size and every i, line in lines {
+      result[2 * i] == "# " + describe(line) and result[2 * i + 1] == plain[i]
     }
   }
 
-  claim if not has_lines {
-    result[result.size - 1] == "# NO RUNS IN {shifted.conversion.year()}: " + shifted.source
-  }
+  // No description can spill out of its comment, so cron acts on the same lines either way.
+  claim every line in result { not line.has('\n') }
+  claim acted_on(result) == plain
 
-  conversion = shifted.conversion
-  was = "# Was {shifted.pasted.timing}"
-  var comments = List<Text>()
-  if warning(conversion) is some(words) {
-    comments.push(if is_describing { "# {words}" } else { "{was}  {words}" })
-  } else if not is_describing and not conversion.rewrite.lines.is_empty() {
-    comments.push(was)
-  }
-
-  // A job that needs no lines would otherwise vanish, along with its command.
-  if conversion.rewrite.lines.is_empty() {
-    comments.push("# NO RUNS IN {conversion.year()}: {shifted.source}")
-  }
-
-  comments
+  if not @is_describing { return lines.map(line => job.pasted.line_with(line)) }
+  lines.flat_map(line => ["# {describe(line)}", job.pasted.line_with(line)])
 }
 
-fn join_comments(shifted: ShiftedJob, groups: Groups) -> List<Text> {
+// A job that isn't always exact opens with its warning, whether or not its lines are described.
+fn Writer.comments_on(self, job: ShiftedJob) -> List<Text> {
+  claim every line in result { is_comment(line) }
+  claim result
+    == (if @is_describing { warning_comment(job) } else { was_comment(job) })
+      + no_runs_comment(job)
+      + join_comments(job, @groups)
+
+  opening = if @is_describing { warning_comment(job) } else { was_comment(job) }
+  opening + no_runs_comment(job) + join_comments(job, @groups)
+}
+
+fn warning_comment(job: ShiftedJob) -> List<Text> {
+  claim result.size == Int(job.conversion.verdict() != :exact)
+  claim if warning(job.conversion) is some(words) { result[0] == "# " + words }
+
+  words = warning(job.conversion) else return []
+  ["# {words}"]
+}
+
+// A job with neither a warning nor a line needs none, since its NO RUNS comment quotes it.
+fn was_comment(job: ShiftedJob) -> List<Text> {
+  spec has_lines = job.conversion.rewrite.lines.size > 0
+  claim result.size == Int(job.conversion.verdict() != :exact or has_lines)
+  claim every line in result {
+    line == match warning(job.conversion) {
+      none => "# Was " + job.pasted.timing
+      some(words) => "# Was " + job.pasted.timing + "  " + words
+    }
+  }
+
+  was = "# Was {job.pasted.timing}"
+  if warning(job.conversion) is some(words) { return ["{was}  {words}"] }
+  if job.conversion.rewrite.lines.is_empty() { [] } else { [was] }
+}
+
+// A job that needs no lines would otherwise vanish, along with its command.
+fn no_runs_comment(job: ShiftedJob) -> List<Text> {
+  claim result.size == Int(job.conversion.rewrite.lines.size == 0)
+  claim every line in result {
+    line == "# NO RUNS IN {job.conversion.year()}: " + job.source
+  }
+
+  if not job.conversion.rewrite.lines.is_empty() { return [] }
+  ["# NO RUNS IN {job.conversion.year()}: {job.source}"]
+}
+
+fn join_comments(job: ShiftedJob, groups: Groups) -> List<Text> {
   claim every line in result { is_comment(line) }
 
   // A job has a comment just when its group's lines stand for its own.
-  claim (result.size > 0) == (groups.group_of(shifted) is some(it) and it.join.lines is not none)
+  claim (result.size > 0) == (groups.group_of(job) is some(it) and it.join.lines is not none)
 
-  group = groups.group_of(shifted) else return []
+  group = groups.group_of(job) else return []
   if group.join.lines is none { return [] }
-  if not group.is_led_by(shifted) { return ["# JOINED: with {place_text(group.jobs[0])}"] }
+  if not group.is_led_by(job) { return ["# JOINED: with {place_text(group.jobs[0])}"] }
 
   joined = "# JOINED: with {with_and(group.jobs[1..].map(place_text))}"
   if group.join.runs_once() { [joined, "# RUN ONCE: {dropped_text(group.join)}"] } else { [joined] }
