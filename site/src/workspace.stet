@@ -2,7 +2,7 @@
 import storage
 import time
 import widgets/toasts
-import ./rules/clock { Offset, Year, date_of }
+import ./rules/clock { Offset, Year }
 import ./rules/example { example }
 import ./rules/fleet { Fleet }
 import ./rules/memo { Memo }

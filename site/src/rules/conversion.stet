@@ -22,7 +22,7 @@ pub type Conversion {
   pub readonly rewrite: Rewrite,
   pub readonly differences: List<Difference>,
   // The first after the previewed year. This is only looked for if the previewed year is exact.
-  pub readonly drift: Drift?,
+  pub readonly later_drift: Drift?,
   // The first from the current year on, if that's before the previewed one.
   pub readonly early_drift: Drift?,
 }
@@ -34,11 +34,11 @@ pub type Conversion {
   }
   claim lists_differences(@differences, @rewrite, start_of(@year()), start_of(@year() + 1))
   claim if @differences.is_empty() {
-    tells_future(@drift, @rewrite, @year())
+    tells_drift_after(@later_drift, @rewrite, @year())
   } else {
-    @drift is none
+    @later_drift is none
   }
-  claim tells_first_wrong(@early_drift, @rewrite, @request.basis.current_year, @year())
+  claim tells_drift_between(@early_drift, @rewrite, @request.basis.current_year, @year())
 
 pub type Verdict = exact | exact_this_year | inexact
 
@@ -50,10 +50,15 @@ pub fn convert(request: Request) -> Conversion {
   lines = planner.plan(original, Int(target) - from, year, is_fitted)
   rewrite = Rewrite { original, from, lines, to: target }
   differences = differences_in(rewrite, year)
-  drift = if differences.is_empty() { first_drift(rewrite, year) } else { none }
-  is_always_exact = differences.is_empty() and drift is none
-  early_drift = if is_always_exact { none } else { first_wrong(rewrite, current_year, year, Set()) }
-  Conversion { request, rewrite, differences, drift, early_drift }
+  later_drift = if differences.is_empty() { first_drift_after(rewrite, year) } else { none }
+  is_always_exact = differences.is_empty() and later_drift is none
+  early_drift = if is_always_exact {
+    none
+  } else {
+    first_drift_between(rewrite, current_year, year, Set())
+  }
+
+  Conversion { request, rewrite, differences, later_drift, early_drift }
 }
 
 pub fn Conversion.year(self) -> Year { @request.basis.year }
@@ -73,13 +78,13 @@ pub fn Conversion.verdict(self) -> Verdict {
     return :inexact
   }
 
-  if @drift is none { :exact } else { :exact_this_year }
+  if @later_drift is none { :exact } else { :exact_this_year }
 }
 
 // The earliest year that a job's warning and its caution name between them.
 spec fn Conversion.earliest_named(self) -> Int? {
   if @early_drift is some(early) { return early.year }
-  if @differences.is_empty() { @drift?.year } else { @year() }
+  if @differences.is_empty() { @later_drift?.year } else { @year() }
 }
 
 // Lines that are installed today can be trusted until then, whichever year was previewed.
@@ -105,14 +110,14 @@ spec fn is_exact_in(rewrite: Rewrite, year: AnyYear) -> Bool {
 
 // Whether `drift` has the first year after `previewed` to go wrong, with all that differs in it.
 // It may only be none if no year ever goes wrong.
-spec fn tells_future(drift: Drift?, rewrite: Rewrite, previewed: Year) -> Bool {
+spec fn tells_drift_after(drift: Drift?, rewrite: Rewrite, previewed: Year) -> Bool {
   first = drift else return every year: AnyYear { is_exact_in(rewrite, year) }
-  first.year > previewed and tells_first_wrong(drift, rewrite, previewed, first.year + 1)
+  first.year > previewed and tells_drift_between(drift, rewrite, previewed, first.year + 1)
 }
 
 // Whether `drift` has the first year to go wrong from `start` up to `end`, with all that differs in
 // it. It may only be none if none of them does.
-spec fn tells_first_wrong(drift: Drift?, rewrite: Rewrite, start: AnyYear, end: Int) -> Bool {
+spec fn tells_drift_between(drift: Drift?, rewrite: Rewrite, start: AnyYear, end: Int) -> Bool {
   require end <= 9999
 
   first = drift else return every year in start..end { is_exact_in(rewrite, year) }
@@ -142,13 +147,13 @@ fn differences_in(rewrite: Rewrite, year: AnyYear) -> List<Difference> {
 }
 
 // Lines that are right for each of the 14 calendars are right for good.
-fn first_drift(rewrite: Rewrite, previewed: Year) -> Drift? {
+fn first_drift_after(rewrite: Rewrite, previewed: Year) -> Drift? {
   proved require is_exact_in(rewrite, previewed)
-  claim tells_future(result, rewrite, previewed)
+  claim tells_drift_after(result, rewrite, previewed)
 
   proof stands_for_calendar(rewrite, previewed)
   end = previewed + years_to_every_calendar + 1
-  drift = first_wrong(rewrite, previewed + 1, end, Set.of([calendar_of(previewed)]))
+  drift = first_drift_between(rewrite, previewed + 1, end, Set.of([calendar_of(previewed)]))
   if drift is not none { return drift }
 
   prove every year: AnyYear { is_exact_in(rewrite, year) } by {
@@ -159,12 +164,17 @@ fn first_drift(rewrite: Rewrite, previewed: Year) -> Drift? {
 }
 
 // Each calendar is checked once, unless it's among those that are `known` to be right.
-fn first_wrong(rewrite: Rewrite, start: AnyYear, end: AnyYear, known: Set<Calendar>) -> Drift? {
+fn first_drift_between(
+  rewrite: Rewrite,
+  start: AnyYear,
+  end: AnyYear,
+  known: Set<Calendar>,
+) -> Drift? {
   proved require every other: AnyYear {
     if known.has(calendar_of(other)) { is_exact_in(rewrite, other) }
   }
 
-  claim tells_first_wrong(result, rewrite, start, end)
+  claim tells_drift_between(result, rewrite, start, end)
   claim if result is none {
     every year in start..end {
       every other: AnyYear {

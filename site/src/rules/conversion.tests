@@ -1,5 +1,5 @@
 import ./clock { date_of, day_of, time_text }
-import ./describe { obstacle }
+import ./obstacle { obstacle }
 import ./reference { library_runs }
 import ./samples { FreeSample, Months, Sample }
 
@@ -22,15 +22,17 @@ test "a weekly job is exact for good" { expect from_tokyo("0 3 * * 1", 2027).ver
 test "the first of the month is exact until a leap year" {
   conversion = from_tokyo("0 1 1 * *", 2027)
   expect conversion.verdict() == :exact_this_year
-  drift = try conversion.drift
+  drift = try conversion.later_drift
   expect drift.year == 2028
   expect listed(drift.differences) == ["2028-02-28 16:00 0>1", "2028-02-29 16:00 1>0"]
 
   expect from_tokyo("0 1 1 * *", 2028).verdict() == :inexact
-  expect from_tokyo("0 1 1 * *", 2028, is_fitted: true).drift?.year == 2029
+  expect from_tokyo("0 1 1 * *", 2028, is_fitted: true).later_drift?.year == 2029
 }
 
-test "2100 isn't a leap year" { expect from_tokyo("0 1 1 * *", 2099).drift?.year == 2104 }
+test "2100 isn't a leap year" {
+  expect from_tokyo("0 1 1 * *", 2099).later_drift?.year == 2104
+}
 
 test "Mondays in March lose a run when March begins on one" {
   expect listed(from_tokyo("0 1 * 3 1", 2027).differences) == ["2027-02-28 16:00 1>0"]
@@ -89,12 +91,12 @@ fn expect_future_told(text: Str, from: Offset, to: Offset, year: Year, is_fitted
   conversion = converted(text, from, to, year, is_fitted)
   if conversion.verdict() == :inexact { return }
 
-  expect (conversion.verdict() == :exact) == (conversion.drift is none)
-  for later in year + 1..(conversion.drift?.year else year + 60) {
+  expect (conversion.verdict() == :exact) == (conversion.later_drift is none)
+  for later in year + 1..(conversion.later_drift?.year else year + 60) {
     expect_listed([], text, conversion.rewrite, later)
   }
 
-  if conversion.drift is some(drift) {
+  if conversion.later_drift is some(drift) {
     expect not drift.differences.is_empty()
     expect_listed(drift.differences, text, conversion.rewrite, drift.year)
   }
@@ -115,11 +117,11 @@ test "the first year to go wrong and its runs are those that another cron finds"
 }
 
 test "a leap day that has to be a Sunday is found, however far off it is" {
-  drift = try from_tokyo("0 1 29 2 */7", 2033).drift
+  drift = try from_tokyo("0 1 29 2 */7", 2033).later_drift
   expect drift.year == 2060 and listed(drift.differences) == ["2060-02-28 16:00 1>0"]
 
   // This is the longest wait, since 2100 has no leap day.
-  expect from_tokyo("0 1 29 2 */7", 2089).drift?.year == 2128
+  expect from_tokyo("0 1 29 2 */7", 2089).later_drift?.year == 2128
   for year in 2000..=2099 { expect_future_told("0 1 29 2 */7", 540, 0, year, false) }
 }
 

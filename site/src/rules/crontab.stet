@@ -1,6 +1,6 @@
 // Reads the lines of a pasted crontab.
 import ./schedule { Schedule }
-import ./words { joined_words_read_back, trim_keeps_words, words_join }
+import ./text_lemmas { joined_words_read_back, trim_keeps_words, words_join }
 
 pub type Entry =
   | remark                  // A comment or a blank line

@@ -6,8 +6,8 @@ import ./describe { describe }
 import ./groups { Groups }
 import ./report { Report, Row, Section, ShiftedJob }
 import ./schedule { Schedule }
+import ./text_lemmas { joined_lines_read_back }
 import ./wording { change_summary, dropped_text, place_text, with_and }
-import ./words { joined_lines_read_back }
 
 // All that decides how a report's sections are written.
 data Writer { noted: Cautions, groups: read Groups, is_describing: Bool }
@@ -189,7 +189,7 @@ fn join_comments(job: ShiftedJob, groups: Groups) -> List<Text> {
 fn warning(conversion: Conversion) -> Text? {
   claim match conversion.verdict() {
     :exact => result is none
-    :exact_this_year => conversion.drift is some(drift)
+    :exact_this_year => conversion.later_drift is some(drift)
       and result == "REVISIT BEFORE {drift.year}, when it " + change_summary(drift.differences)
     :inexact =>
       result == "NOT EXACT: {change_summary(conversion.differences)} in {conversion.year()}"
@@ -199,7 +199,7 @@ fn warning(conversion: Conversion) -> Text? {
     return "NOT EXACT: {change_summary(conversion.differences)} in {conversion.year()}"
   }
 
-  drift = try conversion.drift
+  drift = try conversion.later_drift
   "REVISIT BEFORE {drift.year}, when it {change_summary(drift.differences)}"
 }
 

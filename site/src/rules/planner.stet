@@ -57,14 +57,14 @@ fn lines_for(blocks: [Block], cover: [Days]) -> List<Line> {
   cover.flat_map(days => blocks.map(it => Line { minutes: it.minutes, hours: it.hours, days }))
 }
 
-// Joins the lines that differ only in their hours, and then those that differ only in their
+// Combines the lines that differ only in their hours, and then those that differ only in their
 // minutes.
 fn regrouped(lines: [Line]) -> List<Line> {
-  by_hours = joined(lines, (a, b) => a.minutes == b.minutes)
-  joined(by_hours, (a, b) => a.hours == b.hours)
+  by_hours = combined(lines, (a, b) => a.minutes == b.minutes)
+  combined(by_hours, (a, b) => a.hours == b.hours)
 }
 
-fn joined(lines: [Line], are_alike: fn(Line, Line) -> Bool) -> List<Line> {
+fn combined(lines: [Line], are_alike: fn(Line, Line) -> Bool) -> List<Line> {
   var kept = List<Line>()
   for line in lines {
     if kept.find_where(other => other.days == line.days and are_alike(other, line)) is some(at) {

@@ -80,7 +80,6 @@ pub fn report_on(fleet: Fleet, year: Year, current_year: Year, memo: Memo = Memo
   for done, server in fleet.servers {
     invariant sections.size == done and settings.are_left_by(set_by(sections))
     invariant every i, section in sections { section.is_for(fleet.servers[i], basis) }
-
     invariant every i, section in sections { have_settings(section.rows, set_by(sections[..i])) }
 
     var rows = List<Row>()

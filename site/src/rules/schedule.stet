@@ -1,8 +1,8 @@
 // A cron schedule, and when it fires. It follows Vixie cron and cronie, which most of Linux runs.
-import ./clock { CronDay, cron_day, day_of, minute_of, minutes_per_day, minutes_per_hour }
+import ./clock { CronDay, cron_day, day_of, minute_of, minutes_per_hour }
 import ./field { BadField, Field, begins_like_minutes, has_standard_steps }
+import ./text_lemmas { is_word, joined_words_read_back }
 import ./values { Values }
-import ./words { is_word, joined_words_read_back }
 
 // The last three fields of a schedule.
 pub data Days {

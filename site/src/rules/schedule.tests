@@ -1,5 +1,5 @@
 import zone
-import ./clock { first_day_of }
+import ./clock { first_day_of, minutes_per_day }
 import ./samples { Sample }
 
 fn dates_in_january(text: Str) -> List<Int> {

@@ -1,7 +1,7 @@
 // One day's runs: a lane for each job, and then every run in order.
 import fields
 import extra/data_table
-import ../rules/clock { minute_of, offset_text, time_text }
+import ../rules/clock { minute_of, time_text }
 import ../rules/groups { Groups }
 import ../rules/preview { Change, Run, runs_on }
 import ../rules/report { Origin, ShiftedJob }

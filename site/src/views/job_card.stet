@@ -3,7 +3,8 @@ import icons { Icon }
 import ../rules/cautions { Caution }
 import ../rules/clock { offset_text }
 import ../rules/conversion { Conversion, Verdict }
-import ../rules/describe { Described, describe, obstacle, with_reading }
+import ../rules/describe { Described, describe, with_reading }
+import ../rules/obstacle { obstacle }
 import ../rules/report { ShiftedJob }
 import ../rules/standing { Standing }
 import ../rules/wording { change_summary, origin_text }
@@ -111,7 +112,7 @@ view Flag(shifted: ShiftedJob) {
   reason = obstacle(conversion.rewrite.original)
 
   <div class="flag">
-    if conversion.drift is some(drift) {
+    if conversion.later_drift is some(drift) {
       <p>
         <b>"It goes wrong in {drift.year}, when it {change_summary(drift.differences)}."</b>
         " {reason}"
