@@ -24,6 +24,36 @@ test "the example is rewritten for UTC" {
   ]
 }
 
+test "the steps in README.md give the file that it shows" {
+  set_time_limit(120s)
+  tab = open_example()
+  tab.click("Clear all")
+  tab.type("Name of server 1", "Tokyo")
+  tab.type("Clock of Tokyo", "UTC+09:00 · Tokyo, Seoul")
+  tab.type("Crontab of Tokyo", "0 3 * * 1 backup\n0 1 1 * * invoice")
+  tab.click("Add a server")
+  tab.type("Name of server 2", "New York")
+  tab.type("Clock of New York", "UTC-05:00 · New York in winter")
+  tab.type("Crontab of New York", "30 22 * * fri report")
+  tab.type("New clock", "UTC · London in winter")
+  expect downloaded(tab) == """
+    # For a server whose clock is UTC. Checked against 2027.
+
+    # ===== From Tokyo, which was on UTC+09:00 =====
+    # Was 0 3 * * 1
+    0 18 * * 0 backup
+    # Was 0 1 1 * *  REVISIT BEFORE 2028, when it gains 1 run and loses 1
+    0 16 31 * * invoice
+    0 16 30 4,6,9,11 * invoice
+    0 16 28 2 * invoice
+
+    # ===== From New York, which was on UTC-05:00 =====
+    # Was 30 22 * * fri
+    30 3 * * 6 report
+
+    """
+}
+
 test "changing either clock moves the job" {
   set_time_limit(120s)
   tab = open_cities([(:tokyo, "0 12 * * * lunch")])
