@@ -16,13 +16,9 @@ data Writer { noted: Cautions, groups: read Groups, is_describing: Bool }
 pub fn merged_crontab(report: Report, is_describing: Bool = false) -> Text {
   // After a heading come each server's lines, in order, and the last one ends.
   spec written = result.parts('\n')
+  spec expected = Writer { noted: cautions(report), groups: report.groups, is_describing }
   claim is_comment(written[0])
-  claim written[1..]
-    == report.sections.flat_map(section => {
-      Writer { noted: cautions(report), groups: report.groups, is_describing }.section_lines(
-        section
-      )
-    }) + [""]
+  claim written[1..] == report.sections.flat_map(section => expected.section_lines(section)) + [""]
 
   // Cron acts on nothing else, whatever a server is called or a refused line says, and on the same
   // lines in the same order whether or not they're described.
